@@ -8,7 +8,12 @@ pub table Dancer | label: Str | is_lark: Bool | is_one: Bool {
   robin_two      | "R2"       | false         | false
 }
 
-pub type Spot = top_left | top_right | bottom_left | bottom_right
+pub table Spot | is_top: Bool | is_left: Bool {
+  top_left     | true         | true
+  top_right    | true         | false
+  bottom_left  | false        | true
+  bottom_right | false        | false
+}
 
 // Who stands in each spot.
 pub type Lineup {
@@ -21,6 +26,18 @@ pub type Lineup {
   claim @top_left != @top_right and @top_left != @bottom_left and @top_left != @bottom_right
   claim @top_right != @bottom_left and @top_right != @bottom_right and @bottom_left != @bottom_right
 
+// Takes the dancers in the order of `Spot.all`. Returns none unless each is there once.
+pub fn Lineup.of(dancers: [Dancer]) -> Lineup? {
+  [a, b, c, d] = dancers else return none
+  if a == b or a == c or a == d or b == c or b == d or c == d { return none }
+  Lineup { top_left: a, top_right: b, bottom_left: c, bottom_right: d }
+}
+
+// The 24 ways that four dancers can stand.
+pub const lineups: List<Lineup> = Dancer.all.flat_map(a => Dancer.all.flat_map(b => {
+  Dancer.all.flat_map(c => Dancer.all.filter_map(d => Lineup.of([a, b, c, d])))
+}))
+
 pub fn Lineup.at(self, spot: Spot) -> Dancer {
   match spot {
     :top_left => @top_left
@@ -28,6 +45,14 @@ pub fn Lineup.at(self, spot: Spot) -> Dancer {
     :bottom_left => @bottom_left
     :bottom_right => @bottom_right
   }
+}
+
+pub fn Lineup.spot_of(self, dancer: Dancer) -> Spot {
+  claim @at(result) == dancer
+
+  if dancer == @top_left { return :top_left }
+  if dancer == @top_right { return :top_right }
+  if dancer == @bottom_left { :bottom_left } else { :bottom_right }
 }
 
 // Returns the top row and then the bottom one, as in "R1 L1 / L2 R2".
@@ -42,6 +67,40 @@ pub fn Lineup.swapped_along(self) -> Lineup {
     top_right: @bottom_right,
     bottom_left: @top_left,
     bottom_right: @top_right,
+  }
+}
+
+// These two change places, and the others stay.
+pub fn Lineup.swapped(self, first: Dancer, second: Dancer) -> Lineup {
+  Lineup {
+    top_left: other_of(@top_left, first, second),
+    top_right: other_of(@top_right, first, second),
+    bottom_left: other_of(@bottom_left, first, second),
+    bottom_right: other_of(@bottom_right, first, second),
+  }
+}
+
+fn other_of(dancer: Dancer, first: Dancer, second: Dancer) -> Dancer {
+  if dancer == first { second } else if dancer == second { first } else { dancer }
+}
+
+// Everyone moves one place to their left around the ring, which is clockwise from above.
+pub fn Lineup.circled_left(self) -> Lineup {
+  Lineup {
+    top_left: @bottom_left,
+    top_right: @top_left,
+    bottom_left: @bottom_right,
+    bottom_right: @top_right,
+  }
+}
+
+// Everyone changes places with the dancer who is straight across the set.
+pub fn Lineup.swapped_across(self) -> Lineup {
+  Lineup {
+    top_left: @top_right,
+    top_right: @top_left,
+    bottom_left: @bottom_right,
+    bottom_right: @bottom_left,
   }
 }
 
@@ -68,6 +127,7 @@ pub fn Formation.goal(self) -> Lineup {
   @start().swapped_along()
 }
 
+expect lineups.size == 24 and Set.of(lineups).size == 24
 expect Formation.improper.start().picture() == "R1 L1 / L2 R2"
 expect Formation.improper.goal().picture() == "L2 R2 / R1 L1"
 expect Formation.proper.start().picture() == "L1 R1 / L2 R2"
