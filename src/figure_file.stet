@@ -1,0 +1,137 @@
+// Reads a figure file. figures.txt describes the format, and has the standard figures.
+import ./figures { Beats, Book, Figure, Timings, name_key, parse_beats }
+import ./floor { Lineup, lineups }
+import ./notation { Change, Condition }
+
+const standard_text: Str = embed "../figures.txt"
+
+pub data Mistake { line_number: Int, message: Text }
+
+// A line such as "beats: 8". Its key is in lower case.
+type Entry { line_number: Int, key: Text, value: Text }
+
+fn Entry.mistake(self, message: Str) -> Mistake { Mistake { line_number: @line_number, message } }
+
+pub fn standard() -> Book {
+  parse(standard_text) catch e { panic("figures.txt, line {e.line_number}: {e.message}") }
+}
+
+pub fn parse(text: Str) -> Book {
+  entries = read_entries(text)
+  if entries.is_empty() {
+    fail Mistake { line_number: 1, message: "there are no figures" }
+  }
+
+  var book = Book.new(), rest = entries[..]
+  while rest.size > 0 {
+    heading = rest[0]
+    size = rest[1..].find_where(entry => entry.key == "figure") else rest.size - 1
+    figure = read_figure(heading, rest[1..1 + size])
+    if book.find(figure.name) is not none { fail heading.mistake("that name is already taken") }
+    book.add(figure)
+    rest = rest[1 + size..]
+  }
+
+  book
+}
+
+fn read_entries(text: Str) -> List<Entry> {
+  var entries = List<Entry>()
+  for index, line in text.lines() {
+    content = line.cut('#').0
+    if content.is_blank() { continue }
+    (key, some(value)) = content.cut(':')
+      else fail Mistake { line_number: index + 1, message: "expected a line such as beats: 8" }
+
+    entries.push(Entry { line_number: index + 1, key: name_key(key), value: value.trim() })
+  }
+
+  entries
+}
+
+fn read_figure(heading: Entry, body: [Entry]) -> Figure {
+  name = read_name(heading)
+  var timings: Timings? = none, results = Map<Lineup, Lineup>(), needs = List<Text>()
+  var starts = List<Lineup>()  // These are still waiting for their result.
+  for entry in body {
+    match entry.key {
+      "beats" if timings is none => timings = read_timings(entry)
+      "beats" => fail entry.mistake("this figure already has its beats")
+      "from" => {
+        starts.append(read_starts(entry))
+        needs.push(entry.value)
+      }
+      "result" => {
+        add_results(edit results, starts, entry)
+        starts.clear()
+      }
+      else => fail entry.mistake("expected figure:, beats:, from: or result:")
+    }
+  }
+
+  if results.is_empty() or not starts.is_empty() {
+    fail heading.mistake("this figure needs a from: line, and a result: line after it")
+  }
+
+  Figure {
+    name,
+    timings: timings else fail heading.mistake("this figure needs a beats: line"),
+    results,
+    needs: needs.join(", or "),
+  }
+}
+
+fn read_name(heading: Entry) -> Text {
+  if heading.key != "figure" { fail heading.mistake("expected figure: and a name") }
+
+  // A dance gives these characters other meanings, so it couldn't call such a figure.
+  name = heading.value.words().list().join(" ")
+  if name.is_empty() or name.chars.any(char => char is '(' | ')' | ':') {
+    fail heading.mistake("a figure needs a name, without parentheses or a colon")
+  }
+
+  name
+}
+
+fn read_timings(entry: Entry) -> Timings {
+  var timings = List<Beats>()
+  for count in entry.value.split(',') {
+    timings.push_unique(
+      parse_beats(count) else fail entry.mistake("beats are numbers from 1 to 999, as in 8, 12")
+    )
+  }
+
+  timings
+}
+
+// Returns the lineups that meet all of a `from` line's conditions.
+fn read_starts(entry: Entry) -> List<Lineup> {
+  var starts = copy lineups
+  for words in entry.value.split(',') {
+    condition = Condition.parse(name_key(words))
+      else fail entry.mistake("\"{words.trim()}\" isn't a starting position")
+    starts.retain(lineup => condition.holds(lineup))
+  }
+
+  if starts.is_empty() { fail entry.mistake("four dancers can't stand like that") }
+  starts
+}
+
+fn add_results(edit results: Map<Lineup, Lineup>, starts: [Lineup], entry: Entry) {
+  if starts.is_empty() { fail entry.mistake("a result needs a from: line above it") }
+
+  var changes = List<Change>()
+  for words in entry.value.split(',') {
+    changes.push(
+      Change.parse(name_key(words)) else fail entry.mistake("\"{words.trim()}\" isn't a result")
+    )
+  }
+
+  for start in starts {
+    var end = start
+    for change in changes { end = change.applied_to(end) }
+    if results.get_or_insert(start, end) != end {
+      fail entry.mistake("an earlier line gives another result from {start.picture()}")
+    }
+  }
+}

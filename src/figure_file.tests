@@ -1,0 +1,65 @@
+import ./floor { Formation }
+
+const swap = "figure: Swap\nbeats: 4, 2\nfrom: partners across the set\nresult: partners swap\n"
+
+fn refusal(text: Str) -> Text {
+  _ = parse(text) catch e { return "{e.line_number}: {e.message}" }
+  "accepted"
+}
+
+test "a figure has its beats, its starting positions and its result" {
+  figure = parse("# A comment\n\n{swap}").find("  SWAP ") else panic("not found")
+  expect figure.name == "Swap" and figure.timings == [4, 2]
+  expect figure.needs == "partners across the set" and figure.results.size == 8
+  expect figure.results.get(Formation.improper.start())?.picture() == "L1 R1 / R2 L2"
+}
+
+test "every condition has to hold, and changes are made in order" {
+  book = parse(
+    "figure: f\nbeats: 8\nfrom: ones at the top, larks on the right\nresult: circle left 1, swap along"
+  )
+  figure = book.find("f") else panic("not found")
+  expect figure.results.map((start, end) => "{start.picture()} > {end.picture()}")
+    == ["R1 L1 / L2 R2 > R2 L1 / L2 R1"]
+}
+
+test "a mistake is reported with its line" {
+  expect refusal("# Nothing") == "1: there are no figures"
+  expect refusal("beats: 8") == "1: expected figure: and a name"
+  expect refusal("{swap}oops") == "5: expected a line such as beats: 8"
+  expect refusal("{swap}hands: 2") == "5: expected figure:, beats:, from: or result:"
+  expect refusal("{swap}beats: 2") == "5: this figure already has its beats"
+  expect refusal(swap + swap.lower_ascii()) == "5: that name is already taken"
+  expect refusal("{swap}result: same places") == "5: a result needs a from: line above it"
+  expect refusal("{swap}from: by the door") == `5: "by the door" isn't a starting position`
+  expect refusal("{swap}from: anywhere\nresult: fly") == `6: "fly" isn't a result`
+  expect refusal("{swap}from: partners at the top") == "5: four dancers can't stand like that"
+  expect refusal(swap.replace("beats", "#")) == "1: this figure needs a beats: line"
+}
+
+test "a figure with a start that has no result is refused" {
+  expect refusal(each("{swap}from: anywhere", Text("figure: f\nbeats: 8")))
+    == "1: this figure needs a from: line, and a result: line after it"
+}
+
+test "a figure can't have two results from one lineup" {
+  expect refusal("{swap}from: R1 L1 / L2 R2\nresult: same places")
+    == "6: an earlier line gives another result from R1 L1 / L2 R2"
+  expect refusal("{swap}from: R1 L1 / L2 R2\nresult: swap across") == "accepted"
+}
+
+test "beats are checked" {
+  expect refusal(swap.replace("4, 2", each("", "0", "-4", "1000", "4,", "99999999999999999999")))
+    == "2: beats are numbers from 1 to 999, as in 8, 12"
+}
+
+test "a name that a dance couldn't call is refused" {
+  expect refusal(swap.replace("Swap", each("", "swap (8)", "tune: swap")))
+    == "1: a figure needs a name, without parentheses or a colon"
+}
+
+test "any text is read or refused" (before: Text, after: Text) {
+  _ = refusal(before + swap + after)
+}
+
+test "the standard figures can be read" { expect standard().find("robins chain") is not none }

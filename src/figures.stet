@@ -1,0 +1,55 @@
+// Figures, and calls of them.
+import unicode
+import ./floor { Lineup }
+
+// The length of a figure or of a phrase.
+pub type Beats = Int where 1 <= it <= 999
+
+pub fn parse_beats(text: Str) -> Beats? { Beats.of(try text.trim().parse_digits(10)) }
+
+// The lengths that a figure can be danced in. The first is the usual one.
+pub type Timings = List<Beats> where it.size > 0
+
+pub data Figure {
+  name: Text,
+  timings: Timings,
+  // For each lineup that the figure can start from, the one that it ends in.
+  results: Map<Lineup, Lineup>,
+  // The starting positions, in the figure file's words.
+  needs: Text,
+}
+
+// A figure, danced in a certain number of beats.
+pub data Call { figure: Frozen<Figure>, beats: Beats }
+
+// Returns none if the call can't start from there.
+pub fn Call.after(self, before: Lineup) -> Lineup? { @figure.results.get(before) }
+
+pub fn Call.is_usual(self) -> Bool { @beats == @figure.timings[0] }
+
+// Returns the call as a dance spells it.
+pub fn Call.line(self) -> Text {
+  if @is_usual() { @figure.name } else { "{@figure.name} ({@beats})" }
+}
+
+// Two names mean the same figure if they differ only in capitals and spacing.
+pub fn name_key(name: Str) -> Text { unicode.nfc(unicode.lower(name)).words().list().join(" ") }
+
+// The figures that a dance may use, in the order of their file.
+pub type Book { by_name: Map<Text, Frozen<Figure>> = Map() }
+
+pub fn Book.new() -> Book { Book {} }
+
+pub fn Book.find(self, name: Str) -> Frozen<Figure>? { @by_name.get(name_key(name)) }
+
+pub fn Book.add(edit self, take figure: Figure) {
+  require @find(figure.name) is none
+
+  key = name_key(figure.name)
+  @by_name[key] = Frozen.of(figure)
+}
+
+// Returns every figure in each of its timings.
+pub fn Book.calls(self) -> List<Call> {
+  @by_name.values().flat_map(figure => figure.timings.map(beats => Call { figure, beats }))
+}
