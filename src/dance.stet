@@ -1,0 +1,80 @@
+// Reads the text of a dance. Any text can be read, since it may be half typed: a line that makes no
+// sense becomes a mistake.
+import ./figures { Book, Call, name_key, parse_beats }
+import ./floor { Formation }
+import ./tune { Tune }
+
+pub type Line = blank | setting | note(Text) | call(Call, note: Text) | mistake(message: Text)
+
+pub data Dance {
+  title: Text = "",
+  author: Text = "",
+  formation: Formation = :improper,
+  tune: Tune,
+  // One for each line of the text, including an empty one after a final line break.
+  lines: List<Line> = [],
+}
+
+type Setting = title | by | formation | tune
+
+pub fn read(text: Str, book: Book) -> Dance {
+  var dance = Dance { tune: tune.usual() }, seen = List<Setting>()
+  for line in text.split('\n') {
+    meaning = if is_setting(line) {
+      dance.read_setting(line, edit seen)
+    } else {
+      read_call(line, book)
+    }
+
+    dance.lines.push(meaning)
+  }
+
+  dance
+}
+
+// A colon in a note doesn't make a setting, and a # in a title doesn't begin a note.
+pub fn is_setting(line: Str) -> Bool { line.cut('#').0.has(':') }
+
+fn Dance.read_setting(edit self, line: Str, edit seen: List<Setting>) -> Line {
+  (key, some(value)) = line.cut(':') else panic("a setting has a colon")
+  setting = Setting.from_name(name_key(key))
+    else return :mistake("the settings are title:, by:, formation: and tune:")
+  if seen.has(setting) { return :mistake("there's already a {setting.name}: line") }
+  seen.push(setting)
+
+  words = value.cut('#').0
+  match setting {
+    :title => @title = value.trim()
+    :by => @author = value.trim()
+    :formation => {
+      @formation = Formation.from_name(name_key(words))
+        else return :mistake("a formation is improper or proper")
+    }
+    :tune => {
+      @tune = tune.parse(words)
+        else return :mistake("list phrases of 1 to 999 beats, as in tune: A 16, B 16, C 8")
+    }
+  }
+
+  :setting
+}
+
+fn read_call(line: Str, book: Book) -> Line {
+  (words, comment) = line.cut('#')
+  note = (comment else "").trim()
+  if words.is_blank() {
+    return if note.is_empty() { :blank } else { :note(note) }
+  }
+
+  (name, count) = words.cut('(')
+  figure = book.find(name) else return :mistake("there's no figure called \"{name.trim()}\"")
+  written = count else return :call(Call { figure, beats: figure.timings[0] }, note)
+  if written.trim().strip_suffix(")") is some(digits)
+      and parse_beats(digits) is some(beats)
+      and figure.timings.has(beats) {
+    return :call(Call { figure, beats }, note)
+  }
+
+  choices = figure.timings.map(beats => "({beats})").join(" or ")
+  :mistake("{figure.name} takes {choices} beats")
+}

@@ -1,0 +1,47 @@
+import ./figure_file { standard }
+
+fn meaning(text: Str) -> Text {
+  match read(text, standard()).lines.last() else panic("there's always a line") {
+    :blank => "blank"
+    :setting => "setting"
+    :note(note) => "note {note}"
+    :call(call, note) => "{call.figure.name}|{call.beats}|{note}"
+    :mistake(message) => message
+  }
+}
+
+test "a dance is improper and 64 beats long unless it says otherwise" {
+  dance = read("", standard())
+  expect dance.formation == :improper and dance.tune.beats() == 64 and dance.lines.size == 1
+}
+
+test "settings are read" {
+  dance = read("Title: Reel #2: Again\nby: Jo\nformation: Proper # old\ntune: A, B 8", standard())
+  expect dance.title == "Reel #2: Again" and dance.author == "Jo"
+  expect dance.formation == :proper and dance.tune.beats() == 24
+  expect dance.lines.all(line => line is :setting)
+}
+
+expect meaning("  Partners   SWING ") == "partners swing|8|"
+expect meaning("partners swing ( 12 ) # cue: (now)") == "partners swing|12|cue: (now)"
+expect meaning("# Teach: slowly") == "note Teach: slowly"
+expect meaning("robins chain\n") == "blank"
+expect meaning("moonwalk (8)") == `there's no figure called "moonwalk"`
+expect meaning("formation: square") == "a formation is improper or proper"
+expect meaning("tune: A B") == "list phrases of 1 to 999 beats, as in tune: A 16, B 16, C 8"
+expect meaning("tune: A\ntune: B") == "there's already a tune: line"
+expect meaning("A1: robins chain") == "the settings are title:, by:, formation: and tune:"
+
+test "a figure can only be danced in its own timings" {
+  expect meaning("partners swing " + each("(10)", "(0)", "(12", "()", "(12) twice"))
+    == "partners swing takes (8) or (12) or (16) beats"
+}
+
+test "every call reads back as it's spelled" {
+  book = standard()
+  for call in book.calls() { expect read(call.line(), book).lines == [:call(call, "")] }
+}
+
+test "any text has one meaning for each line" (text: Text) {
+  expect read(text, Book.new()).lines.size == text.count("\n") + 1
+}

@@ -1,0 +1,62 @@
+// A tune is a row of named phrases. Beats are counted from 0 here, and from 1 on the screen.
+import ./figures { Beats, parse_beats }
+
+const usual_phrase_beats = 16
+
+pub data Phrase { name: Text, beats: Beats }
+pub data Tune { phrases: List<Phrase> } where phrases.size > 0
+
+// The phrase at this index of a tune, which covers `start..end`.
+pub data Span { index: Size, start: Int, end: Int }
+
+pub fn usual() -> Tune {
+  Tune { phrases: ["A1", "A2", "B1", "B2"].map(name => Phrase { name, beats: usual_phrase_beats }) }
+}
+
+// Reads a list such as "A, B, C 8".
+pub fn parse(text: Str) -> Tune? {
+  var phrases = List<Phrase>()
+  for part in text.split(',') {
+    phrase = match part.words().list()[..] {
+      [name] => Phrase { name, beats: usual_phrase_beats }
+      [name, count] => Phrase { name, beats: try parse_beats(count) }
+      else => return none
+    }
+
+    // Otherwise "tune: 32" would quietly be one phrase of 16 beats, named 32.
+    if phrase.name[0].is_digit() { return none }
+    phrases.push(phrase)
+  }
+
+  Tune { phrases }
+}
+
+pub fn Tune.beats(self) -> Int { @phrases.sum(phrase => phrase.beats) }
+
+// Returns none for a beat after the tune has ended.
+pub fn Tune.span_at(self, beat: Int) -> Span? {
+  var start = 0
+  for index, phrase in @phrases {
+    end = start + phrase.beats
+    if beat < end { return Span { index, start, end } }
+    start = end
+  }
+
+  none
+}
+
+// Whether a call that begins at `start` is still going when its phrase ends.
+pub fn Tune.runs_over(self, start: Int, beats: Beats) -> Bool {
+  @span_at(start) is some(span) and start + beats > span.end
+}
+
+expect usual().beats() == 64
+expect parse("A, B 8 ,Tag 4")?.beats() == 28
+expect usual().span_at(15) == Span { index: 0, start: 0, end: 16 }
+expect usual().span_at(16) == Span { index: 1, start: 16, end: 32 }
+expect usual().span_at(64) is none
+expect not usual().runs_over(8, 8) and usual().runs_over(9, 8)
+
+test "a tune that could be misread is refused" {
+  expect parse(each("", "A,", "A B", "A 0", "A 16 B 16", "32", "16, 16")) is none
+}
