@@ -1,0 +1,93 @@
+// Follows the dancers through a dance, flags the lines that can't be danced, and gives the verdict.
+import ./dance { Dance, Line }
+import ./floor { Lineup }
+
+// Where everyone stands, and how many beats have gone by.
+pub data Position { lineup: Lineup, beat: Int }
+
+// What one line does. A flagged line moves nobody, so that the lines below can still be checked.
+pub data Step { before: Position, after: Position, is_flagged: Bool }
+
+pub data Review { steps: List<Step>, end: Position, passes: Bool }
+
+spec fn total_beats(lines: [Line]) -> Int {
+  lines.sum(line => if line is :call(call, _) { call.beats } else { 0 })
+}
+
+// Where one line leaves the dancers, or none if they can't dance it.
+spec fn danced_line(from: Lineup, line: Line) -> Lineup? {
+  match line {
+    :call(call, _) => call.figure.results.get(from)
+    :mistake(_) => none
+    :blank | :setting | :note(_) => from
+  }
+}
+
+// Where the lines leave the dancers, or none if there's one that they can't dance.
+spec fn danced(start: Lineup, lines: [Line]) -> Lineup? {
+  last = lines.last() else return start
+  from = danced(start, lines[..lines.size - 1]) else return none
+  danced_line(from, last)
+}
+
+spec fn describes(step: Step, line: Line) -> Bool {
+  outcome = danced_line(step.before.lineup, line)
+  step.is_flagged == (outcome is none)
+    and step.after.lineup == (outcome else step.before.lineup)
+    and step.after.beat == step.before.beat + (if line is :call(call, _) { call.beats } else { 0 })
+}
+
+fn take_step(before: Position, line: Line) -> Step {
+  claim result.before == before and describes(result, line)
+
+  :call(call, _) = line else return Step { before, after: before, is_flagged: line is :mistake(_) }
+  outcome = call.after(before.lineup)
+  after = Position { lineup: outcome else before.lineup, beat: before.beat + call.beats }
+  Step { before, after, is_flagged: outcome is none }
+}
+
+pub fn review(dance: Dance) -> Review {
+  spec start = dance.formation.start()
+
+  // Each line is judged from where the one above it left the dancers.
+  claim result.steps.size == dance.lines.size
+  claim every i in 0..dance.lines.size { describes(result.steps[i], dance.lines[i]) }
+  claim every i in 1..dance.lines.size { result.steps[i].before == result.steps[i - 1].after }
+  claim if result.steps.first() is some(first) {
+    first.before.lineup == start and first.before.beat == 0
+  }
+
+  claim if result.steps.last() is some(last) { result.end == last.after }
+
+  claim result.passes
+    == (total_beats(dance.lines) == dance.tune.phrases.sum(phrase => phrase.beats)
+      and danced(start, dance.lines) == dance.formation.goal())
+
+  // Dancers who trust a pass never stop at a flagged line, or meet the same neighbors again.
+  claim if result.passes {
+    every step in result.steps { not step.is_flagged }
+  }
+
+  claim if result.passes {
+    result.end.lineup.bottom_left.is_one and result.end.lineup.bottom_right.is_one
+  }
+
+  var steps = List<Step>(), is_clean = true
+  var position = Position { lineup: dance.formation.start(), beat: 0 }
+  for index, line in dance.lines {
+    invariant is_clean == (danced(start, dance.lines[..index]) is not none)
+    invariant if is_clean { danced(start, dance.lines[..index]) == position.lineup }
+    invariant if is_clean {
+      every done in steps { not done.is_flagged }
+    }
+
+    step = take_step(position, line)
+    if step.is_flagged { is_clean = false }
+    position = step.after
+    steps.push(step)
+  }
+
+  passes =
+    is_clean and position.beat == dance.tune.beats() and position.lineup == dance.formation.goal()
+  Review { steps, end: position, passes }
+}
