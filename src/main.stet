@@ -1,43 +1,80 @@
-// barndance
+// barndance DANCE [--figures FILE] [--print]
 //
 // An editor for the calls of a barn dance.
 import cli
 import io
 import screen_io { ScreenIo }
+import system
 import terminal
 import extra/term_ui as ui
-import ./floor { Formation }
+import ./card
+import ./check
+import ./dance
+import ./figure_file
+import ./figures { Book }
+import ./files
+import ./floor
 import ./view
 
-// Writes and checks the calls of a barn dance.
-data Options is cli.Cli {}
+// Edits the barn dance in the file DANCE, and checks it against the music.
+data Options {
+  dance: cli.File,
+  figures: cli.File?,  // use these figures in place of the standard ones
+  print: Bool,         // print the caller's card, and exit with 1 if the dance doesn't pass
+}
+
+Options is cli.Cli { dance as "DANCE", figures as "--figures FILE" }
 
 // How long the program has to finish after a signal such as SIGTERM.
 const time_to_stop = 5s
 
-// Takes over the terminal, runs the view until it ends, and then puts the terminal back.
-fn run_on_screen(edit formation: Formation) -> ui.Ending {
+type Failure { message: LogLine }
+
+fn load_figures(file: cli.File?) -> Book {
+  named = file else return figure_file.standard()
+  text = files.read(named.path()) catch e {
+    fail Failure { message: "can't read the figures: {e}" }
+  }
+
+  figure_file.parse(text) catch e {
+    fail Failure { message: "{named}, line {e.line_number}: {system.unquoted_line(e.message)}" }
+  }
+}
+
+fn print_card(file: cli.File, book: Book) -> u8 {
+  text = files.read(file.path()) catch e { fail Failure { message: "can't read the dance: {e}" } }
+  written = dance.read(text, book)
+  io.write_stdout(card.text(written)) catch e {
+    fail Failure { message: "can't print the card: {e}" }
+  }
+
+  if check.review(written).passes { 0 } else { 1 }
+}
+
+fn run_editor() -> u8 {
+  var formation = floor.Formation.improper
   (ending, received) = terminal.full_screen(time_to_stop, screen => with ScreenIo = screen.io() {
     ui.run(edit formation, (edit draft, edit provider) => with ui.View = edit provider {
       view.show(draft)
     })
-  })
+  }) catch e {
+    fail Failure { message: "can't use the terminal: {e}" }
+  }
 
   // If a signal stopped the program, it exits by that signal once main has returned.
   if received is some(signal) { Signals.exit_with_signal(signal) }
-  ending
-}
-
-fn main() -> u8 {
-  _ = cli.read<Options>("barndance") catch e { return cli.report(e) }
-  var formation = Formation.improper
-  ending = run_on_screen(edit formation) catch e {
-    return io.report(1, "barndance: can't use the terminal: {e}")
-  }
-
-  // Save the user's work however it ended, but act on what they chose only after a quit.
   match ending {
     :quit => 0
     :interrupted => 130  // as a shell reports Ctrl-C
   }
+}
+
+fn run(options: Options) -> u8 {
+  book = load_figures(options.figures)
+  if options.print { print_card(options.dance, book) } else { run_editor() }
+}
+
+fn main() -> u8 {
+  options = cli.read<Options>("barndance") catch e { return cli.report(e) }
+  run(options) catch failure { io.report(2, "barndance: {failure.message}") }
 }

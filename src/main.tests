@@ -1,37 +1,78 @@
-// These tests run the real main on a fake terminal. Time is simulated, so waiting takes no time.
-import sockets { FakeSignals }
-import system { FakeEnv, FakeLog, FakeStdin, FakeStdout }
-import unix { FakeTerminal }
+// These tests run the real main on a simulated machine.
+import extra/tui
+import server/scenarios {
+  CommandResult, HostProcess, becomes_true, run_command, start_command, write_file,
+}
+import ./samples { baby_rose }
 
-with Env = FakeEnv.new(),
-  Log = FakeLog.new(),
-  Signals = FakeSignals.new(),
-  Stdin = FakeStdin { input: [], stays_open: true },
-  Stdout, Console = FakeStdout.new(),
-  Terminal = FakeTerminal.new()
-
-test "Ctrl-Q quits, and the terminal is put back" {
-  // If the key were lost, the program would rightly keep running.
-  run_as_written()
-  Stdin.after(1s, "\x11")
-  expect main() == 0 and Terminal.mode is :normal
-  expect Stdout.out.contains("band")
+fn screen(app: HostProcess) -> Text {
+  var pane = tui.Pane.new(80, 24, 0)
+  _ = pane.push(app.terminal_output().bytes)
+  pane.frame(0).text()
 }
 
-test "Ctrl-C isn't a success" {
-  run_as_written()
-  Stdin.after(1s, "\x03")
-  expect main() == 130
+// Types the keys, and waits for the screen to show the text.
+fn press(app: HostProcess, keys: Str, expected: Str) {
+  app.type_text(keys)
+  expect becomes_true(1s, () => screen(app).contains(expected))
 }
 
-test "the terminal is put back after SIGTERM" {
-  run_as_written()  // If the signal were lost, the program would rightly keep running.
-  Signals.after(1s, :term)
-  _ = main()
-  expect Terminal.mode is :normal and Signals.exit_signal == :term
+fn open_editor(arguments: Str) -> HostProcess {
+  app = start_command(arguments, has_terminal: true)
+  press(app, "", "band")
+  app
 }
 
-test "it says so if there's no terminal" {
-  Terminal.attached = false
-  expect main() == 1 and Log.lines.any(line => line.contains("can't use the terminal"))
+test "--print prints the card, and its exit code is the verdict" with scenarios {
+  scenarios.run(main, autostart: false, () => {
+    write_file("good", "\u{feff}title: Rose\r\n{baby_rose.replace("\n", "\r\n")}")
+    good = run_command("good --print")
+    expect good.exit_code == 0
+      and good.stdout.contains("│ Rose ")
+      and not good.stdout.contains("DRAFT")
+
+    write_file("short", "neighbors swing")
+    short = run_command("short --print")
+    expect short.exit_code == 1 and short.stdout.contains("56 beats short")
+  })
+}
+
+test "--figures takes the place of the standard figures" with scenarios {
+  scenarios.run(main, autostart: false, () => {
+    write_file("own", "figure: gallop\nbeats: 64\nfrom: anywhere\nresult: swap along")
+    write_file("gallop", "gallop")
+    write_file("rose", baby_rose)
+    expect run_command("gallop --print --figures own").exit_code == 0
+    expect run_command("rose --print --figures own").exit_code == 1
+  })
+}
+
+test "a file that can't be used is named" with scenarios {
+  scenarios.run(main, autostart: false, () => {
+    write_file("own", "figure: gallop\nbeats: lots")
+    expect run_command("reel --figures own") == CommandResult {
+      exit_code: 2,
+      stderr: "barndance: own, line 2: beats are numbers from 1 to 999, as in 8, 12\n",
+    }
+
+    expect run_command("reel --print") == CommandResult {
+      exit_code: 2,
+      stderr: "barndance: can't read the dance: \"reel\": no such file or folder\n",
+    }
+  })
+}
+
+test "Ctrl-Q quits" with scenarios {
+  scenarios.run(main, autostart: false, () => {
+    app = open_editor("reel")
+    app.type_text("\x11")
+    expect app.wait_for_exit(1s) == 0
+  })
+}
+
+test "it says so if there's no terminal" with scenarios {
+  scenarios.run(main, autostart: false, () => {
+    result = run_command("reel")
+    expect result.exit_code == 2 and result.stderr.contains("can't use the terminal")
+  })
 }

@@ -1,0 +1,112 @@
+// Lays out the caller's card.
+import printf
+import extra/tui { Run }
+import ./check { Review }
+import ./dance { Dance }
+import ./report
+
+// With its border, a card is five inches wide at ten characters to the inch.
+const text_columns = 46
+const draft_warning = "DRAFT: this dance doesn't pass yet"
+
+type Row = rule | gap | text(margin: Text, words: Text)
+
+pub fn text(dance: Dance) -> Text {
+  edge = "─".repeat(text_columns + 2)
+  var card = "┌{edge}┐\n"
+  for row in rows(dance) {
+    match row {
+      :rule => card.add("├{edge}┤\n")
+      :gap => card.add("│ {padded("", text_columns)} │\n")
+      :text(margin, words) => for line in wrapped(margin, words) { card.add("│ {line} │\n") }
+    }
+  }
+
+  card + "└{edge}┘\n"
+}
+
+fn plain(words: Str) -> Row { :text("", words) }
+
+fn rows(dance: Dance) -> List<Row> {
+  // A dance that doesn't pass says so before anything else.
+  claim result.size > 0
+  claim if not check.review(dance).passes { result[0] == plain(draft_warning) }
+
+  review = check.review(dance)
+  body = heading_rows(dance) + call_rows(dance, review) + note_rows(dance)
+  if review.passes { return body }
+
+  var warning: List<Row> = [plain(draft_warning)]
+  for problem in report.problems(dance, review) { warning.push(:text("- ", problem)) }
+  warning.push(:rule)
+  warning + body
+}
+
+fn heading_rows(dance: Dance) -> List<Row> {
+  var found: List<Row> = [plain(if dance.title.is_empty() { "Untitled" } else { dance.title })]
+  if not dance.author.is_empty() { found.push(plain("by {dance.author}")) }
+  found.push(
+    plain("Longways, {dance.formation.name}, {dance.tune.beats().with_noun("beat", "beats")}")
+  )
+  found.push(:rule)
+  found
+}
+
+fn call_rows(dance: Dance, review: Review) -> List<Row> {
+  label_columns = dance.tune.phrases.map(phrase => tui.display_width(phrase.name)).max()
+    else panic("a tune has a phrase")
+  var found = List<Row>(), last_phrase: Size? = none
+  for index, line in dance.lines {
+    :call(call, note) = line else continue
+    start = review.steps[index].before.beat
+    phrase = dance.tune.span_at(start)?.index
+    var label = ""
+    if phrase != last_phrase {
+      if not found.is_empty() { found.push(:gap) }
+      label = if phrase is some(at) { dance.tune.phrases[at].name } else { "+" }
+    }
+
+    last_phrase = phrase
+    margin = padded(label, label_columns) + "({call.beats}) ".pad_start(7)
+    over = if dance.tune.runs_over(start, call.beats) { " (over the phrase)" } else { "" }
+    found.push(:text(margin, call.figure.name + over))
+    if not note.is_empty() {
+      found.push(:text(padded("", tui.display_width(margin) + 2), note))
+    }
+  }
+
+  found
+}
+
+fn note_rows(dance: Dance) -> List<Row> {
+  var found = List<Row>()
+  for line in dance.lines {
+    :note(note) = line else continue
+    if found.is_empty() { found.push(:rule) }
+    found.push(plain(note))
+  }
+
+  found
+}
+
+// Wraps the words beside the margin, or after it if it would leave them too little room.
+fn wrapped(margin: Str, words: Str) -> List<Text> {
+  indent = tui.display_width(margin)
+  if indent > text_columns / 2 { return wrapped("", "{margin}{words}".trim()) }
+
+  lines = tui.wrap([Run { text: printable(words) }], text_columns - indent)
+  var found = List<Text>()
+  for index, runs in lines {
+    left = if index == 0 { printable(margin) } else { padded("", indent) }
+    found.push(padded(left + runs.map(run => run.text).join("").trim_end(), text_columns))
+  }
+
+  found
+}
+
+// A dance may come from someone else, and its text mustn't send commands to a terminal.
+fn printable(words: Str) -> Text { printf.replace_control_chars(words.replace("\t", " ")) }
+
+fn padded(words: Str, columns: Size) -> Text {
+  words + " ".repeat(max(columns - tui.display_width(words), 0))
+}
