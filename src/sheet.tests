@@ -1,0 +1,55 @@
+import ./keys { backspace, ctrl, delete, down, end, home, left, page_down, page_up, right, up }
+
+fn Sheet.type_keys(edit self, typed: Str) {
+  var parser = tui.InputParser.new(1000)
+  parser.push(typed)
+  while parser.next() is some(event) { _ = @handle(event) }
+}
+
+// Returns the text, with | at the caret.
+fn after(text: Str, typed: Str) -> Text {
+  var sheet = Sheet.new(text)
+  sheet.type_keys(typed)
+  "{sheet.editor.before_cursor}|{sheet.editor.after_cursor}"
+}
+
+expect after("", "ab\rc") == "ab\nc|"
+expect after("ab\ncd", home) == "ab\n|cd"
+expect after("ab\ncd", home + backspace) == "ab|cd"
+expect after("ab\ncd", home + up + end + delete) == "ab|cd"
+expect after("ab\ncd", home + left + left + right) == "ab|\ncd"
+expect after("ab\ncd\nef", up + ctrl('k')) == "ab\n|ef"
+expect after("ab\ncd", ctrl('k')) == "ab\n|"
+expect after("", "\x1b[200~a\r\nb\x1b[201~") == "a\nb|"
+
+test "Up and Down keep their column across a short line, and stop at the ends" {
+  expect after("abcd\n\nabc", up + up) == "abc|d\n\nabc"
+  expect after("abcd\nab\nabc", up + left + up) == "a|bcd\nab\nabc"
+  expect after("ab\ncd", page_up + up) == "ab|\ncd"
+  expect after("ab\ncd", up + page_down + down) == "ab\ncd|"
+  expect after("踊りx\nabc", up) == "踊|りx\nabc"
+}
+
+type Typed = letter | wide | enter | erase | erase_line | go_up | go_down | go_left | go_home
+
+table bytes_of(typed: Typed) -> Str {
+  :letter     => "a"
+  :wide       => "踊"
+  :enter      => "\r"
+  :erase      => backspace
+  :erase_line => "\x0b"
+  :go_up      => up
+  :go_down    => down
+  :go_left    => left
+  :go_home    => home
+}
+
+test "any editing can be undone and redone" (steps: List<Typed>) {
+  var sheet = Sheet.new("one\ntwo")
+  for step in steps { sheet.type_keys(bytes_of(step)) }
+  edited = sheet.text()
+  for _ in steps { sheet.undo() }
+  expect sheet.text() == "one\ntwo"
+  for _ in steps { sheet.redo() }
+  expect sheet.text() == edited
+}
