@@ -7,13 +7,13 @@ import screen_io { ScreenIo }
 import system
 import terminal
 import extra/term_ui as ui
+import ./app { App }
 import ./card
 import ./check
 import ./dance
 import ./figure_file
 import ./figures { Book }
 import ./files
-import ./floor
 import ./view
 
 // Edits the barn dance in the file DANCE, and checks it against the music.
@@ -27,6 +27,8 @@ Options is cli.Cli { dance as "DANCE", figures as "--figures FILE" }
 
 // How long the program has to finish after a signal such as SIGTERM.
 const time_to_stop = 5s
+
+const new_dance = "title: A new dance\nformation: improper\ntune: A1 16, A2 16, B1 16, B2 16\n\n"
 
 type Failure { message: LogLine }
 
@@ -51,11 +53,17 @@ fn print_card(file: cli.File, book: Book) -> u8 {
   if check.review(written).passes { 0 } else { 1 }
 }
 
-fn run_editor() -> u8 {
-  var formation = floor.Formation.improper
+fn run_editor(file: cli.File, take book: Book) -> u8 {
+  text = files.read(file.path()) catch e {
+    if e.reason is not :missing { fail Failure { message: "can't read the dance: {e}" } }
+    new_dance
+  }
+
+  var state = App.new(file.text(), book, text)
+  options = ui.Options { uses_mouse: false }
   (ending, received) = terminal.full_screen(time_to_stop, screen => with ScreenIo = screen.io() {
-    ui.run(edit formation, (edit draft, edit provider) => with ui.View = edit provider {
-      view.show(draft)
+    ui.run(edit state, options, (edit draft, edit provider) => with ui.View = edit provider {
+      view.show(edit draft)
     })
   }) catch e {
     fail Failure { message: "can't use the terminal: {e}" }
@@ -71,7 +79,7 @@ fn run_editor() -> u8 {
 
 fn run(options: Options) -> u8 {
   book = load_figures(options.figures)
-  if options.print { print_card(options.dance, book) } else { run_editor() }
+  if options.print { print_card(options.dance, book) } else { run_editor(options.dance, book) }
 }
 
 fn main() -> u8 {

@@ -12,13 +12,13 @@ pub fn flag(line: Line, step: Step) -> Text? {
   }
 }
 
-pub fn beats_problem(dance: Dance, review: Review) -> Text? {
+fn beats_problem(dance: Dance, review: Review) -> Text? {
   left = dance.tune.beats() - review.end.beat
   if left == 0 { return none }
   "{left.abs().with_noun("beat", "beats")} {if left > 0 { "short" } else { "over" }}"
 }
 
-pub fn places_problem(dance: Dance, review: Review) -> Text? {
+fn places_problem(dance: Dance, review: Review) -> Text? {
   goal = dance.formation.goal()
   if review.end.lineup == goal { return none }
   "ends {review.end.lineup.picture()}, but new neighbors need {goal.picture()}"
@@ -34,4 +34,24 @@ pub fn problems(dance: Dance, review: Review) -> List<Text> {
   if beats_problem(dance, review) is some(problem) { found.push(problem) }
   if places_problem(dance, review) is some(problem) { found.push(problem) }
   found
+}
+
+// Sums up the review in a line.
+pub fn verdict(dance: Dance, review: Review) -> Text {
+  if review.passes {
+    return "✓ Passes: it fills the tune, and the couples are ready for new neighbors"
+  }
+
+  var parts = List<Text>()
+  if review.steps.find_where(step => step.is_flagged) is some(first) {
+    more = review.steps.count(step => step.is_flagged) - 1
+    parts.push(
+      if more == 0 { "fix line {first + 1}" } else { "fix line {first + 1} and {more} more" }
+    )
+  }
+
+  parts.push(beats_problem(dance, review) else "fills the tune")
+  is_in_place = review.end.lineup == dance.formation.goal()
+  parts.push(if is_in_place { "ends in place" } else { "ends out of place" })
+  "Doesn't pass yet: {parts.join(" · ")}"
 }

@@ -1,13 +1,55 @@
 // What the screen shows, and what each key does.
 import extra/term_ui as ui
-import ./floor { Formation }
-import ./floor_view { draw_lineup }
+import extra/tui { Style }
+import ./app { App, Reading }
+import ./floor_view { Scene }
+import ./report
+import ./sheet_view
 
-pub fn show(formation: Formation) {
-  ui.panel("At the start", height: :fill, () => {
-    ui.canvas((edit frame) => draw_lineup(edit frame, 1, 0, formation.start()))
+const side_columns = 32
+
+pub fn show(edit state: App) {
+  reading = state.reading()
+  ui.row(height: :fill, () => {
+    ui.panel(copy state.file_name, width: :fill, () => sheet_view.show(edit state, reading))
+    ui.column(width: :fixed(side_columns), () => floor_panel(reading))
   })
 
-  if ui.is_pressed(:char('q'), mods: :ctrl, help: "quit") { ui.quit() }
+  message_line(reading)
+  verdict_line(reading)
   ui.key_help()
+
+  // The keys come last, since `reading` is out of date once one has changed the text.
+  editing_keys(edit state)
+}
+
+fn floor_panel(reading: Reading) {
+  step = reading.caret_step()
+  scene: Scene = match reading.caret_line() {
+    :call(..) if step.is_flagged => :stuck(step.before.lineup)
+    :call(..) => :moving(step.before.lineup, step.after.lineup)
+    :blank | :setting | :note(_) | :mistake(_) => :standing(step.before.lineup)
+  }
+
+  // Below a flagged line, the dancers' places are only a guess.
+  is_sure = not reading.review.steps[..reading.caret_row].any(above => above.is_flagged)
+  title = "Line {reading.caret_row + 1}{if is_sure { "" } else { ", skipping ✗ lines" }}"
+  floor_view.show(title, scene, reading.dance.formation.goal())
+}
+
+fn message_line(reading: Reading) {
+  why = report.flag(reading.caret_line(), reading.caret_step()) else return ui.label("")
+  ui.text("Line {reading.caret_row + 1}: {why}", style: Style { color: :red })
+}
+
+fn verdict_line(reading: Reading) {
+  color: tui.Color = if reading.review.passes { :green } else { :yellow }
+  ui.text(report.verdict(reading.dance, reading.review), style: Style { color, bold: true })
+}
+
+fn editing_keys(edit state: App) {
+  if ui.is_pressed(:char('z'), mods: :ctrl, help: "undo") { state.sheet.undo() }
+  if ui.is_pressed(:char('y'), mods: :ctrl) { state.sheet.redo() }
+  if ui.is_pressed(:char('q'), mods: :ctrl, help: "quit") { ui.quit() }
+  ui.on_event(event => state.sheet.handle(event))
 }

@@ -1,9 +1,70 @@
 // A Session runs the view with no terminal.
+import ./figure_file { standard }
+import ./keys { ctrl, home, page_up, up }
+import ./samples { baby_rose }
 
-test "the floor shows the four dancers below the band" {
-  var session = ui.Session.new((40, 10))
-  frame = session.render((edit provider) => with ui.View = edit provider { show(:improper) })
-  rows = frame.text().lines().map(row => Text(row))
-  expect rows[1].contains("band")
-  expect rows[3].contains(`/R1\    /L1\`) and rows[5].contains(`/L2\    /R2\`)
+type Desk { state: App, session: ui.Session }
+
+fn Desk.new(text: Str, size: (Int, Int) = (80, 24)) -> Desk {
+  var desk = Desk { state: App.new("reel", standard(), text), session: ui.Session.new(size) }
+  _ = desk.frame()
+  desk
+}
+
+fn Desk.frame(edit self) -> tui.Frame {
+  @session.render((edit provider) => with ui.View = edit provider { show(edit @state) })
+}
+
+// Returns the text on the screen after these keys are typed.
+fn Desk.press(edit self, typed: Str) -> Text {
+  @session.send_keys(typed)
+  @frame().text()
+}
+
+fn screen_after(text: Str, typed: Str = "") -> Text {
+  var desk = Desk(text)
+  desk.press(typed)
+}
+
+// Returns the dancers who are drawn on the floor, a row at a time.
+fn floor_of(screen: Str) -> Text {
+  rows = screen.lines().filter(row => row.has('\\'))
+  rows.map(row => row.split('\\').filter_map(part => part.cut_last('/').1).join(" ")).join(" / ")
+}
+
+test "the floor shows the dancers before and after the call at the caret" {
+  var desk = Desk("\n{baby_rose}")
+  expect floor_of(desk.press(page_up)) == "R1 L1 / L2 R2"
+  expect floor_of(desk.press(keys.down)) == "R1 L1 L2 R2 / L2 R2 R1 L1"
+  expect floor_of(desk.press(keys.down)) == "L2 R2 R2 L1 / R1 L1 L2 R1"
+}
+
+test "the verdict follows each edit, and its undoing" {
+  var desk = Desk(baby_rose)
+  expect desk.press("").contains("✓ Passes")
+  expect desk.press(ctrl('k')).contains("Doesn't pass yet: 8 beats short · ends in place")
+  expect desk.press(up + ctrl('k')).contains("16 beats short · ends out of place")
+  expect desk.press(ctrl('z') + ctrl('z')).contains("✓ Passes")
+  expect desk.press(ctrl('y')).contains("8 beats short")
+}
+
+test "a wrong start is flagged at its line, and explained when the caret is there" {
+  var desk = Desk("left hand star\n")
+  screen = desk.press("partners swing")
+  expect screen.lines().filter(row => row.contains("│✗")).map(row => row.contains("partners swing"))
+    == [true]
+  expect screen.contains("Line 2: partners swing needs partners on the same side")
+  expect screen.contains("can't start") and screen.contains("fix line 2 ·")
+  expect desk.press("\r").contains("Line 3, skipping ✗ lines")
+}
+
+test "the sheet scrolls to the caret, down and sideways" {
+  var desk = Desk("# first\n" + "\n".repeat(40) + "# " + "x".repeat(100) + " last")
+  expect desk.press("").contains("x last") and not desk.press("").contains("first")
+  expect desk.press(home).contains("# xxx")
+  expect desk.press(page_up.repeat(5)).contains("# first")
+}
+
+test "a screen of any size can be drawn" (columns: u8, rows: u8) {
+  _ = Desk(baby_rose, (Int(columns), Int(rows)))
 }

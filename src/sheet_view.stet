@@ -1,0 +1,56 @@
+// Draws the dance's text, with a margin that says how each line fares.
+import extra/term_ui as ui
+import extra/tui { Frame, Run, Style }
+import ./app { App, Reading }
+import ./dance { Line }
+import ./sheet
+
+pub fn show(edit state: App, reading: Reading) {
+  ui.with_size((_, rows) => {
+    state.scroll_to_caret(reading, rows)
+    ui.canvas((edit frame) => draw(edit frame, state, reading))
+  })
+}
+
+fn draw(edit frame: Frame, state: App, reading: Reading) {
+  text = state.sheet.text()
+  lines = text.split('\n').list()
+  for row in state.top_row..min(state.top_row + frame.rows, lines.size) {
+    screen_row = row - state.top_row
+    marks = margin(reading, row)
+    indent = tui.row_width(marks)
+
+    // Only the caret's line scrolls sideways. The margin then covers what has gone off its left.
+    var start: Int = indent
+    if row == reading.caret_row {
+      column = state.sheet.caret_column()
+      start = min(indent, frame.columns - 1 - column)
+      frame.cursor = (start + column, screen_row)
+    }
+
+    style = line_style(reading.dance.lines[row], reading.review.steps[row].is_flagged)
+    frame.put(start, screen_row, sheet.drawn(lines[row]), style)
+    frame.put_row(0, screen_row, marks)
+  }
+}
+
+fn line_style(line: Line, is_flagged: Bool) -> Style {
+  if is_flagged { return Style { color: :red } }
+  match line {
+    :setting => Style { bold: true }
+    :note(_) => Style { dim: true }
+    :blank | :call(..) | :mistake(_) => Style {}
+  }
+}
+
+fn margin(reading: Reading, row: Size) -> List<Run> {
+  digits = max("{reading.dance.lines.size}".size, 2)
+  is_flagged = reading.review.steps[row].is_flagged
+  [
+    Run { text: if is_flagged { "✗" } else { " " }, style: Style { color: :red, bold: true } },
+    Run {
+      text: "{row + 1}".pad_start(digits) + " ",
+      style: Style { dim: row != reading.caret_row },
+    },
+  ]
+}
