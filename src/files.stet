@@ -2,6 +2,48 @@
 import io
 
 // Some editors begin a file with a byte-order mark, or end its lines in CR LF.
-pub fn plain_text(contents: Str) -> Text { contents.trim_prefix("\u{feff}").replace("\r\n", "\n") }
+fn plain_text(contents: Str) -> Text { contents.trim_prefix("\u{feff}").replace("\r\n", "\n") }
 
 pub fn read(path: Path) -> Text { plain_text(io.read_text(path)) }
+
+pub type DanceFile {
+  path: Path,
+  // The last part of the path.
+  pub readonly name: Text,
+  // What the file held when it was last read or saved, or none if it didn't exist.
+  seen: Text?,
+}
+
+pub type ChangedElsewhere {}
+
+pub fn DanceFile.open(take path: Path, spelling: Str) -> DanceFile {
+  seen: Text? = io.read_text(path) catch io.Error { reason: :missing, .. } { none }
+  DanceFile { path, name: spelling.cut_last('/').1 else spelling, seen }
+}
+
+pub fn DanceFile.text(self) -> Text? { plain_text(try @seen) }
+
+// Unless it `overwrites`, this fails if the file holds something that it hasn't seen.
+pub fn DanceFile.save(edit self, text: Str, overwrites: Bool) {
+  io.update(@path, held => {
+    is_unseen = held is some(bytes) and bytes.utf8() != (@seen else "") and bytes != text.bytes
+    if is_unseen and not overwrites { fail ChangedElsewhere {} }
+    copy text.bytes
+  })
+
+  @seen = text
+}
+
+// Keeps unsaved text in a new file in the working folder, and returns that file's name.
+pub fn DanceFile.rescue(self, text: Str) -> Text {
+  var number = 1
+  loop {
+    name = "{@name}.unsaved-{number}"
+    io.save_new("./{name}", text) catch io.Error { reason: :exists, .. } {
+      number += 1
+      continue
+    }
+
+    return name
+  }
+}

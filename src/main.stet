@@ -13,7 +13,7 @@ import ./check
 import ./dance
 import ./figure_file
 import ./figures { Book }
-import ./files
+import ./files { DanceFile }
 import ./view
 
 // Edits the barn dance in the file DANCE, and checks it against the music.
@@ -27,8 +27,6 @@ Options is cli.Cli { dance as "DANCE", figures as "--figures FILE" }
 
 // How long the program has to finish after a signal such as SIGTERM.
 const time_to_stop = 5s
-
-const new_dance = "title: A new dance\nformation: improper\ntune: A1 16, A2 16, B1 16, B2 16\n\n"
 
 type Failure { message: LogLine }
 
@@ -53,28 +51,44 @@ fn print_card(file: cli.File, book: Book) -> u8 {
   if check.review(written).passes { 0 } else { 1 }
 }
 
-fn run_editor(file: cli.File, take book: Book) -> u8 {
-  text = files.read(file.path()) catch e {
-    if e.reason is not :missing { fail Failure { message: "can't read the dance: {e}" } }
-    new_dance
+fn run_editor(named: cli.File, take book: Book) -> u8 {
+  file = DanceFile.open(named.path(), named.text()) catch e {
+    fail Failure { message: "can't read the dance: {e}" }
   }
 
-  var state = App.new(file.text(), book, text)
-  options = ui.Options { uses_mouse: false }
-  (ending, received) = terminal.full_screen(time_to_stop, screen => with ScreenIo = screen.io() {
-    ui.run(edit state, options, (edit draft, edit provider) => with ui.View = edit provider {
-      view.show(edit draft)
-    })
-  }) catch e {
+  var state = App.new(file, book)
+  run_on_screen(edit state) catch e {
+    rescue(state)
     fail Failure { message: "can't use the terminal: {e}" }
   }
 
+  if state.mode is :finished { return 0 }
+  rescue(state)
+  130  // as a shell reports Ctrl-C
+}
+
+fn run_on_screen(edit state: App) {
+  options = ui.Options { uses_mouse: false }
+  (_, received) = terminal.full_screen(time_to_stop, screen => with ScreenIo = screen.io() {
+    ui.run(edit state, options, (edit draft, edit provider) => with ui.View = edit provider {
+      view.show(edit draft)
+    })
+  })
+
   // If a signal stopped the program, it exits by that signal once main has returned.
   if received is some(signal) { Signals.exit_with_signal(signal) }
-  match ending {
-    :quit => 0
-    :interrupted => 130  // as a shell reports Ctrl-C
+}
+
+// The editor has ended without asking, as when its window is closed. The dance's own file is left
+// alone, since the user may not have wanted these changes.
+fn rescue(state: App) {
+  if not state.has_unsaved_changes() { return }
+  name = state.file.rescue(state.sheet.text()) catch e {
+    Log.line("barndance: can't keep your unsaved changes, so here they are: {e}")
+    return Console.print(state.sheet.text())
   }
+
+  Log.line("barndance: your unsaved changes are in {name}")
 }
 
 fn run(options: Options) -> u8 {

@@ -1,8 +1,9 @@
 // These tests run the real main on a simulated machine.
 import extra/tui
 import server/scenarios {
-  CommandResult, HostProcess, becomes_true, run_command, start_command, write_file,
+  CommandResult, HostProcess, becomes_true, read_file, run_command, start_command, write_file,
 }
+import ./keys { ctrl, escape }
 import ./samples { baby_rose }
 
 fn screen(app: HostProcess) -> Text {
@@ -62,11 +63,68 @@ test "a file that can't be used is named" with scenarios {
   })
 }
 
-test "Ctrl-Q quits" with scenarios {
+test "a new dance makes no file until it's saved" with scenarios {
   scenarios.run(main, autostart: false, () => {
-    app = open_editor("reel")
-    app.type_text("\x11")
-    expect app.wait_for_exit(1s) == 0
+    looker = open_editor("reel")
+    looker.type_text(ctrl('q'))
+    expect looker.wait_for_exit(1s) == 0 and read_file("reel") is none
+
+    writer = open_editor("reel")
+    press(writer, baby_rose.replace("\n", "\r"), "Passes")
+    press(writer, ctrl('s'), "Saved reel")
+    writer.type_text(ctrl('q'))
+    expect writer.wait_for_exit(1s) == 0 and run_command("reel --print").exit_code == 0
+  })
+}
+
+test "one editor doesn't overwrite another's save without asking" with scenarios {
+  scenarios.run(main, autostart: false, () => {
+    if each(true, false) { write_file("reel", "") }
+    first = open_editor("reel")
+    second = open_editor("reel")
+    press(first, "# first" + ctrl('s'), "Saved reel")
+    press(second, "# second" + ctrl('s'), "has been changed")
+    press(second, escape, "reel (not saved)")
+    expect read_file("reel")?.ends_with("# first") == true
+
+    press(second, ctrl('s') + "y", "Saved reel")
+    expect read_file("reel")?.ends_with("# second") == true
+  })
+}
+
+test "of two editors that save at the same time, one is asked" with scenarios {
+  scenarios.run(main, autostart: false, () => {
+    write_file("reel", "")
+    editors = [open_editor("reel"), open_editor("reel")]
+    for index, editor in editors { editor.type_text("# {index}" + ctrl('s')) }
+    expect becomes_true(
+      1s,
+      () => editors.any(editor => screen(editor).contains("has been changed")),
+    )
+    winner = editors.find_where(editor => screen(editor).contains("Saved reel"))
+    expect winner is some(index) and read_file("reel") == "# {index}"
+  })
+}
+
+test "unsaved changes outlive a signal, each in a file of their own" with scenarios {
+  scenarios.run(main, autostart: false, () => {
+    write_file("dances/reel", "# saved")
+    for number in 1..=2 {
+      editor = open_editor("dances/reel")
+      press(editor, " {number}", "(not saved)")
+      editor.signal(if number == 1 { :term } else { :hup })
+      _ = editor.wait_for_exit(10s)
+    }
+
+    expect read_file("dances/reel") == "# saved"
+    expect read_file("reel.unsaved-1") == "# saved 1" and read_file("reel.unsaved-2") == "# saved 2"
+  })
+}
+
+test "a file that isn't text isn't opened" with scenarios {
+  scenarios.run(main, autostart: false, () => {
+    write_file("photo", [0xff, 0xd8])
+    expect start_command("photo", has_terminal: true).wait_for_exit(1s) == 2
   })
 }
 

@@ -2,6 +2,7 @@
 import extra/term_ui as ui
 import extra/tui { Style }
 import ./app { App, Reading }
+import ./dialogs
 import ./floor_view { Scene }
 import ./report
 import ./sheet_view
@@ -9,18 +10,31 @@ import ./sheet_view
 const side_columns = 32
 
 pub fn show(edit state: App) {
+  ui.intercept_keys(_ => {
+    state.notice = none
+    false
+  })
+
   reading = state.reading()
+  title = state.file.name + if state.has_unsaved_changes() { " (not saved)" } else { "" }
   ui.row(height: :fill, () => {
-    ui.panel(copy state.file_name, width: :fill, () => sheet_view.show(edit state, reading))
+    ui.panel(title, width: :fill, () => sheet_view.show(edit state, reading))
     ui.column(width: :fixed(side_columns), () => floor_panel(reading))
   })
 
-  message_line(reading)
+  message_line(state, reading)
   verdict_line(reading)
   ui.key_help()
 
   // The keys come last, since `reading` is out of date once one has changed the text.
-  editing_keys(edit state)
+  match state.mode {
+    :writing => editing_keys(edit state)
+    :confirming_quit => dialogs.confirm_quit(edit state)
+    :confirming_overwrite(then_quits) => dialogs.confirm_overwrite(edit state, then_quits)
+    :finished => {}
+  }
+
+  if state.mode is :finished { ui.quit() }
 }
 
 fn floor_panel(reading: Reading) {
@@ -37,7 +51,11 @@ fn floor_panel(reading: Reading) {
   floor_view.show(title, scene, reading.dance.formation.goal())
 }
 
-fn message_line(reading: Reading) {
+fn message_line(state: App, reading: Reading) {
+  if state.notice is some(notice) {
+    return ui.text(notice.text, style: Style { color: if notice.is_error { :red } else { :usual } })
+  }
+
   why = report.flag(reading.caret_line(), reading.caret_step()) else return ui.label("")
   ui.text("Line {reading.caret_row + 1}: {why}", style: Style { color: :red })
 }
@@ -48,8 +66,10 @@ fn verdict_line(reading: Reading) {
 }
 
 fn editing_keys(edit state: App) {
+  if ui.is_pressed(:char('s'), mods: :ctrl, help: "save") { state.save() }
   if ui.is_pressed(:char('z'), mods: :ctrl, help: "undo") { state.sheet.undo() }
   if ui.is_pressed(:char('y'), mods: :ctrl) { state.sheet.redo() }
-  if ui.is_pressed(:char('q'), mods: :ctrl, help: "quit") { ui.quit() }
+  if ui.is_pressed(:char('q'), mods: :ctrl, help: "quit") { state.ask_to_quit() }
+  if ui.is_pressed(:char('c'), mods: :ctrl) { state.ask_to_quit() }
   ui.on_event(event => state.sheet.handle(event))
 }

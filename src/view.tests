@@ -1,12 +1,18 @@
 // A Session runs the view with no terminal.
+import system { FakeDisk }
 import ./figure_file { standard }
+import ./files { DanceFile }
 import ./keys { ctrl, home, page_up, up }
 import ./samples { baby_rose }
+
+with Fs, Disk, FileInfo, FileControl = FakeDisk.new()
 
 type Desk { state: App, session: ui.Session }
 
 fn Desk.new(text: Str, size: (Int, Int) = (80, 24)) -> Desk {
-  var desk = Desk { state: App.new("reel", standard(), text), session: ui.Session.new(size) }
+  Fs.files["reel"] = copy text.bytes
+  file = DanceFile.open("reel", "reel")
+  var desk = Desk { state: App.new(file, standard()), session: ui.Session.new(size) }
   _ = desk.frame()
   desk
 }
@@ -19,11 +25,6 @@ fn Desk.frame(edit self) -> tui.Frame {
 fn Desk.press(edit self, typed: Str) -> Text {
   @session.send_keys(typed)
   @frame().text()
-}
-
-fn screen_after(text: Str, typed: Str = "") -> Text {
-  var desk = Desk(text)
-  desk.press(typed)
 }
 
 // Returns the dancers who are drawn on the floor, a row at a time.
@@ -67,4 +68,33 @@ test "the sheet scrolls to the caret, down and sideways" {
 
 test "a screen of any size can be drawn" (columns: u8, rows: u8) {
   _ = Desk(baby_rose, (Int(columns), Int(rows)))
+}
+
+test "quitting asks about unsaved changes, and Esc goes back to them" {
+  var desk = Desk("")
+  expect desk.press("x" + ctrl(each('q', 'c'))).contains("Save your changes?")
+  expect desk.press(keys.escape).contains("reel (not saved)") and not desk.session.has_quit()
+  _ = desk.press(ctrl('q') + "n")
+  expect desk.session.has_quit() and Fs.files["reel"] == ""
+}
+
+test "a save that fails says so, and doesn't quit" {
+  var desk = Desk("old")
+  Fs.free_bytes = 0
+  screen = desk.press("er" + ctrl('q') + "y")
+  expect screen.contains("Not saved: ") and screen.contains("older")
+  expect not desk.session.has_quit() and Fs.files["reel"] == "old"
+
+  Fs.free_bytes = 1 << 20
+  expect not desk.press(keys.left).contains("Not saved: ")
+  _ = desk.press(ctrl('q') + "y")
+  expect desk.session.has_quit() and Fs.files["reel"] == "older"
+}
+
+test "a power cut during a save leaves the old dance or the new one" {
+  var desk = Desk("old")
+  Disk.power_loss_after = each(0..10)
+  is_saved = desk.press("er" + ctrl('s')).contains("Saved reel")
+  Disk.restart(each(0..4))
+  expect Fs.files["reel"] == "older" or (Fs.files["reel"] == "old" and not is_saved)
 }
