@@ -53,8 +53,7 @@ fn heading_rows(dance: Dance) -> List<Row> {
 }
 
 fn call_rows(dance: Dance, review: Review) -> List<Row> {
-  label_columns = dance.tune.phrases.map(phrase => tui.display_width(phrase.name)).max()
-    else panic("a tune has a phrase")
+  label_columns = dance.tune.label_columns()
   var found = List<Row>(), last_phrase: Size? = none
   for index, line in dance.lines {
     :call(call, note) = line else continue

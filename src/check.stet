@@ -8,6 +8,8 @@ pub data Position { lineup: Lineup, beat: Int }
 // What one line does. A flagged line moves nobody, so that the lines below can still be checked.
 pub data Step { before: Position, after: Position, is_flagged: Bool }
 
+pub fn Step.is_call(self) -> Bool { @after.beat > @before.beat }
+
 pub data Review { steps: List<Step>, end: Position, passes: Bool }
 
 spec fn total_beats(lines: [Line]) -> Int {

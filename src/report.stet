@@ -1,6 +1,7 @@
 // Puts a review into words.
 import ./check { Review, Step }
 import ./dance { Dance, Line }
+import ./tune { Tune }
 
 // Returns why a line is flagged, or none if it isn't.
 pub fn flag(line: Line, step: Step) -> Text? {
@@ -10,6 +11,16 @@ pub fn flag(line: Line, step: Step) -> Text? {
     :call(call, _) => "{call.figure.name} needs {call.figure.needs}"
     :blank | :setting | :note(_) => panic("only a call or a mistake is flagged")
   }
+}
+
+// Says so if a call goes on past the end of its phrase, or of the tune.
+pub fn overrun(tune: Tune, step: Step) -> Text? {
+  if not step.is_call() { return none }
+  if step.after.beat > tune.beats() { return "the tune ends before this call does" }
+  span = try tune.span_at(step.before.beat)
+  if step.after.beat <= span.end { return none }
+  over = (step.after.beat - span.end).with_noun("beat", "beats")
+  "this runs {over} past the end of {tune.phrases[span.index].name}"
 }
 
 fn beats_problem(dance: Dance, review: Review) -> Text? {

@@ -4,6 +4,7 @@ import extra/tui { Frame, Run, Style }
 import ./app { App, Reading }
 import ./dance { Line }
 import ./sheet
+import ./tune_view
 
 pub fn show(edit state: App, reading: Reading) {
   ui.with_size((_, rows) => {
@@ -52,5 +53,5 @@ fn margin(reading: Reading, row: Size) -> List<Run> {
       text: "{row + 1}".pad_start(digits) + " ",
       style: Style { dim: row != reading.caret_row },
     },
-  ]
+  ] + tune_view.marks(reading, row)
 }

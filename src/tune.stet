@@ -1,4 +1,5 @@
 // A tune is a row of named phrases. Beats are counted from 0 here, and from 1 on the screen.
+import extra/tui
 import ./figures { Beats, parse_beats }
 
 const usual_phrase_beats = 16
@@ -32,6 +33,11 @@ pub fn parse(text: Str) -> Tune? {
 }
 
 pub fn Tune.beats(self) -> Int { @phrases.sum(phrase => phrase.beats) }
+
+// Returns the width of the widest phrase name.
+pub fn Tune.label_columns(self) -> Size {
+  @phrases.map(phrase => tui.display_width(phrase.name)).max() else panic("a tune has a phrase")
+}
 
 // Returns none for a beat after the tune has ended.
 pub fn Tune.span_at(self, beat: Int) -> Span? {

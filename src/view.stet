@@ -6,6 +6,7 @@ import ./dialogs
 import ./floor_view { Scene }
 import ./report
 import ./sheet_view
+import ./tune_view
 
 const side_columns = 32
 
@@ -17,6 +18,7 @@ pub fn show(edit state: App) {
 
   reading = state.reading()
   title = state.file.name + if state.has_unsaved_changes() { " (not saved)" } else { "" }
+  tune_view.bar(reading)
   ui.row(height: :fill, () => {
     ui.panel(title, width: :fill, () => sheet_view.show(edit state, reading))
     ui.column(width: :fixed(side_columns), () => floor_panel(reading))
@@ -56,8 +58,15 @@ fn message_line(state: App, reading: Reading) {
     return ui.text(notice.text, style: Style { color: if notice.is_error { :red } else { :usual } })
   }
 
-  why = report.flag(reading.caret_line(), reading.caret_step()) else return ui.label("")
-  ui.text("Line {reading.caret_row + 1}: {why}", style: Style { color: :red })
+  step = reading.caret_step()
+  heading = "Line {reading.caret_row + 1}:"
+  if report.flag(reading.caret_line(), step) is some(why) {
+    ui.text("{heading} {why}", style: Style { color: :red })
+  } else if report.overrun(reading.dance.tune, step) is some(why) {
+    ui.text("{heading} {why}", style: Style { color: :yellow })
+  } else {
+    ui.label("")
+  }
 }
 
 fn verdict_line(reading: Reading) {

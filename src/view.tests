@@ -1,5 +1,6 @@
 // A Session runs the view with no terminal.
 import system { FakeDisk }
+import unicode
 import ./figure_file { standard }
 import ./files { DanceFile }
 import ./keys { ctrl, home, page_up, up }
@@ -97,4 +98,43 @@ test "a power cut during a save leaves the old dance or the new one" {
   is_saved = desk.press("er" + ctrl('s')).contains("Saved reel")
   Disk.restart(each(0..4))
   expect Fs.files["reel"] == "older" or (Fs.files["reel"] == "old" and not is_saved)
+}
+
+// Returns the first rows of the sheet, without its border.
+fn sheet_of(screen: Str, rows: Size) -> List<Text> {
+  screen.lines()[2..2 + rows]
+    .map(row => Text(unicode.first_graphemes(row, 47).trim_prefix("│").trim_end()))
+}
+
+test "the margin brackets each phrase, and counts its beats" {
+  var desk = Desk(baby_rose.replace("places\n", "places\n# smile\n") + "\nbalance the ring")
+  screen = desk.press("")
+  expect sheet_of(screen, 8) == [
+    "  1 A1[ 1-16 neighbors balance and swing",
+    "  2 A2┌17-24 circle left 3 places",
+    "  3   │      # smile",
+    "  4   └25-32 partners do-si-do",
+    "  5 B1[33-48 partners balance and swing",
+    "  6 B2┌49-56 robins chain",
+    "  7   └57-64 left hand star",
+    "  8    65-68 balance the ring",
+  ]
+  expect screen.contains("Line 8: the tune ends before this call does")
+}
+
+test "a call that runs over its phrase is marked, and the dance can still pass" {
+  var desk = Desk("tune: A, B\nleft hand star\nneighbors swing (16)\nleft hand star")
+  screen = desk.press(up)
+  expect sheet_of(screen, 4)[1..] == [
+    "  2 A┌ 1-8  left hand star",
+    "  3  ~ 9-24 neighbors swing (16)",
+    "  4 B└25-32 left hand star",
+  ]
+  expect screen.contains("Line 3: this runs 8 beats past the end of A")
+    and screen.contains("Passes")
+}
+
+test "the bar shows how much of the tune is filled, and the caret's call" {
+  var desk = Desk("tune: A 8, B 8\nbalance the ring\nleft hand star")
+  expect desk.press("").lines()[0].trim() == "A ▄▄▄▄████ B ████····"
 }
