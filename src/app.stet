@@ -1,14 +1,20 @@
 // The state of the editor, and what the user can do to it.
 import io
 import ./check { Review }
+import ./completion
 import ./dance { Dance }
-import ./figures { Book }
+import ./figures { Book, Call }
 import ./files { ChangedElsewhere, DanceFile }
 import ./sheet { Sheet }
 
 const new_dance = "title: A new dance\nformation: improper\ntune: A1 16, A2 16, B1 16, B2 16\n\n"
 
-pub type Mode = writing | confirming_quit | confirming_overwrite(then_quits: Bool) | finished
+pub type Mode =
+  | writing
+  | choosing_move(selected: Size)
+  | confirming_quit
+  | confirming_overwrite(then_quits: Bool)
+  | finished
 
 // A message that stays until the next key.
 pub data Notice { text: Text, is_error: Bool = false }
@@ -60,6 +66,42 @@ pub fn App.reading(self) -> Reading {
 pub fn Reading.caret_line(self) -> read dance.Line { @dance.lines[@caret_row] }
 
 pub fn Reading.caret_step(self) -> check.Step { @review.steps[@caret_row] }
+
+// The moves that can begin at the caret's line. If none match what's typed there, it has them all.
+pub data Moves { calls: List<Call>, are_matches: Bool }
+
+pub fn App.moves(self, reading: Reading) -> Moves {
+  calls = @book.calls()
+  from = reading.caret_step().before
+  matches = completion.complete(calls, reading.dance.tune, from, @typed_call() else "")
+  if not matches.is_empty() { return Moves { calls: matches, are_matches: true } }
+  Moves { calls: completion.complete(calls, reading.dance.tune, from, ""), are_matches: false }
+}
+
+// Returns the caret's line without its note, or none if the line isn't one for a call.
+fn App.typed_call(self) -> Text? {
+  line = @sheet.caret_line()
+  (words, note) = line.cut('#')
+  if dance.is_setting(line) or (words.is_blank() and note is not none) { return none }
+  words.trim_end()
+}
+
+// Uses the only move that matches, or else starts choosing among them.
+pub fn App.complete(edit self, moves: Moves) {
+  if @typed_call() is none {
+    @notice = Notice { text: "A move goes on a line of its own." }
+  } else if moves.are_matches and moves.calls[..] is [only] {
+    @use_move(only)
+  } else if not moves.calls.is_empty() {
+    @mode = :choosing_move(0)
+  }
+}
+
+pub fn App.use_move(edit self, call: Call) {
+  typed = @typed_call() else panic("moves are only chosen on a line for a call")
+  @sheet.replace_line_start(typed.size, call.line())
+  @mode = :writing
+}
 
 // Scrolls as little as it can to show the caret in this many rows, with no spare rows at the end.
 pub fn App.scroll_to_caret(edit self, reading: Reading, rows: Size) {

@@ -20,6 +20,8 @@ pub fn Sheet.caret_row(self) -> Size { @editor.before_cursor.count("\n") }
 
 pub fn Sheet.caret_column(self) -> Size { width(@editor.before_cursor[@line_start()..]) }
 
+pub fn Sheet.caret_line(self) -> Text { @text()[@line_start()..@line_end()] }
+
 // Returns a line as it's drawn. A tab takes one column, wherever the line has been scrolled to.
 pub fn drawn(line: Str) -> Text { line.replace("\t", " ") }
 
@@ -74,6 +76,11 @@ pub fn Sheet.undo(edit self) {
 pub fn Sheet.redo(edit self) {
   _ = @editor.redo()
   @wanted_column = none
+}
+
+// Replaces the first `size` bytes of the caret's line, and leaves the caret after the new ones.
+pub fn Sheet.replace_line_start(edit self, size: Size, replacement: Str) {
+  @replace(@line_start(), @line_start() + size, replacement)
 }
 
 // Makes a change that's undone by itself.

@@ -1,9 +1,12 @@
 // What the screen shows, and what each key does.
 import extra/term_ui as ui
 import extra/tui { Style }
-import ./app { App, Reading }
+import ./app { App, Moves, Reading }
 import ./dialogs
+import ./figures { Call }
+import ./floor { Lineup }
 import ./floor_view { Scene }
+import ./moves_view
 import ./report
 import ./sheet_view
 import ./tune_view
@@ -17,11 +20,15 @@ pub fn show(edit state: App) {
   })
 
   reading = state.reading()
+  moves = state.moves(reading)
   title = state.file.name + if state.has_unsaved_changes() { " (not saved)" } else { "" }
   tune_view.bar(reading)
   ui.row(height: :fill, () => {
     ui.panel(title, width: :fill, () => sheet_view.show(edit state, reading))
-    ui.column(width: :fixed(side_columns), () => floor_panel(reading))
+    ui.column(width: :fixed(side_columns), () => {
+      floor_panel(state, reading, moves)
+      moves_view.show(edit state, reading, moves)
+    })
   })
 
   message_line(state, reading)
@@ -30,7 +37,8 @@ pub fn show(edit state: App) {
 
   // The keys come last, since `reading` is out of date once one has changed the text.
   match state.mode {
-    :writing => editing_keys(edit state)
+    :writing => editing_keys(edit state, moves)
+    :choosing_move(selected) => moves_view.choosing_keys(edit state, moves, selected)
     :confirming_quit => dialogs.confirm_quit(edit state)
     :confirming_overwrite(then_quits) => dialogs.confirm_overwrite(edit state, then_quits)
     :finished => {}
@@ -39,18 +47,25 @@ pub fn show(edit state: App) {
   if state.mode is :finished { ui.quit() }
 }
 
-fn floor_panel(reading: Reading) {
-  step = reading.caret_step()
-  scene: Scene = match reading.caret_line() {
-    :call(..) if step.is_flagged => :stuck(step.before.lineup)
-    :call(..) => :moving(step.before.lineup, step.after.lineup)
-    :blank | :setting | :note(_) | :mistake(_) => :standing(step.before.lineup)
+// The floor tries out the move that's being chosen, and otherwise shows the caret's line.
+fn floor_panel(state: App, reading: Reading, moves: Moves) {
+  before = reading.caret_step().before.lineup
+  scene: Scene = if state.mode is :choosing_move(selected) {
+    scene_of(moves.calls[selected], before)
+  } else if reading.caret_line() is :call(call, _) {
+    scene_of(call, before)
+  } else {
+    :standing(before)
   }
 
   // Below a flagged line, the dancers' places are only a guess.
   is_sure = not reading.review.steps[..reading.caret_row].any(above => above.is_flagged)
   title = "Line {reading.caret_row + 1}{if is_sure { "" } else { ", skipping ✗ lines" }}"
   floor_view.show(title, scene, reading.dance.formation.goal())
+}
+
+fn scene_of(call: Call, before: Lineup) -> Scene {
+  if call.after(before) is some(after) { :moving(before, after) } else { :stuck(before) }
 }
 
 fn message_line(state: App, reading: Reading) {
@@ -74,7 +89,8 @@ fn verdict_line(reading: Reading) {
   ui.text(report.verdict(reading.dance, reading.review), style: Style { color, bold: true })
 }
 
-fn editing_keys(edit state: App) {
+fn editing_keys(edit state: App, moves: Moves) {
+  if ui.is_pressed(:tab, help: "complete") { state.complete(moves) }
   if ui.is_pressed(:char('s'), mods: :ctrl, help: "save") { state.save() }
   if ui.is_pressed(:char('z'), mods: :ctrl, help: "undo") { state.sheet.undo() }
   if ui.is_pressed(:char('y'), mods: :ctrl) { state.sheet.redo() }

@@ -138,3 +138,39 @@ test "the bar shows how much of the tune is filled, and the caret's call" {
   var desk = Desk("tune: A 8, B 8\nbalance the ring\nleft hand star")
   expect desk.press("").lines()[0].trim() == "A ▄▄▄▄████ B ████····"
 }
+
+test "Tab completes the only move that matches, and keeps the line's note" {
+  var desk = Desk("neighbors swing\nchai # by the right")
+  _ = desk.press("\t")
+  expect desk.state.sheet.text() == "neighbors swing\nrobins chain # by the right"
+  _ = desk.press(ctrl('z'))
+  expect desk.state.sheet.text() == "neighbors swing\nchai # by the right"
+}
+
+test "among several moves, the floor tries each before Enter takes one" {
+  var desk = Desk("")
+  expect floor_of(desk.press("circle\t")) == "R1 L1 L1 R2 / L2 R2 R1 L2"
+  expect floor_of(desk.press(keys.down + keys.down)) == "R1 L1 L2 R1 / L2 R2 R2 L1"
+  _ = desk.press("\t\r")
+  expect desk.state.sheet.text() == "circle right 3 places (6)"
+}
+
+test "typing while choosing narrows the list" {
+  var desk = Desk("")
+  _ = desk.press("circle\t once\t")
+  expect desk.state.sheet.text() == "circle left once around"
+}
+
+test "a move that can't start isn't completed, and the list shows what can" {
+  var desk = Desk("chai")
+  screen = desk.press("\t")
+  expect screen.contains("No match") and not screen.contains("robins chain")
+  _ = desk.press(keys.escape)
+  expect desk.state.sheet.text() == "chai" and desk.state.mode is :writing
+}
+
+test "Tab leaves a setting or a note alone" {
+  text = each("title: swing", "# swing")
+  var desk = Desk(text)
+  expect desk.press("\t").contains("a line of its own") and desk.state.sheet.text() == text
+}

@@ -1,0 +1,46 @@
+// Lists the moves that can begin at the caret's line, and lets the user choose one.
+import extra/term_ui as ui
+import extra/tui { Style }
+import ./app { App, Moves, Reading }
+import ./completion
+import ./figures { Call }
+
+pub fn show(edit state: App, reading: Reading, moves: Moves) {
+  title = if moves.are_matches { "Can start here" } else { "No match. These can start" }
+  ui.panel(title, height: :fill, () => {
+    if moves.calls.is_empty() { return ui.text("No figure starts from these places.") }
+    if state.mode is :choosing_move(selected) {
+      chosen = ui.list("moves", moves.calls.size, selected, takes_focus: false, index => {
+        move_row(moves.calls[index], reading)
+      })
+
+      state.mode = :choosing_move(chosen)
+    } else {
+      ui.with_size((_, rows) => {
+        for call in moves.calls.first_items(rows) { move_row(call, reading) }
+      })
+    }
+  })
+}
+
+fn move_row(call: Call, reading: Reading) {
+  style = Style { dim: not completion.fits(call, reading.dance.tune, reading.caret_step().before) }
+  ui.label("{"{call.beats}".pad_start(2)} {call.figure.name}", style: style)
+}
+
+pub fn choosing_keys(edit state: App, moves: Moves, selected: Size) {
+  if ui.is_pressed(:enter, help: "use this move") { state.use_move(moves.calls[selected]) }
+  if ui.is_pressed(:tab, help: "next") {
+    state.mode = :choosing_move((selected + 1) % moves.calls.size)
+  }
+
+  if ui.is_pressed(:escape, help: "go back") { state.mode = :writing }
+  if ui.is_pressed(:char('c'), mods: :ctrl) { state.mode = :writing }
+
+  // Typing carries on with the line.
+  ui.on_event(event => {
+    is_edit = state.sheet.handle(event)
+    if is_edit { state.mode = :writing }
+    is_edit
+  })
+}
