@@ -1,0 +1,190 @@
+// Suggests calls that would finish a dance. It first works back from the end of the tune, to chart
+// the places from which the dancers can still finish. Then it walks forward through those places.
+import ./check
+import ./dance { Dance }
+import ./figures { Call }
+import ./floor { Lineup }
+import ./tune { Tune }
+
+const max_suggestions = 8
+
+// These costs only rank the endings. The best suit the phrases, and have a few varied calls.
+const call_cost = 10
+const unusual_timing_cost = 12
+const staying_put_cost = 5
+const repeated_word_cost = 8
+const overrun_cost = 1000
+
+pub data Ending { calls: List<Call>, cost: Int }
+
+// Where the calls leave the dancers, or none if one of them can't start.
+spec fn danced(start: Lineup, calls: [Call]) -> Lineup? {
+  last = calls.last() else return start
+  from = danced(start, calls[..calls.size - 1]) else return none
+  last.figure.results.get(from)
+}
+
+spec fn finishes(calls: [Call], start: Lineup, beats: Int, goal: Lineup) -> Bool {
+  calls.sum(call => call.beats) == beats and danced(start, calls) == goal
+}
+
+// Returns the best endings first. There are none only if no calls can finish the dance.
+pub fn suggest(dance: Dance, calls: [Call]) -> List<Ending> {
+  spec end = check.review(dance).end
+  spec beats_left = dance.tune.phrases.sum(phrase => phrase.beats) - end.beat
+  claim every ending in result {
+    finishes(ending.calls, end.lineup, beats_left, dance.formation.goal())
+  }
+
+  from = check.review(dance).end
+  left = dance.tune.beats() - from.beat
+  if left <= 0 { return [] }
+
+  chart = Chart.new(calls, dance.tune, left, dance.formation.goal())
+  repeats = Repeats.of(dance)
+  var endings = List<Ending>()
+  for first in calls {
+    if chart.cost_through(first, from.lineup, left) is not none {
+      endings.push(chart.walk(calls, first, from.lineup, left, repeats))
+    }
+  }
+
+  best_of(endings)
+}
+
+// Counts the words in the names of the figures so far. That makes a second swing or circle a
+// repeat, even if it's a different figure.
+type Repeats { counts: Map<Text, Int> = Map() }
+
+fn Repeats.of(dance: Dance) -> Repeats {
+  var repeats = Repeats {}
+  for line in dance.lines {
+    if line is :call(call, _) { repeats.add(call) }
+  }
+
+  repeats
+}
+
+fn Repeats.add(edit self, call: Call) {
+  for word in call.figure.name.words() { @counts.increment(word) }
+}
+
+fn Repeats.cost_of(self, call: Call) -> Int {
+  repeated_word_cost * call.figure.name.words().list().sum(word => @counts.get(word) else 0)
+}
+
+// Leaves out an ending that only reorders a better one.
+fn best_of(endings: [Ending]) -> List<Ending> {
+  claim every ending in result {
+    any given in endings { identical(given, ending) }
+  }
+
+  var best = List<Ending>(), seen = Set<List<Text>>()
+  for ending in endings.sorted_by(ending => ending.cost) {
+    lines = ending.calls.map(call => call.line()).sorted()
+    if best.size < max_suggestions and not seen.has(lines) {
+      seen.add(lines)
+      best.push(ending)
+    }
+  }
+
+  best
+}
+
+// What's known about a moment, some number of beats before the tune ends.
+type Stage {
+  // The beats until the phrase ends.
+  room: Int,
+  // Each lineup that can still finish, and the least that it costs to.
+  costs: Map<Lineup, Int>,
+}
+
+fn Stage.cost_of(self, call: Call, from: Lineup) -> Int {
+  timing = if call.is_usual() { 0 } else { unusual_timing_cost }
+  staying = if call.after(from) == from { staying_put_cost } else { 0 }
+  overrun = if call.beats > @room { overrun_cost } else { 0 }
+  call_cost + timing + staying + overrun
+}
+
+// `stages` is indexed by the number of beats that are left.
+type Chart { goal: Lineup, stages: List<Stage> }
+  // When the music stops, only the goal will do.
+  claim @stages.size > 0
+  claim every lineup, _ in @stages[0].costs { lineup == @goal }
+
+fn Chart.new(calls: [Call], tune: Tune, beats: Size, goal: Lineup) -> Chart {
+  claim result.goal == goal
+
+  var chart = Chart { goal, stages: [Stage { room: 0, costs: Map.of_pairs([(goal, 0)]) }] }
+  total = tune.beats()
+  for left in 1..=beats {
+    span = tune.span_at(total - left) else panic("some of the tune is left")
+    chart.stages.push(Stage { room: span.end - (total - left), costs: Map() })
+    var costs = Map<Lineup, Int>()
+    for lineup in floor.lineups {
+      cheapest = calls.filter_map(call => chart.cost_through(call, lineup, left)).min()
+      if cheapest is some(cost) { costs[lineup] = cost }
+    }
+
+    chart.stages[left].costs = costs
+  }
+
+  chart
+}
+
+spec fn Chart.leads_on(self, call: Call, from: Lineup, left: Int) -> Bool {
+  0 <= left - call.beats < @stages.size
+    and call.figure.results.get(from) is some(next)
+    and @stages[left - call.beats].costs.has(next)
+}
+
+// Returns the least cost of finishing by this call, or none if that can't be done.
+fn Chart.cost_through(self, call: Call, from: Lineup, left: Size) -> Int? {
+  claim (result is not none) == @leads_on(call, from, left)
+
+  if call.beats > left { return none }
+  rest = try @stages[left - call.beats].costs.get(try call.after(from))
+  @stages[left].cost_of(call, from) + rest
+}
+
+// Finishes the dance from `first` on, taking the best call at each step.
+fn Chart.walk(
+  self,
+  calls: [Call],
+  first: Call,
+  start: Lineup,
+  beats: Size,
+  earlier: Repeats,
+) -> Ending {
+  proved require @leads_on(first, start, beats)
+  claim finishes(result.calls, start, beats, @goal)
+
+  var ending = Ending { calls: [], cost: 0 }, repeats = copy earlier
+  var call = first, lineup = start, left = beats
+  loop {
+    invariant @leads_on(call, lineup, left)
+    invariant finishes(ending.calls, start, beats - left, lineup)
+
+    ending.cost += @stages[left].cost_of(call, lineup) + repeats.cost_of(call)
+    ending.calls.push(call)
+    repeats.add(call)
+    lineup = call.after(lineup) else panic("the chart only has calls that can start")
+    left -= call.beats
+    if left == 0 { return ending }
+    call = @best_call(calls, lineup, left, repeats)
+  }
+}
+
+fn Chart.best_call(self, calls: [Call], from: Lineup, left: Size, repeats: Repeats) -> Call {
+  claim @leads_on(result, from, left)
+
+  var best: (Call, Int)? = none
+  for call in calls {
+    invariant if best is some((chosen, _)) { @leads_on(chosen, from, left) }
+
+    cost = (@cost_through(call, from, left) else continue) + repeats.cost_of(call)
+    if not (best is some((_, least)) and least <= cost) { best = (call, cost) }
+  }
+
+  (best else panic("a lineup is only charted if some call leads on from it")).0
+}

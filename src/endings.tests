@@ -1,0 +1,80 @@
+import ./figure_file { standard }
+import ./figures { Figure }
+import ./floor { Formation }
+import ./report
+import ./samples { baby_rose }
+
+fn endings_of(text: Str) -> List<Text> {
+  book = standard()
+  endings = suggest(dance.read(text, book), book.calls())
+  endings.map(ending => ending.calls.map(call => call.line()).join("\n"))
+}
+
+test "every ending, written out, makes the dance pass without running over a phrase" {
+  begun = baby_rose.lines()[..each(0..6)].join("\n")
+  endings = endings_of(begun)
+  expect endings.size == max_suggestions
+  for ending in endings {
+    finished = dance.read("{begun}\n{ending}", standard())
+    review = check.review(finished)
+    expect review.passes and review.steps.all(step => report.overrun(finished.tune, step) is none)
+  }
+}
+
+test "a proper dance is brought to its own goal" {
+  begun = "formation: proper\nones half figure eight"
+  endings = endings_of(begun)
+  expect endings.size > 0
+  expect endings.all(ending => check.review(dance.read("{begun}\n{ending}", standard())).passes)
+}
+
+test "an ending runs over a phrase if nothing else will do" {
+  expect endings_of("tune: A 1, B 1") == ["pass through along"]
+}
+
+test "there's no ending if the beats or the places can't be met" {
+  expect endings_of("tune: A 63") == []
+  expect endings_of("tune: A 4\npass through along") == []
+  expect endings_of(baby_rose) == [] and endings_of("{baby_rose}\nrobins chain") == []
+}
+
+// With so few places and beats, random figures often join up, and often don't.
+type FewPlaces = Int where 0 <= it < 4
+type FewBeats = Int where 1 <= it <= 5
+type ShortPhrase = Int where 1 <= it <= 6
+type Sketch { beats: FewBeats, moves: [(FewPlaces, FewPlaces); 3] }
+
+fn place(index: FewPlaces) -> Lineup {
+  [
+    Formation.improper.start(),
+    Formation.improper.goal(),
+    Formation.proper.start(),
+    Formation.proper.goal(),
+  ][index]
+}
+
+// Tries every sequence of the sketches. Where a sketch has two moves from a place, the last counts.
+fn can_finish(sketches: [Sketch], at: FewPlaces, beats: Int) -> Bool {
+  if beats <= 0 { return beats == 0 and at == 1 }
+  sketches.any(sketch => {
+    sketch.moves.last_where(((from, _)) => from == at) is some((_, to))
+      and can_finish(sketches, to, beats - sketch.beats)
+  })
+}
+
+test "an ending is found whenever there is one" (
+  sketches: [Sketch; 3],
+  a: ShortPhrase,
+  b: ShortPhrase,
+) {
+  var calls = List<Call>()
+  for index, sketch in sketches {
+    var results = Map<Lineup, Lineup>()
+    for (from, to) in sketch.moves { results[place(from)] = place(to) }
+    figure = Figure { name: "figure {index}", timings: [sketch.beats], results, needs: "" }
+    calls.push(Call { figure: Frozen.of(figure), beats: sketch.beats })
+  }
+
+  unwritten = dance.read("tune: A {a}, B {b}", figures.Book.new())
+  expect (suggest(unwritten, calls).size > 0) == can_finish(sketches, 0, a + b)
+}
