@@ -3,6 +3,7 @@ import io
 import ./check { Review }
 import ./completion
 import ./dance { Dance }
+import ./endings { Ending }
 import ./figures { Book, Call }
 import ./files { ChangedElsewhere, DanceFile }
 import ./sheet { Sheet }
@@ -12,6 +13,7 @@ const new_dance = "title: A new dance\nformation: improper\ntune: A1 16, A2 16, 
 pub type Mode =
   | writing
   | choosing_move(selected: Size)
+  | choosing_ending(List<Ending>, selected: Size)
   | confirming_quit
   | confirming_overwrite(then_quits: Bool)
   | finished
@@ -34,6 +36,8 @@ pub fn App.new(take file: DanceFile, take book: Book) -> App {
   App { file, book: Frozen.of(book), sheet }
 }
 
+fn App.tell(edit self, take text: Text) { @notice = Notice { text } }
+
 pub fn App.has_unsaved_changes(self) -> Bool { @sheet.text() != (@file.text() else new_dance) }
 
 pub fn App.save(edit self, then_quits: Bool = false, overwrites: Bool = false) {
@@ -47,7 +51,7 @@ pub fn App.save(edit self, then_quits: Bool = false, overwrites: Bool = false) {
     return
   }
 
-  @notice = Notice { text: "Saved {@file.name}" }
+  @tell("Saved {@file.name}")
   if then_quits { @mode = :finished }
 }
 
@@ -64,6 +68,8 @@ pub fn App.reading(self) -> Reading {
 }
 
 pub fn Reading.caret_line(self) -> read dance.Line { @dance.lines[@caret_row] }
+
+pub fn Reading.beats_left(self) -> Int { @dance.tune.beats() - @review.end.beat }
 
 pub fn Reading.caret_step(self) -> check.Step { @review.steps[@caret_row] }
 
@@ -89,7 +95,7 @@ fn App.typed_call(self) -> Text? {
 // Uses the only move that matches, or else starts choosing among them.
 pub fn App.complete(edit self, moves: Moves) {
   if @typed_call() is none {
-    @notice = Notice { text: "A move goes on a line of its own." }
+    @tell("A move goes on a line of its own.")
   } else if moves.are_matches and moves.calls[..] is [only] {
     @use_move(only)
   } else if not moves.calls.is_empty() {
@@ -100,6 +106,35 @@ pub fn App.complete(edit self, moves: Moves) {
 pub fn App.use_move(edit self, call: Call) {
   typed = @typed_call() else panic("moves are only chosen on a line for a call")
   @sheet.replace_line_start(typed.size, call.line())
+  @mode = :writing
+}
+
+// Offers endings, or says why there are none.
+pub fn App.suggest_endings(edit self, reading: Reading) {
+  if reading.review.passes { return @tell("The dance is already finished.") }
+
+  // An ending can't make up for a flagged line, and the places below one are only a guess.
+  if reading.review.steps.find_where(step => step.is_flagged) is some(row) {
+    return @tell("Fix line {row + 1} first.")
+  }
+
+  left = reading.beats_left()
+  if left <= 0 {
+    return @tell("No beats are left for an ending. Take out a call first.")
+  }
+
+  found = endings.suggest(reading.dance, @book.calls())
+  if found.is_empty() {
+    return @tell(
+      "No figures reach the right places in {left.with_noun("beat", "beats")}. Take out a call first."
+    )
+  }
+
+  @mode = :choosing_ending(found, 0)
+}
+
+pub fn App.use_ending(edit self, ending: Ending) {
+  @sheet.append(ending.calls.map(call => call.line()))
   @mode = :writing
 }
 

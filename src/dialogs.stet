@@ -1,6 +1,7 @@
 // The boxes that open over the editor. Esc closes each of them.
 import extra/term_ui as ui
-import ./app { App }
+import ./app { App, Reading }
+import ./endings { Ending }
 
 fn footer(edit state: App) {
   if ui.is_pressed(:escape, help: "go back") { state.mode = :writing }
@@ -21,4 +22,22 @@ pub fn confirm_overwrite(edit state: App, then_quits: Bool) {
     if ui.is_pressed(:char('y'), help: "overwrite") { state.save(then_quits, overwrites: true) }
     footer(edit state)
   })
+}
+
+pub fn choose_ending(edit state: App, reading: Reading, endings: [Ending], selected: Size) {
+  title = "Endings for the last {reading.beats_left().with_noun("beat", "beats")}"
+  ui.dialog("endings", title, width: :fixed(72), height: :percent(85), gap: 1, () => {
+    chosen = ui.list("endings", endings.size, selected, index => ui.row(gap: 1, () => {
+      ui.label("{index + 1}.", width: :fixed(2))
+      ui.text(summary(endings[index]), width: :fill)
+    }))
+
+    state.mode = :choosing_ending(copy endings, chosen)
+    if ui.is_pressed(:enter, help: "add it to the dance") { state.use_ending(endings[chosen]) }
+    footer(edit state)
+  })
+}
+
+fn summary(ending: Ending) -> Text {
+  ending.calls.map(call => "{call.figure.name} ({call.beats})").join(" · ")
 }

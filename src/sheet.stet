@@ -83,6 +83,14 @@ pub fn Sheet.replace_line_start(edit self, size: Size, replacement: Str) {
   @replace(@line_start(), @line_start() + size, replacement)
 }
 
+// Adds these lines below the last one that isn't blank, and leaves the caret on the last of them.
+pub fn Sheet.append(edit self, lines: [Text]) {
+  text = @text()
+  written = text.trim_end().size
+  end = written + text[written..].cut('\n').0.size
+  @replace(end, end, (if written > 0 { "\n" } else { "" }) + lines.join("\n"))
+}
+
 // Makes a change that's undone by itself.
 fn Sheet.replace(edit self, from: Size, to: Size, replacement: Str) {
   @editor.end_undo_step()

@@ -53,3 +53,10 @@ test "any editing can be undone and redone" (steps: List<Typed>) {
   for _ in steps { sheet.redo() }
   expect sheet.text() == edited
 }
+
+test "lines are appended below the last one that's written" {
+  (text, expected) = each(("", "x\ny"), ("a", "a\nx\ny"), ("a \n\n", "a \nx\ny\n\n"))
+  var sheet = Sheet.new(text)
+  sheet.append(["x", "y"])
+  expect sheet.text() == expected
+}

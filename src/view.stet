@@ -37,8 +37,10 @@ pub fn show(edit state: App) {
 
   // The keys come last, since `reading` is out of date once one has changed the text.
   match state.mode {
-    :writing => editing_keys(edit state, moves)
+    :writing => editing_keys(edit state, reading, moves)
     :choosing_move(selected) => moves_view.choosing_keys(edit state, moves, selected)
+    :choosing_ending(endings, selected) =>
+      dialogs.choose_ending(edit state, reading, endings, selected)
     :confirming_quit => dialogs.confirm_quit(edit state)
     :confirming_overwrite(then_quits) => dialogs.confirm_overwrite(edit state, then_quits)
     :finished => {}
@@ -89,8 +91,9 @@ fn verdict_line(reading: Reading) {
   ui.text(report.verdict(reading.dance, reading.review), style: Style { color, bold: true })
 }
 
-fn editing_keys(edit state: App, moves: Moves) {
+fn editing_keys(edit state: App, reading: Reading, moves: Moves) {
   if ui.is_pressed(:tab, help: "complete") { state.complete(moves) }
+  if ui.is_pressed(:char('e'), mods: :ctrl, help: "endings") { state.suggest_endings(reading) }
   if ui.is_pressed(:char('s'), mods: :ctrl, help: "save") { state.save() }
   if ui.is_pressed(:char('z'), mods: :ctrl, help: "undo") { state.sheet.undo() }
   if ui.is_pressed(:char('y'), mods: :ctrl) { state.sheet.redo() }

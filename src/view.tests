@@ -174,3 +174,26 @@ test "Tab leaves a setting or a note alone" {
   var desk = Desk(text)
   expect desk.press("\t").contains("a line of its own") and desk.state.sheet.text() == text
 }
+
+test "a chosen ending is added below the last call, and undone in one step" {
+  begun = baby_rose.lines()[..4].join("\n") + "\n"
+  var desk = Desk(begun)
+  screen = desk.press(page_up + ctrl('e'))
+  expect screen.contains("Endings for the last 16 beats")
+  expect screen.contains("2. robins chain (8) · right hand star (8)")
+  expect desk.press(keys.down + "\r").contains("✓ Passes")
+  expect desk.state.sheet.text() == "{begun}robins chain\nright hand star\n"
+  _ = desk.press(ctrl('z'))
+  expect desk.state.sheet.text() == begun
+}
+
+test "when there are no endings, it says why" {
+  (text, why) = each(
+    (Text(baby_rose), "already finished"),
+    (Text("left hand star\nrobins chain"), "Fix line 2 first"),
+    (Text("tune: A 8\nleft hand star"), "No beats are left"),
+    (Text("tune: A 9\nleft hand star"), "No figures reach the right places in 1 beat."),
+  )
+  var desk = Desk(text)
+  expect desk.press(ctrl('e')).contains(why) and desk.state.mode is :writing
+}
