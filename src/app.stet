@@ -1,5 +1,6 @@
 // The state of the editor, and what the user can do to it.
 import io
+import ./card
 import ./check { Review }
 import ./completion
 import ./dance { Dance }
@@ -14,6 +15,7 @@ pub type Mode =
   | writing
   | choosing_move(selected: Size)
   | choosing_ending(List<Ending>, selected: Size)
+  | showing_card
   | confirming_quit
   | confirming_overwrite(then_quits: Bool)
   | finished
@@ -53,6 +55,16 @@ pub fn App.save(edit self, then_quits: Bool = false, overwrites: Bool = false) {
 
   @tell("Saved {@file.name}")
   if then_quits { @mode = :finished }
+}
+
+pub fn App.save_card(edit self, reading: Reading) {
+  @mode = :writing
+  @file.save_card(card.text(reading.dance)) catch e {
+    @notice = Notice { text: "The card wasn't saved: {e}", is_error: true }
+    return
+  }
+
+  @tell("The card is ready to print in {@file.card_name()}")
 }
 
 pub fn App.ask_to_quit(edit self) {

@@ -1,6 +1,7 @@
 // The boxes that open over the editor. Esc closes each of them.
 import extra/term_ui as ui
 import ./app { App, Reading }
+import ./card
 import ./endings { Ending }
 
 fn footer(edit state: App) {
@@ -40,4 +41,15 @@ pub fn choose_ending(edit state: App, reading: Reading, endings: [Ending], selec
 
 fn summary(ending: Ending) -> Text {
   ending.calls.map(call => "{call.figure.name} ({call.beats})").join(" · ")
+}
+
+pub fn show_card(edit state: App, reading: Reading) {
+  text = card.text(reading.dance)
+  lines = text.lines()
+  ui.dialog("card", "Caller's card", width: :fixed(56), height: :percent(100), () => {
+    ui.scroll_list("card", lines.size, index => ui.label(lines[index]))
+    ui.text("Saving replaces any {state.file.card_name()} in this folder.")
+    if ui.is_pressed(:enter, help: "save it to print") { state.save_card(reading) }
+    footer(edit state)
+  })
 }

@@ -34,6 +34,11 @@ pub fn DanceFile.save(edit self, text: Str, overwrites: Bool) {
   @seen = text
 }
 
+pub fn DanceFile.card_name(self) -> Text { "{@name}.card.txt" }
+
+// Saves a card in the working folder, in place of any earlier one.
+pub fn DanceFile.save_card(self, card: Str) { io.save("./{@card_name()}", card) }
+
 // Keeps unsaved text in a new file in the working folder, and returns that file's name.
 pub fn DanceFile.rescue(self, text: Str) -> Text {
   var number = 1

@@ -41,6 +41,7 @@ pub fn show(edit state: App) {
     :choosing_move(selected) => moves_view.choosing_keys(edit state, moves, selected)
     :choosing_ending(endings, selected) =>
       dialogs.choose_ending(edit state, reading, endings, selected)
+    :showing_card => dialogs.show_card(edit state, reading)
     :confirming_quit => dialogs.confirm_quit(edit state)
     :confirming_overwrite(then_quits) => dialogs.confirm_overwrite(edit state, then_quits)
     :finished => {}
@@ -94,6 +95,7 @@ fn verdict_line(reading: Reading) {
 fn editing_keys(edit state: App, reading: Reading, moves: Moves) {
   if ui.is_pressed(:tab, help: "complete") { state.complete(moves) }
   if ui.is_pressed(:char('e'), mods: :ctrl, help: "endings") { state.suggest_endings(reading) }
+  if ui.is_pressed(:char('p'), mods: :ctrl, help: "card") { state.mode = :showing_card }
   if ui.is_pressed(:char('s'), mods: :ctrl, help: "save") { state.save() }
   if ui.is_pressed(:char('z'), mods: :ctrl, help: "undo") { state.sheet.undo() }
   if ui.is_pressed(:char('y'), mods: :ctrl) { state.sheet.redo() }

@@ -1,4 +1,5 @@
 // A Session runs the view with no terminal.
+import io
 import system { FakeDisk }
 import unicode
 import ./figure_file { standard }
@@ -196,4 +197,52 @@ test "when there are no endings, it says why" {
   )
   var desk = Desk(text)
   expect desk.press(ctrl('e')).contains(why) and desk.state.mode is :writing
+}
+
+test "the card is shown, and saved only at Enter, as the text stands now" {
+  var desk = Desk(baby_rose)
+  expect desk.press(ctrl('p')).contains("B2   (8) robins chain")
+  _ = desk.press(keys.escape)
+  expect not Fs.files.has("reel.card.txt")
+
+  expect desk.press(ctrl('k') + ctrl('p') + "\r").contains("ready to print in reel.card.txt")
+  saved = io.read_text("reel.card.txt")
+  expect saved.contains("DRAFT") and saved.contains("8 beats short")
+}
+
+test "a card that can't be saved says so" {
+  var desk = Desk(baby_rose)
+  Fs.free_bytes = 0
+  expect desk.press(ctrl('p') + "\r").contains("The card wasn't saved")
+}
+
+test "no keys crash the editor, or change the file unless it's saved" (choices: List<u8>) {
+  var desk = Desk(baby_rose.lines()[..3].join("\n"))
+  others = [
+    "s",
+    "#",
+    ":",
+    "(",
+    "踊",
+    "\r",
+    up,
+    keys.down,
+    home,
+    keys.backspace,
+    "\x0b",
+    "\x1b[200~\t\x01\x1b[201~",
+  ]
+  for choice in choices.first_items(40) {
+    if desk.session.has_quit() { break }
+    before = copy Fs.files["reel"]
+    events = desk.session.active_events()
+    if choice % 2 == 0 {
+      desk.session.send_event(events[choice / 2 % events.size])
+    } else {
+      desk.session.send_keys(others[choice / 2 % others.size])
+    }
+
+    _ = desk.frame()
+    expect Fs.files["reel"] == before or desk.state.notice?.text == "Saved reel"
+  }
 }
