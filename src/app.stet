@@ -97,7 +97,7 @@ pub fn App.moves(self, reading: Reading) -> Moves {
 }
 
 // Returns the caret's line without its note, or none if the line isn't one for a call.
-fn App.typed_call(self) -> Text? {
+pub fn App.typed_call(self) -> Text? {
   line = @sheet.caret_line()
   (words, note) = line.cut('#')
   if dance.is_setting(line) or (words.is_blank() and note is not none) { return none }

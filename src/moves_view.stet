@@ -35,12 +35,4 @@ pub fn choosing_keys(edit state: App, moves: Moves, selected: Size) {
   }
 
   if ui.is_pressed(:escape, help: "go back") { state.mode = :writing }
-  if ui.is_pressed(:char('c'), mods: :ctrl) { state.mode = :writing }
-
-  // Typing carries on with the line.
-  ui.on_event(event => {
-    is_edit = state.sheet.handle(event)
-    if is_edit { state.mode = :writing }
-    is_edit
-  })
 }

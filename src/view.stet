@@ -31,14 +31,20 @@ pub fn show(edit state: App) {
     })
   })
 
-  message_line(state, reading)
+  message_line(state, reading, moves)
   verdict_line(reading)
   ui.key_help()
 
   // The keys come last, since `reading` is out of date once one has changed the text.
   match state.mode {
-    :writing => editing_keys(edit state, reading, moves)
-    :choosing_move(selected) => moves_view.choosing_keys(edit state, moves, selected)
+    :writing => {
+      if ui.is_pressed(:tab, help: "complete") { state.complete(moves) }
+      editing_keys(edit state, reading)
+    }
+    :choosing_move(selected) => {
+      moves_view.choosing_keys(edit state, moves, selected)
+      editing_keys(edit state, reading)
+    }
     :choosing_ending(endings, selected) =>
       dialogs.choose_ending(edit state, reading, endings, selected)
     :showing_card => dialogs.show_card(edit state, reading)
@@ -71,14 +77,16 @@ fn scene_of(call: Call, before: Lineup) -> Scene {
   if call.after(before) is some(after) { :moving(before, after) } else { :stuck(before) }
 }
 
-fn message_line(state: App, reading: Reading) {
+fn message_line(state: App, reading: Reading, moves: Moves) {
   if state.notice is some(notice) {
     return ui.text(notice.text, style: Style { color: if notice.is_error { :red } else { :usual } })
   }
 
   step = reading.caret_step()
   heading = "Line {reading.caret_row + 1}:"
-  if report.flag(reading.caret_line(), step) is some(why) {
+  if reading.caret_line() is :mistake(_) and moves.are_matches and state.typed_call() is not none {
+    ui.text("{heading} this isn't a whole call yet, and Tab completes it")
+  } else if report.flag(reading.caret_line(), step) is some(why) {
     ui.text("{heading} {why}", style: Style { color: :red })
   } else if report.overrun(reading.dance.tune, step) is some(why) {
     ui.text("{heading} {why}", style: Style { color: :yellow })
@@ -92,14 +100,36 @@ fn verdict_line(reading: Reading) {
   ui.text(report.verdict(reading.dance, reading.review), style: Style { color, bold: true })
 }
 
-fn editing_keys(edit state: App, reading: Reading, moves: Moves) {
-  if ui.is_pressed(:tab, help: "complete") { state.complete(moves) }
-  if ui.is_pressed(:char('e'), mods: :ctrl, help: "endings") { state.suggest_endings(reading) }
-  if ui.is_pressed(:char('p'), mods: :ctrl, help: "card") { state.mode = :showing_card }
-  if ui.is_pressed(:char('s'), mods: :ctrl, help: "save") { state.save() }
-  if ui.is_pressed(:char('z'), mods: :ctrl, help: "undo") { state.sheet.undo() }
-  if ui.is_pressed(:char('y'), mods: :ctrl) { state.sheet.redo() }
-  if ui.is_pressed(:char('q'), mods: :ctrl, help: "quit") { state.ask_to_quit() }
-  if ui.is_pressed(:char('c'), mods: :ctrl) { state.ask_to_quit() }
-  ui.on_event(event => state.sheet.handle(event))
+// Each is Ctrl and a letter.
+table Shortcut | letter: Char | help: Str {
+  endings      | 'e'          | "endings"
+  card         | 'p'          | "card"
+  save         | 's'          | "save"
+  undo         | 'z'          | "undo"
+  redo         | 'y'          | ""
+  quit         | 'q'          | "quit"
+  interrupt    | 'c'          | ""
+}
+
+// These also work while a move is being chosen, and close that list.
+fn editing_keys(edit state: App, reading: Reading) {
+  for shortcut in Shortcut.all {
+    help = if state.mode is :writing { shortcut.help } else { "" }
+    if not ui.is_pressed(:char(shortcut.letter), mods: :ctrl, help: help) { continue }
+    state.mode = :writing
+    match shortcut {
+      :endings => state.suggest_endings(reading)
+      :card => state.mode = :showing_card
+      :save => state.save()
+      :undo => state.sheet.undo()
+      :redo => state.sheet.redo()
+      :quit | :interrupt => state.ask_to_quit()
+    }
+  }
+
+  ui.on_event(event => {
+    is_edit = state.sheet.handle(event)
+    if is_edit { state.mode = :writing }
+    is_edit
+  })
 }

@@ -246,3 +246,16 @@ test "no keys crash the editor, or change the file unless it's saved" (choices: 
     expect Fs.files["reel"] == before or desk.state.notice?.text == "Saved reel"
   }
 }
+
+test "a half-typed call gets a hint, and nonsense gets a reason" {
+  var desk = Desk("")
+  expect desk.press("circ").contains("Tab completes it")
+  expect desk.press("us").contains(`there's no figure called "circus"`)
+}
+
+test "saving and undoing work while a move is being chosen" {
+  var desk = Desk("")
+  expect desk.press("circle\t" + ctrl('s')).contains("Saved reel") and Fs.files["reel"] == "circle"
+  _ = desk.press("\t" + ctrl('z'))
+  expect desk.state.sheet.text() == "" and desk.state.mode is :writing
+}
