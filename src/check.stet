@@ -39,7 +39,7 @@ spec fn describes(step: Step, line: Line) -> Bool {
     and step.after.beat == step.before.beat + (if line is :call(call, _) { call.beats } else { 0 })
 }
 
-fn take_step(before: Position, line: Line) -> Step {
+pub fn take_step(before: Position, line: Line) -> Step {
   claim result.before == before and describes(result, line)
 
   :call(call, _) = line else return Step { before, after: before, is_flagged: line is :mistake(_) }

@@ -1,7 +1,9 @@
 // The boxes that open over the editor. Esc closes each of them.
 import extra/term_ui as ui
+import extra/tui { Frame, Style }
 import ./app { App, Reading }
 import ./card
+import ./check { Position }
 import ./endings { Ending }
 
 fn footer(edit state: App) {
@@ -28,19 +30,30 @@ pub fn confirm_overwrite(edit state: App, then_quits: Bool) {
 pub fn choose_ending(edit state: App, reading: Reading, endings: [Ending], selected: Size) {
   title = "Endings for the last {reading.beats_left().with_noun("beat", "beats")}"
   ui.dialog("endings", title, width: :fixed(72), height: :percent(85), gap: 1, () => {
-    chosen = ui.list("endings", endings.size, selected, index => ui.row(gap: 1, () => {
-      ui.label("{index + 1}.", width: :fixed(2))
-      ui.text(summary(endings[index]), width: :fill)
-    }))
+    chosen = ui.list("endings", endings.size, selected, height: :fixed(endings.size), index => {
+      ui.label("{index + 1}. {endings[index].calls.map(call => call.line()).join(" · ")}")
+    })
 
+    ui.canvas((edit frame) => draw_ending(edit frame, endings[chosen], reading.review.end))
     state.mode = :choosing_ending(copy endings, chosen)
     if ui.is_pressed(:enter, help: "add it to the dance") { state.use_ending(endings[chosen]) }
     footer(edit state)
   })
 }
 
-fn summary(ending: Ending) -> Text {
-  ending.calls.map(call => "{call.figure.name} ({call.beats})").join(" · ")
+// Lists the ending's calls, each with its beats and where it leaves everyone.
+fn draw_ending(edit frame: Frame, ending: Ending, from: Position) {
+  var position = from
+  for row, call in ending.calls {
+    if row == frame.rows - 1 and row < ending.calls.size - 1 {
+      return frame.put(0, row, "and {ending.calls.size - row} more calls", Style { dim: true })
+    }
+
+    step = check.take_step(position, :call(call, ""))
+    beats = "{step.before.beat + 1}-{step.after.beat}".pad_start(5)
+    frame.put(0, row, "{beats}  {step.after.lineup.picture()}  {call.figure.name}", Style {})
+    position = step.after
+  }
 }
 
 pub fn show_card(edit state: App, reading: Reading) {

@@ -25,7 +25,7 @@ pub fn Sheet.caret_line(self) -> Text { @text()[@line_start()..@line_end()] }
 // Returns a line as it's drawn. A tab takes one column, wherever the line has been scrolled to.
 pub fn drawn(line: Str) -> Text { line.replace("\t", " ") }
 
-fn width(text: Str) -> Size { tui.display_width(drawn(text)) }
+pub fn width(text: Str) -> Size { tui.display_width(drawn(text)) }
 
 fn Sheet.line_start(self) -> Size {
   if @editor.before_cursor.find_last('\n') is some(at) { at + 1 } else { 0 }

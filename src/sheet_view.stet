@@ -6,6 +6,9 @@ import ./dance { Line }
 import ./sheet
 import ./tune_view
 
+// With this much room for text, each call also shows where it leaves everyone.
+const columns_for_places = 44
+
 pub fn show(edit state: App, reading: Reading) {
   ui.with_size((_, rows) => {
     state.scroll_to_caret(reading, rows)
@@ -29,9 +32,17 @@ fn draw(edit frame: Frame, state: App, reading: Reading) {
       frame.cursor = (start + column, screen_row)
     }
 
-    style = line_style(reading.dance.lines[row], reading.review.steps[row].is_flagged)
+    step = reading.review.steps[row]
+    style = line_style(reading.dance.lines[row], step.is_flagged)
     frame.put(start, screen_row, sheet.drawn(lines[row]), style)
     frame.put_row(0, screen_row, marks)
+
+    text_end = start + sheet.width(lines[row])
+    if step.is_call() and not step.is_flagged and frame.columns - indent >= columns_for_places {
+      places = step.after.lineup.picture()
+      left = frame.columns - places.size - 1
+      if text_end < left { frame.put(left, screen_row, places, Style { dim: true }) }
+    }
   }
 }
 

@@ -181,8 +181,9 @@ test "a chosen ending is added below the last call, and undone in one step" {
   var desk = Desk(begun)
   screen = desk.press(page_up + ctrl('e'))
   expect screen.contains("Endings for the last 16 beats")
-  expect screen.contains("2. robins chain (8) · right hand star (8)")
-  expect desk.press(keys.down + "\r").contains("✓ Passes")
+  expect screen.contains("2. robins chain · right hand star")
+  expect desk.press(keys.down).contains("49-56  L2 R2 / R1 L1  robins chain")
+  expect desk.press("\r").contains("✓ Passes")
   expect desk.state.sheet.text() == "{begun}robins chain\nright hand star\n"
   _ = desk.press(ctrl('z'))
   expect desk.state.sheet.text() == begun
@@ -258,4 +259,11 @@ test "saving and undoing work while a move is being chosen" {
   expect desk.press("circle\t" + ctrl('s')).contains("Saved reel") and Fs.files["reel"] == "circle"
   _ = desk.press("\t" + ctrl('z'))
   expect desk.state.sheet.text() == "" and desk.state.mode is :writing
+}
+
+test "a wide screen has everyone's places beside each call that leaves room" {
+  var desk = Desk("neighbors swing\nrobins chain # {"x".repeat(32)}", (100, 24))
+  rows = desk.press("").lines().map(row => Text(row))
+  expect rows[2].contains("L2 R2 / R1 L1 │")
+  expect rows[3].contains("x".repeat(32)) and not rows[3].contains(" / ")
 }
