@@ -56,3 +56,7 @@ test "long, wide and unprintable text stays inside the border" {
   )
   expect card.lines().all(line => tui.display_width(line) == 50) and not card.contains("\x1b")
 }
+
+const example: Str = embed "../examples/lakeside.dance"
+
+test "the example dance passes" { expect card_of(example).lines()[1].contains("Lakeside Reel") }

@@ -1,7 +1,7 @@
-// Types into the built program, PROGRAM, on a terminal of its own, and checks what it draws.
-//
-// Keep this to starting, a key or two and quitting. Test whole screens with a ui.Session.
+// Writes a dance in the built program, PROGRAM, on a terminal of its own: it completes a move,
+// takes an ending, saves the card and the dance, and quits.
 import exec
+import io
 import net
 import settings
 import tasks
@@ -29,9 +29,24 @@ fn main() {
   terminal = Exec.stream(child, :input) else panic("it has no terminal")
   var screen = tui.Pane.new(80, 24, 0)
   wait_for(terminal, edit screen, "band")
-  terminal.add("\x11".bytes)
+  for (keys, shown) in [
+    ("n bal\t", "48 beats short"),
+    ("\x05", "Endings for the last 48 beats"),
+    ("\r", "Passes"),
+    ("\x10", "Caller's card"),
+    ("\r", "ready to print"),
+    ("\x11", "Save your changes?"),
+  ] {
+    terminal.add(keys.bytes)
+    wait_for(terminal, edit screen, shown)
+  }
+
+  terminal.add("y".bytes)
 
   // Read to the end, since it can't end while the terminal's buffer is full.
   while tasks.limit_waits(10s, () => terminal.next()) is not none {}
   if not exec.wait_for_end(child) is :exited(0) { panic("it didn't end cleanly") }
+  for saved in [io.read_text("reel.dance"), io.read_text("reel.dance.card.txt")] {
+    if not saved.contains("neighbors balance and swing") { panic("it saved {saved}") }
+  }
 }

@@ -1,0 +1,19 @@
+#!/bin/sh
+# Prints the card of a dance that's far longer than any real one, with 40,000 calls in 400 phrases.
+set -e
+
+awk 'BEGIN {
+  printf "tune: P 800"
+  for (i = 1; i < 400; i++) printf ", P 800"
+  print ""
+  for (i = 0; i < 40000; i++) print "neighbors swing"
+}' > long.dance
+"$PROGRAM" long.dance --print > card.txt
+test "$(grep -c '(8) neighbors swing' card.txt)" = 40000
+
+# One call too many makes it a draft.
+echo "balance the ring" >> long.dance
+status=0
+"$PROGRAM" long.dance --print > card.txt || status=$?
+test "$status" = 1
+grep -q '4 beats over' card.txt
