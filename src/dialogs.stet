@@ -61,7 +61,7 @@ pub fn show_card(edit state: App, reading: Reading) {
   lines = text.lines()
   ui.dialog("card", "Caller's card", width: :fixed(56), height: :percent(100), () => {
     ui.scroll_list("card", lines.size, index => ui.label(lines[index]))
-    ui.text("Saving replaces any {state.file.card_name()} in this folder.")
+    ui.text("Saving replaces any earlier {state.file.card_name()}")
     if ui.is_pressed(:enter, help: "save it to print") { state.save_card(reading) }
     footer(edit state)
   })

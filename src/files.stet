@@ -34,21 +34,25 @@ pub fn DanceFile.save(edit self, text: Str, overwrites: Bool) {
   @seen = text
 }
 
-pub fn DanceFile.card_name(self) -> Text { "{@name}.card.txt" }
+pub fn DanceFile.card_name(self) -> Text { "cards/{@name}.txt" }
 
-// Saves a card in the working folder, in place of any earlier one.
-pub fn DanceFile.save_card(self, card: Str) { io.save("./{@card_name()}", card) }
+// Saves a card in place of any earlier one.
+pub fn DanceFile.save_card(self, card: Str) {
+  io.make_folders("cards")
+  io.save("cards/{@name}.txt", card)
+}
 
-// Keeps unsaved text in a new file in the working folder, and returns that file's name.
+// Keeps unsaved text in a new file, and returns that file's name.
 pub fn DanceFile.rescue(self, text: Str) -> Text {
+  io.make_folders("unsaved")
   var number = 1
   loop {
-    name = "{@name}.unsaved-{number}"
-    io.save_new("./{name}", text) catch io.Error { reason: :exists, .. } {
+    name = "{@name}.{number}"
+    io.save_new("unsaved/{name}", text) catch io.Error { reason: :exists, .. } {
       number += 1
       continue
     }
 
-    return name
+    return "unsaved/{name}"
   }
 }

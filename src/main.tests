@@ -117,7 +117,7 @@ test "unsaved changes outlive a signal, each in a file of their own" with scenar
     }
 
     expect read_file("dances/reel") == "# saved"
-    expect read_file("reel.unsaved-1") == "# saved 1" and read_file("reel.unsaved-2") == "# saved 2"
+    expect read_file("unsaved/reel.1") == "# saved 1" and read_file("unsaved/reel.2") == "# saved 2"
   })
 }
 

@@ -204,10 +204,10 @@ test "the card is shown, and saved only at Enter, as the text stands now" {
   var desk = Desk(baby_rose)
   expect desk.press(ctrl('p')).contains("B2   (8) robins chain")
   _ = desk.press(keys.escape)
-  expect not Fs.files.has("reel.card.txt")
+  expect not Fs.files.has("cards/reel.txt")
 
-  expect desk.press(ctrl('k') + ctrl('p') + "\r").contains("ready to print in reel.card.txt")
-  saved = io.read_text("reel.card.txt")
+  expect desk.press(ctrl('k') + ctrl('p') + "\r").contains("ready to print in cards/reel.txt")
+  saved = io.read_text("cards/reel.txt")
   expect saved.contains("DRAFT") and saved.contains("8 beats short")
 }
 

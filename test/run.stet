@@ -46,7 +46,7 @@ fn main() {
   // Read to the end, since it can't end while the terminal's buffer is full.
   while tasks.limit_waits(10s, () => terminal.next()) is not none {}
   if not exec.wait_for_end(child) is :exited(0) { panic("it didn't end cleanly") }
-  for saved in [io.read_text("reel.dance"), io.read_text("reel.dance.card.txt")] {
+  for saved in [io.read_text("reel.dance"), io.read_text("cards/reel.dance.txt")] {
     if not saved.contains("neighbors balance and swing") { panic("it saved {saved}") }
   }
 }
