@@ -267,3 +267,9 @@ test "a wide screen has everyone's places beside each call that leaves room" {
   expect rows[2].contains("L2 R2 / R1 L1 │")
   expect rows[3].contains("x".repeat(32)) and not rows[3].contains(" / ")
 }
+
+test "a file with other line endings is unchanged when it's opened, and once it's saved" {
+  var desk = Desk(baby_rose.replace("\n", each("\r\n", "\r", "\r\r\n")))
+  expect desk.press("").contains("✓ Passes") and not desk.state.has_unsaved_changes()
+  expect desk.press(" " + ctrl('s')).contains("Saved reel") and not desk.state.has_unsaved_changes()
+}
