@@ -15,3 +15,15 @@
 7. My writing isn't lost or overwritten unless I say so.
 
 ## Other rules
+- A flagged line moves nobody, so that the lines below it can still be checked. A call that starts from the wrong places still uses its beats.
+- Capitals and spacing in a figure's name don't matter.
+- A figure or a phrase has 1 to 999 beats, and a phrase with no count has 16. A phrase's name can't begin with a digit.
+- A setting applies to the whole dance wherever it stands, and a second one of the same kind is flagged.
+- `--figures` takes the place of all the standard figures. A figure file with any mistake is refused, with the line's number.
+- Completions that would run past the phrase are dimmed and listed last. If none match what's typed, every move that can start there is listed.
+- An ending goes below the last line, wherever the caret is. None is offered while a line is flagged. At most eight are shown, and those that keep to the phrases and repeat little come first.
+- A dance that doesn't pass still gets a card, headed DRAFT, with its problems.
+- A card is saved as cards/NAME.txt under the working folder, in place of any earlier one.
+- Ctrl-Q and Ctrl-C ask about unsaved changes, and a save asks before it replaces a file that something else has changed.
+- If the editor is stopped without that question, as when its window closes or at Ctrl-C in a dialog, unsaved text goes to a new file in unsaved/ under the working folder.
+- A dance is saved as UTF-8 with LF line endings.
