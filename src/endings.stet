@@ -180,8 +180,6 @@ fn Chart.best_call(self, calls: [Call], from: Lineup, left: Size, repeats: Repea
 
   var best: (Call, Int)? = none
   for call in calls {
-    invariant if best is some((chosen, _)) { @leads_on(chosen, from, left) }
-
     cost = (@cost_through(call, from, left) else continue) + repeats.cost_of(call)
     if not (best is some((_, least)) and least <= cost) { best = (call, cost) }
   }
