@@ -1,4 +1,5 @@
 import ./floor { lineups }
+import ./pictures
 
 fn lineup_of(picture: Str) -> Lineup {
   lineups.first_where(lineup => lineup.picture() == picture) else panic("not a lineup")
@@ -53,6 +54,30 @@ expect after("larks end on the left", "R1 L1 / L2 R2") == "L2 R2 / R1 L1"
 expect after("larks end on the left", "L1 L2 / R1 R2") == "L1 R2 / R1 L2"
 expect after("larks end on the left", "L1 R1 / L2 R2") == "L1 R1 / L2 R2"
 expect after("l2 r2 / r1 l1", "L1 R1 / L2 R2") == "L2 R2 / R1 L1"
+
+test "every starting position means the same as in the plain model, in all 24 lineups" {
+  for words in pictures.conditions() {
+    expect (words, pictures.all().filter(picture => holds(words.lower_ascii(), picture)))
+      == (words, pictures.all().filter(picture => pictures.meets(picture, words)))
+  }
+}
+
+test "every result means the same as in the plain model, from all 24 lineups" {
+  for words in pictures.changes() {
+    expect (words, pictures.all().map(picture => after(words.lower_ascii(), picture)))
+      == (words, pictures.all().map(picture => pictures.changed(picture, words)))
+  }
+}
+
+test "the plain model knows every group, place and lineup" {
+  for group in Group.all {
+    for place in Place.all {
+      expect pictures.conditions().has("{group.name} {place.words}")
+    }
+  }
+
+  expect pictures.all().sorted() == lineups.map(lineup => lineup.picture()).sorted()
+}
 
 test "other words are refused" {
   expect Condition.parse(each("", "partners", "cousins at the top", "l1 l3 / ? ?")) is none
