@@ -62,7 +62,8 @@ fn read_figure(heading: Entry, body: [Entry]) -> Figure {
         needs.push(entry.value)
       }
       "result" => {
-        add_results(edit results, starts, entry)
+        if starts.is_empty() { fail entry.mistake("a result needs a from: line above it") }
+        add_results(edit results, starts, read_changes(entry), entry)
         starts.clear()
       }
       else => fail entry.mistake("expected figure:, beats:, from: or result:")
@@ -104,22 +105,30 @@ fn read_timings(entry: Entry) -> Timings {
   timings
 }
 
-// Returns the lineups that meet all of a `from` line's conditions.
 fn read_starts(entry: Entry) -> List<Lineup> {
-  var starts = copy lineups
+  var conditions = List<Condition>()
   for words in entry.value.split(',') {
-    condition = Condition.parse(name_key(words))
-      else fail entry.mistake("\"{words.trim()}\" isn't a starting position")
-    starts.retain(lineup => condition.holds(lineup))
+    conditions.push(
+      Condition.parse(name_key(words))
+        else fail entry.mistake("\"{words.trim()}\" isn't a starting position")
+    )
   }
 
+  starts = lineups_that_meet(conditions)
   if starts.is_empty() { fail entry.mistake("four dancers can't stand like that") }
   starts
 }
 
-fn add_results(edit results: Map<Lineup, Lineup>, starts: [Lineup], entry: Entry) {
-  if starts.is_empty() { fail entry.mistake("a result needs a from: line above it") }
+fn lineups_that_meet(conditions: [Condition]) -> List<Lineup> {
+  claim every lineup: Lineup {
+    result.has(lineup) == conditions.all(condition => condition.holds(lineup))
+  }
 
+  prove every lineup: Lineup { lineups.has(lineup) } by { floor.is_listed(lineup) }
+  lineups.filter(lineup => conditions.all(condition => condition.holds(lineup)))
+}
+
+fn read_changes(entry: Entry) -> List<Change> {
   var changes = List<Change>()
   for words in entry.value.split(',') {
     changes.push(
@@ -127,9 +136,54 @@ fn add_results(edit results: Map<Lineup, Lineup>, starts: [Lineup], entry: Entry
     )
   }
 
-  for start in starts {
+  changes
+}
+
+spec fn changed(start: Lineup, changes: [Change]) -> Lineup {
+  last = changes.last() else return start
+  last.applied_to(changed(start, changes[..changes.size - 1]))
+}
+
+fn add_results(
+  edit results: Map<Lineup, Lineup>,
+  starts: [Lineup],
+  changes: [Change],
+  entry: Entry,
+) {
+  // Each start leads to where the changes, in order, leave the dancers. Other lineups keep what
+  // they had.
+  claim if succeeds {
+    every lineup: Lineup {
+      results.get(lineup)
+        == if starts.has(lineup) { changed(lineup, changes) } else { (old results).get(lineup) }
+    }
+  }
+
+  claim fails == any start in starts {
+    (old results).get(start) is some(end) and end != changed(start, changes)
+  }
+
+  for done, start in starts {
+    invariant every lineup: Lineup {
+      results.get(lineup)
+        == if starts[..done].has(lineup) {
+          changed(lineup, changes)
+        } else {
+          (old results).get(lineup)
+        }
+    }
+
+    invariant every earlier in starts[..done] {
+      (old results).get(earlier) is none or (old results).get(earlier) == changed(earlier, changes)
+    }
+
     var end = start
-    for change in changes { end = change.applied_to(end) }
+    for made, change in changes {
+      invariant end == changed(start, changes[..made])
+
+      end = change.applied_to(end)
+    }
+
     if results.get_or_insert(start, end) != end {
       fail entry.mistake("an earlier line gives another result from {start.picture()}")
     }

@@ -1,4 +1,5 @@
 import ./floor { Formation }
+import ./pictures
 
 const swap = "figure: Swap\nbeats: 4, 2\nfrom: partners across the set\nresult: partners swap\n"
 
@@ -21,6 +22,49 @@ test "every condition has to hold, and changes are made in order" {
   figure = book.find("f") else panic("not found")
   expect figure.results.map((start, end) => "{start.picture()} > {end.picture()}")
     == ["R1 L1 / L2 R2 > R2 L1 / L2 R1"]
+}
+
+// Each number picks a condition or a change.
+type Picks = List<u8> where 1 <= it.size <= 2
+type FromLines = List<Picks> where 1 <= it.size <= 2
+type Variant { from_lines: FromLines, result_line: Picks }
+type Variants = List<Variant> where 1 <= it.size <= 3
+
+const conditions: List<Text> = pictures.worded_conditions() + ["R1 L1 / ? ?", "? L2 / ? R1"]
+
+const changes: List<Text> =
+  pictures.changes().filter(words => not words.has('/')) + ["L2 R2 / R1 L1"]
+
+const all_pictures: List<Text> = pictures.all()
+
+fn picked(choices: [Text], picks: Picks) -> List<Text> {
+  picks.map(pick => choices[pick % choices.size])
+}
+
+test "a figure's lines add up to the same results as in the plain model" (variants: Variants) {
+  var text = "figure: f\nbeats: 8\n", expected = Map<Text, Text>(), is_possible = true
+  for variant in variants {
+    result = picked(changes, variant.result_line)
+    for picks in variant.from_lines {
+      from = picked(conditions, picks)
+      text.add("from: {from.join(", ")}\n")
+      starts = all_pictures.filter(start => from.all(words => pictures.meets(start, words)))
+      if starts.is_empty() { is_possible = false }
+      for start in starts {
+        var end = copy start
+        for words in result { end = pictures.changed(end, words) }
+        if expected.put(start, end) is some(earlier) and earlier != end { is_possible = false }
+      }
+    }
+
+    text.add("result: {result.join(", ")}\n")
+  }
+
+  expect (refusal(text) == "accepted") == is_possible
+  if not is_possible { return }
+  figure = parse(text).find("f") else panic("not found")
+  expect Map.of_pairs(figure.results.map((start, end) => (start.picture(), end.picture())))
+    == expected
 }
 
 test "a mistake is reported with its line" {

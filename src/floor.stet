@@ -38,6 +38,8 @@ pub const lineups: List<Lineup> = Dancer.all.flat_map(a => Dancer.all.flat_map(b
   Dancer.all.flat_map(c => Dancer.all.filter_map(d => Lineup.of([a, b, c, d])))
 }))
 
+pub proof fn is_listed(lineup: Lineup) { claim lineups.has(lineup) }
+
 pub fn Lineup.at(self, spot: Spot) -> Dancer {
   match spot {
     :top_left => @top_left
