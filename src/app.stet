@@ -7,6 +7,7 @@ import ./dance { Dance }
 import ./endings { Ending }
 import ./figures { Book, Call }
 import ./files { ChangedElsewhere, DanceFile }
+import ./floor { Lineup }
 import ./sheet { Sheet }
 
 const new_dance = "title: A new dance\nformation: improper\ntune: A1 16, A2 16, B1 16, B2 16\n\n"
@@ -72,9 +73,22 @@ pub fn App.ask_to_quit(edit self) {
 }
 
 // What the text means, as of now. It's worked out for each frame, so that it's never stale.
-pub data Reading { dance: Dance, review: Review, caret_row: Size }
+pub type Reading {
+  pub readonly dance: Dance,
+  pub readonly review: Review,
+  pub readonly caret_row: Size,
+}
+  claim identical(@review, check.review(@dance))
+
+// Where the lines above the caret leave the dancers.
+pub spec fn Reading.lineup_at_caret(self) -> Lineup {
+  check.standing_after(@dance.formation.start(), @dance.lines[..min(@caret_row, @dance.lines.size)])
+}
 
 pub fn App.reading(self) -> Reading {
+  claim identical(result.dance, dance.read(@sheet.text(), @book.value))
+  claim result.caret_row == @sheet.caret_row()
+
   written = dance.read(@sheet.text(), @book.value)
   Reading { dance: written, review: check.review(written), caret_row: @sheet.caret_row() }
 }
@@ -83,12 +97,28 @@ pub fn Reading.caret_line(self) -> read dance.Line { @dance.lines[@caret_row] }
 
 pub fn Reading.beats_left(self) -> Int { @dance.tune.beats() - @review.end.beat }
 
-pub fn Reading.caret_step(self) -> check.Step { @review.steps[@caret_row] }
+pub fn Reading.caret_step(self) -> check.Step {
+  claim result.before.lineup == @lineup_at_caret()
+
+  @review.steps[@caret_row]
+}
 
 // The moves that can begin at the caret's line. If none match what's typed there, it has them all.
 pub data Moves { calls: List<Call>, are_matches: Bool }
 
 pub fn App.moves(self, reading: Reading) -> Moves {
+  spec lineup = reading.lineup_at_caret()
+  claim every call in result.calls { call.figure.results.has(lineup) }
+
+  // A move that can begin there is only left out in favor of some that match what's typed.
+  spec typed = if result.are_matches { @typed_call() else "" } else { "" }
+  claim if result.are_matches { result.calls.size > 0 }
+  claim every call in @book.calls() {
+    if call.figure.results.has(lineup) and completion.matches(call, typed) {
+      result.calls.has(call)
+    }
+  }
+
   calls = @book.calls()
   from = reading.caret_step().before
   matches = completion.complete(calls, reading.dance.tune, from, @typed_call() else "")

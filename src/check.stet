@@ -12,7 +12,7 @@ pub fn Step.is_call(self) -> Bool { @after.beat > @before.beat }
 
 pub data Review { steps: List<Step>, end: Position, passes: Bool }
 
-spec fn total_beats(lines: [Line]) -> Int {
+pub spec fn total_beats(lines: [Line]) -> Int {
   lines.sum(line => if line is :call(call, _) { call.beats } else { 0 })
 }
 
@@ -30,6 +30,13 @@ spec fn danced(start: Lineup, lines: [Line]) -> Lineup? {
   last = lines.last() else return start
   from = danced(start, lines[..lines.size - 1]) else return none
   danced_line(from, last)
+}
+
+// Where the lines leave the dancers, if those that they can't dance are skipped.
+pub spec fn standing_after(start: Lineup, lines: [Line]) -> Lineup {
+  last = lines.last() else return start
+  from = standing_after(start, lines[..lines.size - 1])
+  danced_line(from, last) else from
 }
 
 spec fn describes(step: Step, line: Line) -> Bool {
@@ -61,6 +68,15 @@ pub fn review(dance: Dance) -> Review {
 
   claim if result.steps.last() is some(last) { result.end == last.after }
 
+  // So each line begins, and the dance ends, where all the calls above have put them.
+  claim every i in 0..dance.lines.size {
+    result.steps[i].before.lineup == standing_after(start, dance.lines[..i])
+      and result.steps[i].before.beat == total_beats(dance.lines[..i])
+  }
+
+  claim result.end.lineup == standing_after(start, dance.lines)
+  claim result.end.beat == total_beats(dance.lines)
+
   claim result.passes
     == (total_beats(dance.lines) == dance.tune.phrases.sum(phrase => phrase.beats)
       and danced(start, dance.lines) == dance.formation.goal())
@@ -77,6 +93,13 @@ pub fn review(dance: Dance) -> Review {
   var steps = List<Step>(), is_clean = true
   var position = Position { lineup: dance.formation.start(), beat: 0 }
   for index, line in dance.lines {
+    invariant position.lineup == standing_after(start, dance.lines[..index])
+    invariant position.beat == total_beats(dance.lines[..index])
+    invariant every i in 0..index {
+      steps[i].before.lineup == standing_after(start, dance.lines[..i])
+        and steps[i].before.beat == total_beats(dance.lines[..i])
+    }
+
     invariant is_clean == (danced(start, dance.lines[..index]) is not none)
     invariant if is_clean { danced(start, dance.lines[..index]) == position.lineup }
     invariant if is_clean {

@@ -22,7 +22,7 @@ pub fn fits(call: Call, tune: Tune, from: Position) -> Bool {
 }
 
 // Each typed word has to begin one of the call's words, so "n sw 12" is "neighbors swing (12)".
-fn matches(call: Call, typed: Str) -> Bool {
+pub fn matches(call: Call, typed: Str) -> Bool {
   spelled = name_key("{call.figure.name} {call.beats}")
   wanted = name_key(typed.replace("(", " ").replace(")", " "))
   wanted.words().all(start => spelled.words().any(word => word.starts_with(start)))

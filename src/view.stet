@@ -14,6 +14,11 @@ import ./tune_view
 const side_columns = 32
 
 pub fn show(edit state: App) {
+  // Whichever key asks for it, a move is only written on a line where it can begin.
+  claim before App.use_move(_, call) {
+    last App.reading returned reading and call.figure.results.has(reading.lineup_at_caret())
+  }
+
   ui.intercept_keys(_ => {
     state.notice = none
     false

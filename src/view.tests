@@ -148,6 +148,20 @@ test "Tab completes the only move that matches, and keeps the line's note" {
   expect desk.state.sheet.text() == "neighbors swing\nchai # by the right"
 }
 
+test "Tab in the middle of a dance goes by the caret's line, and not by its end" {
+  // The robins can chain after the swing, but not after the circle, when the partners can swing.
+  (typed, written) = each(("chai", "robins chain"), ("partners bal", "partners bal"))
+  var desk = Desk("neighbors swing\n\ncircle left 3 places")
+  screen = desk.press(up + typed + "\t")
+  expect desk.state.sheet.text() == "neighbors swing\n{written}\ncircle left 3 places"
+  expect screen.contains("No match") == (written == typed)
+}
+
+test "Tab on a whole call goes by where it begins, and not by where it leaves everyone" {
+  var desk = Desk("ones lead down and cast off")
+  expect desk.press("\t").contains("Can start here") and desk.state.mode is :writing
+}
+
 test "among several moves, the floor tries each before Enter takes one" {
   var desk = Desk("")
   expect floor_of(desk.press("circle\t")) == "R1 L1 L1 R2 / L2 R2 R1 L2"
