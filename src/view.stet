@@ -61,8 +61,27 @@ pub fn show(edit state: App) {
   if state.mode is :finished { ui.quit() }
 }
 
+// Whether the scene has the dancers at `from`, and shows what the call, if any, does from there.
+spec fn depicts(scene: Scene, from: Lineup, call: Call?) -> Bool {
+  figure = call?.figure else return scene == :standing(from)
+  to = figure.results.get(from) else return scene == :stuck(from)
+  scene == :moving(from, to)
+}
+
 // The floor tries out the move that's being chosen, and otherwise shows the caret's line.
 fn floor_panel(state: App, reading: Reading, moves: Moves) {
+  claim floor_view.show called
+  claim before floor_view.show(_, scene, goal) {
+    goal == reading.dance.formation.goal()
+      and if state.mode is :choosing_move(selected) {
+        depicts(scene, reading.lineup_at_caret(), moves.calls.get(selected))
+      } else if reading.dance.lines.get(reading.caret_row) is some(:call(call, _)) {
+        depicts(scene, reading.lineup_at_caret(), call)
+      } else {
+        depicts(scene, reading.lineup_at_caret(), none)
+      }
+  }
+
   before = reading.caret_step().before.lineup
   scene: Scene = if state.mode is :choosing_move(selected) {
     scene_of(moves.calls[selected], before)

@@ -4,6 +4,7 @@ import system { FakeDisk }
 import unicode
 import ./figure_file { standard }
 import ./files { DanceFile }
+import ./floor { Formation }
 import ./keys { ctrl, home, page_up, up }
 import ./samples { baby_rose }
 
@@ -59,6 +60,73 @@ test "a wrong start is flagged at its line, and explained when the caret is ther
   expect screen.contains("Line 2: partners swing needs partners on the same side")
   expect screen.contains("can't start") and screen.contains("fix line 2 ·")
   expect desk.press("\r").contains("Line 3, skipping ✗ lines")
+}
+
+// Returns the rows of the panel that lists the moves, without its border.
+fn moves_of(screen: Str) -> List<Text> {
+  rows = screen.lines().map(row => Text(row.trim_prefix(unicode.first_graphemes(row, 48))))
+  title = rows.find_where(row => row.contains("an start")) else panic("there's no list of moves")
+  rows[title + 1..]
+    .filter(row => row.starts_with("│"))
+    .map(row => Text(row.replace("│", "").trim()))
+    .filter(row => not row.is_empty())
+}
+
+// Each number picks a call, or a line of another kind.
+type ShortDance = List<u8> where it.size <= 5
+
+test "at every line, the floor, the flags and the moves agree with a plain walk" (
+  formation: Formation,
+  picks: ShortDance,
+) {
+  calls = standard().calls()
+  others = ["", "# a note", "moonwalk"]
+  choices = picks.map(pick => Int(pick) % (calls.size + others.size))
+  lines = choices.map(at => calls.get(at)?.line() else Text(others[at - calls.size]))
+  var desk = Desk(([Text("formation: {formation.name}")] + lines).join("\n"), (80, 60))
+  _ = desk.press(page_up)
+  var lineup = formation.start()
+  for row, at in choices {
+    screen = desk.press(keys.down)
+    after = calls.get(at)?.figure.results.get(lineup)
+    expect floor_of(screen) == side_by_side(lineup, after)
+
+    is_flagged = if at < calls.size { after is none } else { lines[row] == "moonwalk" }
+    expect sheet_of(screen, row + 2)[row + 1].starts_with("✗") == is_flagged
+
+    possible = calls
+      .filter(call => call.figure.results.has(lineup))
+      .map(call => Text(unicode.first_graphemes("{call.beats} {call.figure.name}", 30)))
+    listed = moves_of(screen)
+    if at >= calls.size {
+      expect listed.sorted() == possible.sorted()
+    } else {
+      expect listed.size > 0 and listed.all(move => possible.has(move))
+    }
+
+    lineup = after else lineup
+  }
+}
+
+// Returns what `floor_of` should find.
+fn side_by_side(before: Lineup, after: Lineup?) -> Text {
+  shown = if after is some(moved) { [before, moved][..] } else { [before][..] }
+  top = shown.map(lineup => "{lineup.top_left.label} {lineup.top_right.label}")
+  bottom = shown.map(lineup => "{lineup.bottom_left.label} {lineup.bottom_right.label}")
+  "{top.join(" ")} / {bottom.join(" ")}"
+}
+
+test "the verdict counts the flagged lines" {
+  var desk = Desk("left hand star\nrobins chain\nmoonwalk\npartners swing")
+  expect desk.press("").contains("fix line 2 and 2 more ·")
+}
+
+test "the list says so if no figure can start" {
+  var desk = Desk("")
+  desk.state.book = Frozen.of(
+    figure_file.parse("figure: f\nbeats: 8\nfrom: ones at the bottom\nresult: same places")
+  )
+  expect desk.press("\t\t").contains("No figure starts") and desk.state.mode is :writing
 }
 
 test "the sheet scrolls to the caret, down and sideways" {
