@@ -2,14 +2,35 @@
 import printf
 import extra/tui { Run }
 import ./check { Review }
-import ./dance { Dance }
+import ./dance { Dance, Line }
+import ./figures { Call }
 import ./report
 
 // With its border, a card is five inches wide at ten characters to the inch.
 const text_columns = 46
 const draft_warning = "DRAFT: this dance doesn't pass yet"
 
-type Row = rule | gap | text(margin: Text, words: Text)
+// A call is drawn like any text. It has a case of its own so that no title or note can pass for
+// one.
+type Row = rule | gap | text(margin: Text, words: Text) | call(margin: Text, words: Text)
+
+spec fn calls_in(lines: [Line]) -> [Call] {
+  lines.filter_map(line => if line is :call(call, _) { call } else { none })
+}
+
+spec fn calls_among(rows: [Row]) -> [Row] { rows.filter(row => row is :call(..)) }
+
+spec fn spells(row: Row, call: Call) -> Bool {
+  row is :call(margin, words)
+    and margin.ends_with("({call.beats}) ")
+    and (words == call.figure.name or words == call.figure.name + " (over the phrase)")
+}
+
+// Whether the rows have every call once and in order, with its beats, and no other call.
+spec fn lists_calls(rows: [Row], lines: [Line]) -> Bool {
+  calls_among(rows).size == calls_in(lines).size
+    and every i, call in calls_in(lines) { spells(calls_among(rows)[i], call) }
+}
 
 pub fn text(dance: Dance) -> Text {
   edge = "─".repeat(text_columns + 2)
@@ -18,7 +39,9 @@ pub fn text(dance: Dance) -> Text {
     match row {
       :rule => card.add("├{edge}┤\n")
       :gap => card.add("│ {padded("", text_columns)} │\n")
-      :text(margin, words) => for line in wrapped(margin, words) { card.add("│ {line} │\n") }
+      :text(margin, words) | :call(margin, words) => for line in wrapped(margin, words) {
+        card.add("│ {line} │\n")
+      }
     }
   }
 
@@ -30,7 +53,13 @@ fn plain(words: Str) -> Row { :text("", words) }
 fn rows(dance: Dance) -> List<Row> {
   // A dance that doesn't pass says so before anything else.
   claim result.size > 0
-  claim if not check.review(dance).passes { result[0] == plain(draft_warning) }
+  claim if not check.review(dance).passes { result[0] == :text("", draft_warning) }
+
+  // One that passes begins with its title.
+  spec title = if dance.title == "" { "Untitled" } else { dance.title }
+  claim if check.review(dance).passes { result[0] is :text("", words) and words == title }
+
+  claim lists_calls(result, dance.lines)
 
   review = check.review(dance)
   body = heading_rows(dance) + call_rows(dance, review) + note_rows(dance)
@@ -53,9 +82,13 @@ fn heading_rows(dance: Dance) -> List<Row> {
 }
 
 fn call_rows(dance: Dance, review: Review) -> List<Row> {
+  claim lists_calls(result, dance.lines)
+
   label_columns = dance.tune.label_columns()
   var found = List<Row>(), last_phrase: Size? = none
   for index, line in dance.lines {
+    invariant lists_calls(found, dance.lines[..index])
+
     :call(call, note) = line else continue
     start = review.steps[index].before.beat
     phrase = dance.tune.span_at(start)?.index
@@ -68,7 +101,7 @@ fn call_rows(dance: Dance, review: Review) -> List<Row> {
     last_phrase = phrase
     margin = padded(label, label_columns) + "({call.beats}) ".pad_start(7)
     over = if dance.tune.runs_over(start, call.beats) { " (over the phrase)" } else { "" }
-    found.push(:text(margin, call.figure.name + over))
+    found.push(:call(margin, call.figure.name + over))
     if not note.is_empty() {
       found.push(:text(padded("", tui.display_width(margin) + 2), note))
     }
@@ -78,6 +111,8 @@ fn call_rows(dance: Dance, review: Review) -> List<Row> {
 }
 
 fn note_rows(dance: Dance) -> List<Row> {
+  claim calls_among(result).is_empty()
+
   var found = List<Row>()
   for line in dance.lines {
     :note(note) = line else continue

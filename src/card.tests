@@ -1,4 +1,5 @@
 import ./figure_file { standard }
+import ./floor { Formation }
 import ./samples { baby_rose }
 
 fn card_of(written: Str) -> Text { text(dance.read(written, standard())) }
@@ -55,6 +56,57 @@ test "long, wide and unprintable text stays inside the border" {
     "title: {words}\ntune: {words.replace(" ", "").replace("\t", "")}\nleft hand star # {words}"
   )
   expect card.lines().all(line => tui.display_width(line) == 50) and not card.contains("\x1b")
+}
+
+// This figure can finish any improper dance, and its name takes more than one row.
+const homing = "find your own way to the places where you will meet your new neighbors"
+const standard_text: Str = embed "../figures.txt"
+
+type Pick { call: u8, has_note: Bool }
+type Picks = List<Pick> where it.size <= 8
+
+// Returns what's inside the card's border, without the spaces and line breaks.
+fn letters_of(card: Str) -> Text {
+  inside = card.lines().filter_map(line => line.strip_prefix("│")?.strip_suffix("│"))
+  inside.join("").replace(" ", "")
+}
+
+test "the printed card has every call once, in order, under its phrase" (
+  picks: Picks,
+  first_beats: u8,
+  has_long_label: Bool,
+  is_short: Bool,
+) {
+  book = figure_file.parse(
+    "{standard_text}figure: {homing}\nbeats: 300\nfrom: anywhere\nresult: L2 R2 / R1 L1"
+  )
+
+  label = if has_long_label { "A".repeat(30) } else { Text("A") }
+  boundary = Int(first_beats) + 1
+  var lineup = Formation.improper.start(), beat = 0, written = "", body = "", is_in_b = false
+  for at in 0..=picks.size {
+    possible = book.calls().filter(call => call.figure.results.has(lineup))
+    pick = picks.get(at)
+    call =
+      possible[if pick is some(one) { one.call % (possible.size - 1) } else { possible.size - 1 }]
+    note = if pick?.has_note == true { "note {at}" } else { Text("") }
+    written.add("{call.line()} # {note}\n")
+
+    if beat == 0 { body.add(label) }
+    if beat >= boundary and not is_in_b { body.add("B") }
+    is_in_b = beat >= boundary
+    body.add("({call.beats}) {call.figure.name}")
+    if beat < boundary < beat + call.beats { body.add("(over the phrase)") }
+    body.add(note)
+    lineup = call.figure.results[lineup]
+    beat += call.beats
+  }
+
+  total = if is_short { beat + 1 } else { beat }
+  card = text(dance.read("tune: {label} {boundary}, B {total - boundary}\n{written}", book))
+  warning = if is_short { "DRAFT: this dance doesn't pass yet - 1 beat short" } else { "" }
+  expect letters_of(card)
+    == "{warning} Untitled Longways, improper, {total} beats {body}".replace(" ", "")
 }
 
 const example: Str = embed "../examples/lakeside.dance"
