@@ -42,6 +42,14 @@ fn load_figures(file: cli.File?) -> Book {
 }
 
 fn print_card(file: cli.File, book: Book) -> u8 {
+  // The card and the exit code are both those of the dance that was read.
+  claim if succeeds {
+    any files.read(_) returned text {
+      io.printed() == card.text(dance.read(text, book))
+        and result == if check.review(dance.read(text, book)).passes { 0 } else { 1 }
+    }
+  }
+
   text = files.read(file.path()) catch e { fail Failure { message: "can't read the dance: {e}" } }
   written = dance.read(text, book)
   io.write_stdout(card.text(written)) catch e {

@@ -56,6 +56,11 @@ test "a file that can't be used is named" with scenarios {
       stderr: "barndance: own, line 2: beats are numbers from 1 to 999, as in 8, 12\n",
     }
 
+    expect run_command("reel --figures lost") == CommandResult {
+      exit_code: 2,
+      stderr: "barndance: can't read the figures: \"lost\": no such file or folder\n",
+    }
+
     expect run_command("reel --print") == CommandResult {
       exit_code: 2,
       stderr: "barndance: can't read the dance: \"reel\": no such file or folder\n",

@@ -37,6 +37,11 @@ fn places_problem(dance: Dance, review: Review) -> Text? {
 
 // Returns everything that keeps the dance from passing.
 pub fn problems(dance: Dance, review: Review) -> List<Text> {
+  claim result.is_empty()
+    == (review.end.beat == dance.tune.phrases.sum(phrase => phrase.beats)
+      and review.end.lineup == dance.formation.goal()
+      and every i in 0..dance.lines.size { not review.steps[i].is_flagged })
+
   var found = List<Text>()
   for index, line in dance.lines {
     if flag(line, review.steps[index]) is some(why) { found.push("line {index + 1}: {why}") }
@@ -49,6 +54,8 @@ pub fn problems(dance: Dance, review: Review) -> List<Text> {
 
 // Sums up the review in a line.
 pub fn verdict(dance: Dance, review: Review) -> Text {
+  claim result.starts_with(if review.passes { "✓ Passes" } else { "Doesn't pass" })
+
   if review.passes {
     return "✓ Passes: it fills the tune, and the couples are ready for new neighbors"
   }
