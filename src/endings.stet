@@ -28,6 +28,16 @@ spec fn finishes(calls: [Call], start: Lineup, beats: Int, goal: Lineup) -> Bool
   calls.sum(call => call.beats) == beats and danced(start, calls) == goal
 }
 
+// Whether some sequence of the calls leads from `from` to `goal` in exactly this many beats.
+spec fn can_reach(calls: [Call], from: Lineup, beats: Int, goal: Lineup) -> Bool {
+  decreases max(beats, 0)
+
+  if beats <= 0 { return beats == 0 and from == goal }
+  any call in calls {
+    call.figure.results.get(from) is some(next) and can_reach(calls, next, beats - call.beats, goal)
+  }
+}
+
 // Returns the best endings first. There are none only if no calls can finish the dance.
 pub fn suggest(dance: Dance, calls: [Call]) -> List<Ending> {
   spec end = check.review(dance).end
@@ -36,6 +46,9 @@ pub fn suggest(dance: Dance, calls: [Call]) -> List<Ending> {
     finishes(ending.calls, end.lineup, beats_left, dance.formation.goal())
   }
 
+  claim (result.size > 0)
+    == (beats_left > 0 and can_reach(calls, end.lineup, beats_left, dance.formation.goal()))
+
   from = check.review(dance).end
   left = dance.tune.beats() - from.beat
   if left <= 0 { return [] }
@@ -43,7 +56,10 @@ pub fn suggest(dance: Dance, calls: [Call]) -> List<Ending> {
   chart = Chart.new(calls, dance.tune, left, dance.formation.goal())
   repeats = Repeats.of(dance)
   var endings = List<Ending>()
-  for first in calls {
+  for tried, first in calls {
+    invariant (endings.size > 0)
+      == any call in calls[..tried] { chart.leads_on(call, from.lineup, left) }
+
     if chart.cost_through(first, from.lineup, left) is not none {
       endings.push(chart.walk(calls, first, from.lineup, left, repeats))
     }
@@ -79,8 +95,12 @@ fn best_of(endings: [Ending]) -> List<Ending> {
     any given in endings { identical(given, ending) }
   }
 
+  claim result.is_empty() == endings.is_empty()
+
   var best = List<Ending>(), seen = Set<List<Text>>()
-  for ending in endings.sorted_by(ending => ending.cost) {
+  for tried, ending in endings.sorted_by(ending => ending.cost) {
+    invariant best.is_empty() == (tried == 0) and seen.is_empty() == (tried == 0)
+
     lines = ending.calls.map(call => call.line()).sorted()
     if best.size < max_suggestions and not seen.has(lines) {
       seen.add(lines)
@@ -112,20 +132,45 @@ type Chart { goal: Lineup, stages: List<Stage> }
   claim @stages.size > 0
   claim every lineup, _ in @stages[0].costs { lineup == @goal }
 
+// Whether each stage has just the lineups that can still finish.
+spec fn Chart.is_exact(self, calls: [Call]) -> Bool {
+  every left, stage in @stages {
+    every lineup: Lineup {
+      stage.costs.has(lineup) == can_reach(calls, lineup, left, @goal)
+    }
+  }
+}
+
 fn Chart.new(calls: [Call], tune: Tune, beats: Size, goal: Lineup) -> Chart {
   claim result.goal == goal
+  claim result.stages.size == beats + 1 and result.is_exact(calls)
 
   var chart = Chart { goal, stages: [Stage { room: 0, costs: Map.of_pairs([(goal, 0)]) }] }
   total = tune.beats()
-  for left in 1..=beats {
+  for left in 1..beats + 1 {
+    invariant chart.goal == goal and chart.stages.size == left and chart.is_exact(calls)
+
     span = tune.span_at(total - left) else panic("some of the tune is left")
     chart.stages.push(Stage { room: span.end - (total - left), costs: Map() })
     var costs = Map<Lineup, Int>()
-    for lineup in floor.lineups {
+    for tried, lineup in floor.lineups {
+      invariant every other: Lineup {
+        costs.has(other)
+          == (floor.lineups[..tried].has(other) and can_reach(calls, other, left, goal))
+      }
+
+      prove every call in calls {
+        chart.leads_on(call, lineup, left)
+          == (call.figure.results.get(lineup) is some(next)
+            and can_reach(calls, next, left - call.beats, goal))
+      }
+
       cheapest = calls.filter_map(call => chart.cost_through(call, lineup, left)).min()
+      prove (cheapest is not none) == can_reach(calls, lineup, left, goal)
       if cheapest is some(cost) { costs[lineup] = cost }
     }
 
+    prove every lineup: Lineup { floor.lineups.has(lineup) } by { floor.is_listed(lineup) }
     chart.stages[left].costs = costs
   }
 
