@@ -153,6 +153,12 @@ pub fn App.use_move(edit self, call: Call) {
 
 // Offers endings, or says why there are none.
 pub fn App.suggest_endings(edit self, reading: Reading) {
+  proved require @mode is :writing
+  spec suggested = endings.suggest(reading.dance, (old @book).calls())
+  claim (@mode is :choosing_ending(..))
+    == (suggested.size > 0 and every step in reading.review.steps { not step.is_flagged })
+  claim if @mode is :choosing_ending(offered, _) { identical(offered, suggested) }
+
   if reading.review.passes { return @tell("The dance is already finished.") }
 
   // An ending can't make up for a flagged line, and the places below one are only a guess.

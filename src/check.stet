@@ -26,7 +26,7 @@ spec fn danced_line(from: Lineup, line: Line) -> Lineup? {
 }
 
 // Where the lines leave the dancers, or none if there's one that they can't dance.
-spec fn danced(start: Lineup, lines: [Line]) -> Lineup? {
+pub spec fn danced(start: Lineup, lines: [Line]) -> Lineup? {
   last = lines.last() else return start
   from = danced(start, lines[..lines.size - 1]) else return none
   danced_line(from, last)
@@ -81,6 +81,10 @@ pub fn review(dance: Dance) -> Review {
     == (total_beats(dance.lines) == dance.tune.phrases.sum(phrase => phrase.beats)
       and danced(start, dance.lines) == dance.formation.goal())
 
+  claim (danced(start, dance.lines) is not none)
+    == every step in result.steps { not step.is_flagged }
+  claim if danced(start, dance.lines) is some(lineup) { result.end.lineup == lineup }
+
   // Dancers who trust a pass never stop at a flagged line, or meet the same neighbors again.
   claim if result.passes {
     every step in result.steps { not step.is_flagged }
@@ -102,9 +106,7 @@ pub fn review(dance: Dance) -> Review {
 
     invariant is_clean == (danced(start, dance.lines[..index]) is not none)
     invariant if is_clean { danced(start, dance.lines[..index]) == position.lineup }
-    invariant if is_clean {
-      every done in steps { not done.is_flagged }
-    }
+    invariant is_clean == every done in steps { not done.is_flagged }
 
     step = take_step(position, line)
     if step.is_flagged { is_clean = false }

@@ -1,7 +1,7 @@
 // Suggests calls that would finish a dance. It first works back from the end of the tune, to chart
 // the places from which the dancers can still finish. Then it walks forward through those places.
 import ./check
-import ./dance { Dance }
+import ./dance { Dance, Line }
 import ./figures { Call }
 import ./floor { Lineup }
 import ./tune { Tune }
@@ -66,6 +66,43 @@ pub fn suggest(dance: Dance, calls: [Call]) -> List<Ending> {
   }
 
   best_of(endings)
+}
+
+// Whether `lines` are those of `begun`, followed by a line for each of the calls.
+spec fn is_continued(lines: [Line], begun: [Line], calls: [Call]) -> Bool {
+  lines.size == begun.size + calls.size
+    and identical(lines[..begun.size], begun)
+    and every i, call in calls {
+      lines[begun.size + i] is :call(written, _) and identical(written, call)
+    }
+}
+
+// Whoever takes an ending, with no line flagged, has a dance that passes.
+pub proof fn any_ending_passes(begun: Dance, calls: [Call], choice: Size, finished: Dance) {
+  require every step in check.review(begun).steps { not step.is_flagged }
+  require finished.formation == begun.formation and finished.tune == begun.tune
+  require suggest(begun, calls).get(choice) is some(ending)
+    and is_continued(finished.lines, begun.lines, ending.calls)
+  claim check.review(finished).passes
+
+  continuing(
+    begun.formation.start(),
+    finished.lines,
+    begun.lines,
+    suggest(begun, calls)[choice].calls,
+  )
+}
+
+proof fn continuing(start: Lineup, lines: [Line], begun: [Line], calls: [Call]) {
+  require is_continued(lines, begun, calls)
+  claim check.total_beats(lines) == check.total_beats(begun) + calls.sum(call => call.beats)
+  claim if check.danced(start, begun) is some(from) {
+    check.danced(start, lines) == danced(from, calls)
+  }
+
+  if calls.size > 0 {
+    continuing(start, lines[..lines.size - 1], begun, calls[..calls.size - 1])
+  }
 }
 
 // Counts the words in the names of the figures so far. That makes a second swing or circle a

@@ -24,6 +24,12 @@ fn Desk.frame(edit self) -> tui.Frame {
   @session.render((edit provider) => with ui.View = edit provider { show(edit @state) })
 }
 
+// Reads the text as --figures would.
+fn Desk.use_figures(edit self, text: Str) {
+  Fs.files["figures"] = copy text.bytes
+  @state.book = Frozen.of(figure_file.parse(files.read("figures")))
+}
+
 // Returns the text on the screen after these keys are typed.
 fn Desk.press(edit self, typed: Str) -> Text {
   @session.send_keys(typed)
@@ -123,9 +129,7 @@ test "the verdict counts the flagged lines" {
 
 test "the list says so if no figure can start" {
   var desk = Desk("")
-  desk.state.book = Frozen.of(
-    figure_file.parse("figure: f\nbeats: 8\nfrom: ones at the bottom\nresult: same places")
-  )
+  desk.use_figures("figure: f\nbeats: 8\nfrom: ones at the bottom\nresult: same places")
   expect desk.press("\t\t").contains("No figure starts") and desk.state.mode is :writing
 }
 
@@ -269,6 +273,40 @@ test "a chosen ending is added below the last call, and undone in one step" {
   expect desk.state.sheet.text() == "{begun}robins chain\nright hand star\n"
   _ = desk.press(ctrl('z'))
   expect desk.state.sheet.text() == begun
+}
+
+test "a long ending is cut short in the box, and added in full" {
+  var desk = Desk("tune: A 48\n")
+  desk.use_figures(
+    "figure: hop\nbeats: 1\nfrom: anywhere\nresult: same places\n{passing("pass", "1")}"
+  )
+  expect desk.press(ctrl('e')).contains("more calls")
+  expect desk.press("\r").contains("✓ Passes")
+}
+
+fn passing(name: Str, beats: Str) -> Text {
+  "figure: {name}\nbeats: {beats}\nfrom: anywhere\nresult: swap along"
+}
+
+test "a move or an ending that's written reads back, whatever its figure is called" (name: Text) {
+  Desk("").use_figures(passing(name, "2, 3")) catch figure_file.Mistake(_) { return }
+  check_reads_back(name)
+}
+
+test "a figure's name may have capitals, accents, odd spaces and control characters" {
+  check_reads_back(each("İ  ΣΣ", "\u{301}e\u{301}", "a\u{a0}", "a\tb\u{2028}", "\x1b[2J", "踊り 3"))
+}
+
+// Writes the figure in its second timing, by Tab or as an ending, and then saves and opens the
+// dance.
+fn check_reads_back(name: Str) {
+  var desk = Desk("tune: A 3\n")
+  desk.use_figures(passing(name, "2, 3"))
+  expect desk.press(each("\t\t\r", "\x05\r") + ctrl('s')).contains("✓ Passes")
+
+  var reopened = Desk(io.read_text("reel"))
+  reopened.state.book = desk.state.book
+  expect reopened.press("").contains("✓ Passes")
 }
 
 test "when there are no endings, it says why" {
