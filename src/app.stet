@@ -44,6 +44,13 @@ fn App.tell(edit self, take text: Text) { @notice = Notice { text } }
 pub fn App.has_unsaved_changes(self) -> Bool { @sheet.text() != (@file.text() else new_dance) }
 
 pub fn App.save(edit self, then_quits: Bool = false, overwrites: Bool = false) {
+  claim before DanceFile.save(_, text, is_forced) {
+    text == (old @sheet).text() and is_forced == overwrites
+  }
+
+  claim (@mode is :finished) == (then_quits and DanceFile.save returned _)
+  claim identical(@sheet, old @sheet)
+
   @mode = :writing
   @file.save(@sheet.text(), overwrites) catch e {
     match e {

@@ -5,13 +5,23 @@ import ./app { App, Reading }
 import ./card
 import ./check { Position }
 import ./endings { Ending }
+import ./files { DanceFile }
 
 fn footer(edit state: App) {
   if ui.is_pressed(:escape, help: "go back") { state.mode = :writing }
   ui.key_help()
 }
 
+// Whether the user has pressed this letter.
+pub spec fn is_answer(letter: Char) -> Bool {
+  any ui.is_pressed(key, _, _) returned is_hit { is_hit and key == :char(letter) }
+}
+
 pub fn confirm_quit(edit state: App) {
+  claim if state.mode is :finished {
+    old state.mode is :finished or DanceFile.save returned _ or is_answer('n')
+  }
+
   ui.dialog("quit", "Save your changes?", () => {
     if ui.is_pressed(:char('y'), help: "save") { state.save(then_quits: true) }
     if ui.is_pressed(:char('n'), help: "discard them") { state.mode = :finished }
@@ -20,6 +30,8 @@ pub fn confirm_quit(edit state: App) {
 }
 
 pub fn confirm_overwrite(edit state: App, then_quits: Bool) {
+  claim if state.mode is :finished { old state.mode is :finished or DanceFile.save returned _ }
+
   ui.dialog("overwrite", "Overwrite the file?", gap: 1, () => {
     ui.text("It has been changed by something else since you opened or saved it.")
     if ui.is_pressed(:char('y'), help: "overwrite") { state.save(then_quits, overwrites: true) }
@@ -28,6 +40,8 @@ pub fn confirm_overwrite(edit state: App, then_quits: Bool) {
 }
 
 pub fn choose_ending(edit state: App, reading: Reading, endings: [Ending], selected: Size) {
+  claim if state.mode is :finished { old state.mode is :finished }
+
   title = "Endings for the last {reading.beats_left().with_noun("beat", "beats")}"
   ui.dialog("endings", title, width: :fixed(72), height: :percent(85), gap: 1, () => {
     chosen = ui.list("endings", endings.size, selected, height: :fixed(endings.size), index => {
@@ -57,6 +71,8 @@ fn draw_ending(edit frame: Frame, ending: Ending, from: Position) {
 }
 
 pub fn show_card(edit state: App, reading: Reading) {
+  claim if state.mode is :finished { old state.mode is :finished }
+
   text = card.text(reading.dance)
   lines = text.lines()
   ui.dialog("card", "Caller's card", width: :fixed(56), height: :percent(100), () => {

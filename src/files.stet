@@ -6,7 +6,7 @@ fn plain_text(contents: Str) -> Text {
   contents.trim_prefix("\u{feff}").replace("\r\n", "\n").replace("\r", "\n")
 }
 
-pub fn read(path: Path) -> Text { plain_text(io.read_text(path)) }
+pub fn read_plain(path: Path) -> Text { plain_text(io.read_text(path)) }
 
 pub type DanceFile {
   path: Path,
@@ -27,7 +27,14 @@ pub fn DanceFile.text(self) -> Text? { plain_text(try @seen) }
 
 // Unless it `overwrites`, this fails if the file holds something that it hasn't seen.
 pub fn DanceFile.save(edit self, text: Str, overwrites: Bool) {
+  claim never uses files except [io.update]
+  claim if succeeds { io.update returned _ and @seen == text } else { @seen == old @seen }
+
   io.update(@path, held => {
+    claim if succeeds { result == text.bytes }
+    claim succeeds
+      == (overwrites or held is none or held == (@seen else "").bytes or held == text.bytes)
+
     is_unseen = held is some(bytes) and bytes.utf8() != (@seen else "") and bytes != text.bytes
     if is_unseen and not overwrites { fail ChangedElsewhere {} }
     copy text.bytes
@@ -46,6 +53,11 @@ pub fn DanceFile.save_card(self, card: Str) {
 
 // Keeps unsaved text in a new file, and returns that file's name.
 pub fn DanceFile.rescue(self, text: Str) -> Text {
+  claim never uses files except [io.make_folders, io.save_new]
+  claim if succeeds {
+    any io.save_new(_, saved) returned _ { saved == text.bytes }
+  }
+
   io.make_folders("unsaved")
   var number = 1
   loop {

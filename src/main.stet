@@ -16,6 +16,9 @@ import ./figures { Book }
 import ./files { DanceFile }
 import ./view
 
+// These are the only ways in which a file is changed.
+claim never uses files except [files.read, DanceFile.save, DanceFile.save_card, DanceFile.rescue]
+
 // Edits the barn dance in the file DANCE, and checks it against the music.
 data Options {
   dance: cli.File,
@@ -32,7 +35,7 @@ type Failure { message: LogLine }
 
 fn load_figures(file: cli.File?) -> Book {
   named = file else return figure_file.standard()
-  text = files.read(named.path()) catch e {
+  text = files.read_plain(named.path()) catch e {
     fail Failure { message: "can't read the figures: {e}" }
   }
 
@@ -44,13 +47,16 @@ fn load_figures(file: cli.File?) -> Book {
 fn print_card(file: cli.File, book: Book) -> u8 {
   // The card and the exit code are both those of the dance that was read.
   claim if succeeds {
-    any files.read(_) returned text {
+    any files.read_plain(_) returned text {
       io.printed() == card.text(dance.read(text, book))
         and result == if check.review(dance.read(text, book)).passes { 0 } else { 1 }
     }
   }
 
-  text = files.read(file.path()) catch e { fail Failure { message: "can't read the dance: {e}" } }
+  text = files.read_plain(file.path()) catch e {
+    fail Failure { message: "can't read the dance: {e}" }
+  }
+
   written = dance.read(text, book)
   io.write_stdout(card.text(written)) catch e {
     fail Failure { message: "can't print the card: {e}" }
@@ -90,6 +96,11 @@ fn run_on_screen(edit state: App) {
 // The editor has ended without asking, as when its window is closed. The dance's own file is left
 // alone, since the user may not have wanted these changes.
 fn rescue(state: App) {
+  claim if state.has_unsaved_changes() {
+    any DanceFile.rescue(_, text) returned _ { text == state.sheet.text() }
+      or any Console.print(text) returned _ { text == state.sheet.text() }
+  }
+
   if not state.has_unsaved_changes() { return }
   name = state.file.rescue(state.sheet.text()) catch e {
     Log.line("barndance: can't keep your unsaved changes, so here they are: {e}")

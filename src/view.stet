@@ -4,6 +4,7 @@ import extra/tui { Style }
 import ./app { App, Moves, Reading }
 import ./dialogs
 import ./figures { Call }
+import ./files { DanceFile }
 import ./floor { Lineup }
 import ./floor_view { Scene }
 import ./moves_view
@@ -17,6 +18,22 @@ pub fn show(edit state: App) {
   // Whichever key asks for it, a move is only written on a line where it can begin.
   claim before App.use_move(_, call) {
     last App.reading returned reading and call.figure.results.has(reading.lineup_at_caret())
+  }
+
+  // Someone else's changes are only overwritten at a yes to that question.
+  claim before DanceFile.save(_, _, overwrites) {
+    if overwrites {
+      old state.mode is :confirming_overwrite(_) and dialogs.is_answer('y')
+    }
+  }
+
+  // The editor only ends if there's nothing to save, it's been saved, or the user says to discard
+  // it.
+  claim before ui.quit() {
+    old state.mode is :finished
+      or last App.has_unsaved_changes returned false
+      or DanceFile.save returned _
+      or (old state.mode is :confirming_quit and dialogs.is_answer('n'))
   }
 
   ui.intercept_keys(_ => {
@@ -39,6 +56,9 @@ pub fn show(edit state: App) {
   message_line(state, reading, moves)
   verdict_line(reading)
   ui.key_help()
+
+  prove (state.mode is :finished) == (old state.mode is :finished)
+  prove (state.mode is :confirming_quit) == (old state.mode is :confirming_quit)
 
   // The keys come last, since `reading` is out of date once one has changed the text.
   match state.mode {
@@ -137,7 +157,12 @@ table Shortcut | letter: Char | help: Str {
 
 // These also work while a move is being chosen, and close that list.
 fn editing_keys(edit state: App, reading: Reading) {
+  proved require state.mode is not :finished
+  claim if state.mode is :finished { last App.has_unsaved_changes returned false }
+
   for shortcut in Shortcut.all {
+    invariant if state.mode is :finished { last App.has_unsaved_changes returned false }
+
     help = if state.mode is :writing { shortcut.help } else { "" }
     if not ui.is_pressed(:char(shortcut.letter), mods: :ctrl, help: help) { continue }
     state.mode = :writing

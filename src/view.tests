@@ -27,7 +27,7 @@ fn Desk.frame(edit self) -> tui.Frame {
 // Reads the text as --figures would.
 fn Desk.use_figures(edit self, text: Str) {
   Fs.files["figures"] = copy text.bytes
-  @state.book = Frozen.of(figure_file.parse(files.read("figures")))
+  @state.book = Frozen.of(figure_file.parse(files.read_plain("figures")))
 }
 
 // Returns the text on the screen after these keys are typed.
