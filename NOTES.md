@@ -26,4 +26,5 @@
 - A card is saved as cards/NAME.txt under the working folder, in place of any earlier one.
 - Ctrl-Q and Ctrl-C ask about unsaved changes, and a save asks before it replaces a file that something else has changed.
 - If the editor is stopped without that question, as when its window closes or at Ctrl-C in a dialog, unsaved text goes to a new file in unsaved/ under the working folder.
+- In a dialog, Ctrl-Z suspends the program, as it does in a shell, and undoes nothing.
 - A dance is saved as UTF-8 with LF line endings.

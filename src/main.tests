@@ -1,4 +1,5 @@
 // These tests run the real main on a simulated machine.
+import tasks
 import extra/tui
 import server/scenarios {
   CommandResult, HostProcess, becomes_true, read_file, run_command, start_command, write_file,
@@ -123,6 +124,75 @@ test "unsaved changes outlive a signal, each in a file of their own" with scenar
 
     expect read_file("dances/reel") == "# saved"
     expect read_file("unsaved/reel.1") == "# saved 1" and read_file("unsaved/reel.2") == "# saved 2"
+  })
+}
+
+test "Ctrl-C in a dialog keeps the unsaved text, and leaves the dance alone" with scenarios {
+  scenarios.run(main, autostart: false, () => {
+    write_file("reel", "# saved")
+    editor = open_editor("reel")
+    press(editor, " more" + ctrl(each('q', 'p', 'e')), "go back")
+    editor.type_text(ctrl('c'))
+    expect editor.wait_for_exit(10s) == 130
+    expect read_file("reel") == "# saved" and read_file("unsaved/reel.1") == "# saved more"
+  })
+}
+
+test "Ctrl-Z in a dialog only suspends the editor, and its question still stands" with scenarios {
+  scenarios.run(main, autostart: false, () => {
+    editor = open_editor("reel")
+    write_file("reel", "# theirs")
+    press(editor, "# mine" + ctrl('s'), "Overwrite the file?")
+    editor.type_text(ctrl('z'))
+    _ = tasks.sleep(1s)
+    editor.signal(:cont)
+    press(editor, "", "Overwrite the file?")
+    press(editor, escape, "# mine")
+    expect becomes_true(1s, () => not screen(editor).contains("Overwrite the file?"))
+    expect read_file("reel") == "# theirs"
+  })
+}
+
+test "unsaved text that can't be kept in a file is printed" with scenarios {
+  scenarios.run(main, autostart: false, () => {
+    write_file("reel", "# saved")
+    write_file("unsaved", "a file, where the folder should be")
+    editor = open_editor("reel")
+    press(editor, " more", "(not saved)")
+    editor.signal(:term)
+    _ = editor.wait_for_exit(10s)
+    expect screen(editor).contains("# saved more") and not screen(editor).contains("band")
+    expect read_file("reel") == "# saved"
+  })
+}
+
+test "nothing is rescued if it was saved or discarded" with scenarios {
+  scenarios.run(main, autostart: false, () => {
+    editor = open_editor("reel")
+    if each(true, false) {
+      press(editor, "# mine" + ctrl('s'), "Saved reel")
+      editor.signal(:term)
+    } else {
+      editor.type_text("# mine" + ctrl('q') + "n")
+    }
+
+    _ = editor.wait_for_exit(10s)
+    expect read_file("unsaved/reel.1") is none
+  })
+}
+
+test "two editors that are stopped at the same time both keep their text" with scenarios {
+  scenarios.run(main, autostart: false, () => {
+    write_file("reel", "")
+    editors = [open_editor("reel"), open_editor("reel")]
+    for index, editor in editors { press(editor, "# {index}", "(not saved)") }
+    simulate(only: [], () => {
+      for editor in editors { editor.signal(:hup) }
+      for editor in editors { _ = editor.wait_for_exit(10s) }
+    })
+
+    kept = [read_file("unsaved/reel.1"), read_file("unsaved/reel.2")].filter_map(text => text)
+    expect kept.sorted() == ["# 0", "# 1"]
   })
 }
 

@@ -173,6 +173,107 @@ test "a power cut during a save leaves the old dance or the new one" {
   expect Fs.files["reel"] == "older" or (Fs.files["reel"] == "old" and not is_saved)
 }
 
+test "whichever step of a save fails, the editor only quits once the text is on the disk" {
+  var desk = Desk("old")
+  Fs.failing_changes = [Fs.changes_tried + each(0..10)]
+  screen = desk.press("er" + ctrl('q') + "y")
+  if desk.session.has_quit() {
+    Disk.restart(each(0..4))
+    expect Fs.files["reel"] == "older"
+  } else {
+    expect screen.contains("Not saved: ") and screen.contains("reel (not saved)")
+    expect Fs.files["reel"] == "old" or Fs.files["reel"] == "older"
+  }
+}
+
+test "a file that has been emptied, or is no longer text, is only overwritten at a yes" {
+  var desk = Desk("old")
+  elsewhere: List<u8> = if each(true, false) { [] } else { [0xff, 0xd8] }
+  Fs.files["reel"] = elsewhere
+  expect desk.press("er" + ctrl('q') + "y").contains("Overwrite the file?")
+  expect desk.press("n\r").contains("Overwrite the file?") and Fs.files["reel"] == elsewhere
+  _ = desk.press("y")
+  expect desk.session.has_quit() and Fs.files["reel"] == "older"
+}
+
+test "a file that has been removed is saved again without a question" {
+  var desk = Desk("old")
+  io.remove("reel")
+  expect desk.press(ctrl('s')).contains("Saved reel") and Fs.files["reel"] == "old"
+}
+
+type Deed = write | undo | save | quit | yes | no | go_back | change_elsewhere | toggle_full_disk
+type Deeds = List<Deed> where it.size <= 16
+type Question = nothing | quitting | overwriting(then_quits: Bool)
+
+// What the user expects of saving and quitting.
+type Keeper {
+  saved: Text,
+  on_disk: Text,
+  question: Question = :nothing,
+  is_disk_full: Bool = false,
+  has_quit: Bool = false,
+}
+
+fn Keeper.save(edit self, text: Str, then_quits: Bool) {
+  is_in_the_way = @on_disk != @saved and @on_disk != text
+  if is_in_the_way and @question is not :overwriting(_) {
+    @question = :overwriting(then_quits)
+    return
+  }
+
+  @question = :nothing
+  if @is_disk_full and @on_disk != text { return }
+  (@saved, @on_disk, @has_quit) = (Text(text), Text(text), then_quits)
+}
+
+fn Keeper.follow(edit self, deed: Deed, text: Str) {
+  match (@question, deed) {
+    (:nothing, :save) => @save(text, false)
+    (:nothing, :quit) => if text == @saved { @has_quit = true } else { @question = :quitting }
+    (:quitting, :yes) => @save(text, true)
+    (:quitting, :no) => @has_quit = true
+    (:overwriting(then_quits), :yes) => @save(text, then_quits)
+    (_, :go_back) => @question = :nothing
+    else => {}
+  }
+}
+
+test "saving and quitting agree with a plain model, while the file changes and the disk fills" (
+  deeds: Deeds,
+) {
+  var desk = Desk("old"), keeper = Keeper { saved: "old", on_disk: "old" }
+  for at, deed in deeds {
+    // In a dialog Ctrl-Z suspends the program, and a Session can't be resumed. main.tests covers
+    // it.
+    if deed is :undo and keeper.question is not :nothing { continue }
+    keeper.follow(deed, desk.state.sheet.text())
+    var typed = ""
+    match deed {
+      :write => typed = "x"
+      :undo => typed = ctrl('z')
+      :save => typed = ctrl('s')
+      :quit => typed = ctrl('q')
+      :yes => typed = "y"
+      :no => typed = "n"
+      :go_back => typed = keys.escape
+      :change_elsewhere => {
+        keeper.on_disk = "theirs {at}"
+        Fs.files["reel"] = copy keeper.on_disk.bytes
+      }
+      :toggle_full_disk => keeper.is_disk_full = not keeper.is_disk_full
+    }
+
+    Fs.free_bytes = if keeper.is_disk_full { 0 } else { 1 << 20 }
+    screen = desk.press(typed)
+    expect Fs.files["reel"] == keeper.on_disk.bytes and desk.session.has_quit() == keeper.has_quit
+    if keeper.has_quit { return }
+    expect screen.contains("Save your changes?") == (keeper.question is :quitting)
+    expect screen.contains("Overwrite the file?") == (keeper.question is :overwriting(_))
+    expect screen.contains("(not saved)") == (desk.state.sheet.text() != keeper.saved)
+  }
+}
+
 // Returns the first rows of the sheet, without its border.
 fn sheet_of(screen: Str, rows: Size) -> List<Text> {
   screen.lines()[2..2 + rows]
