@@ -17,7 +17,24 @@ pub data Dance {
 
 type Setting = title | by | formation | tune
 
+// A line with words before its note is never passed over, and a call has one of its figure's
+// lengths.
+spec fn is_read_as(line: Str, meaning: Line) -> Bool {
+  match meaning {
+    :blank | :note(_) => has_no_words(line)
+    :setting => is_setting(line)
+    :call(call, _) => not is_setting(line) and call.figure.timings.has(call.beats)
+    :mistake(_) => true
+  }
+}
+
+spec fn has_no_words(line: Str) -> Bool { line.cut('#').0.is_blank() }
+
 pub fn read(text: Str, book: Book) -> Dance {
+  // Each line of the text has one meaning, so a flag is never put on the wrong line.
+  claim result.lines.size == text.parts('\n').size
+  claim every at, line in text.split('\n').list() { is_read_as(line, result.lines[at]) }
+
   var dance = Dance { tune: tune.usual() }, seen = List<Setting>()
   for line in text.split('\n') {
     meaning = if is_setting(line) {
@@ -36,6 +53,9 @@ pub fn read(text: Str, book: Book) -> Dance {
 pub fn is_setting(line: Str) -> Bool { line.cut('#').0.has(':') }
 
 fn Dance.read_setting(edit self, line: Str, edit seen: List<Setting>) -> Line {
+  claim result is :setting | :mistake(_)
+  claim identical(@lines, old @lines)
+
   (key, some(value)) = line.cut(':') else panic("a setting has a colon")
   setting = Setting.from_name(name_key(key))
     else return :mistake("the settings are title:, by:, formation: and tune:")
@@ -60,6 +80,8 @@ fn Dance.read_setting(edit self, line: Str, edit seen: List<Setting>) -> Line {
 }
 
 fn read_call(line: Str, book: Book) -> Line {
+  claim if not is_setting(line) { is_read_as(line, result) }
+
   (words, comment) = line.cut('#')
   note = (comment else "").trim()
   if words.is_blank() {
