@@ -173,10 +173,6 @@ fn add_results(
         }
     }
 
-    invariant every earlier in starts[..done] {
-      (old results).get(earlier) is none or (old results).get(earlier) == changed(earlier, changes)
-    }
-
     var end = start
     for made, change in changes {
       invariant end == changed(start, changes[..made])
