@@ -15,6 +15,11 @@ test "a figure has its beats, its starting positions and its result" {
   expect figure.results.get(Formation.improper.start())?.picture() == "L1 R1 / R2 L2"
 }
 
+test "a figure that can start in several ways names them all" {
+  figure = parse("{swap}from: partners on the same side\nresult: swap along").find("swap")
+  expect figure?.needs == "partners across the set, or partners on the same side"
+}
+
 test "every condition has to hold, and changes are made in order" {
   book = parse(
     "figure: f\nbeats: 8\nfrom: ones at the top, larks on the right\nresult: circle left 1, swap along"

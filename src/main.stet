@@ -66,6 +66,12 @@ fn print_card(file: cli.File, book: Book) -> u8 {
 }
 
 fn run_editor(named: cli.File, take book: Book) -> u8 {
+  // However the screen ends, unless it's by quitting, any unsaved text is rescued.
+  claim after run_on_screen(_) failed _ { rescue called }
+  claim if succeeds and result != 0 {
+    after run_on_screen(_) returned _ { rescue called }
+  }
+
   file = DanceFile.open(named.path(), named.text()) catch e {
     fail Failure { message: "can't read the dance: {e}" }
   }

@@ -2,6 +2,7 @@
 import extra/term_ui as ui
 import extra/tui { Style }
 import ./app { App, Moves, Reading }
+import ./card
 import ./dialogs
 import ./figures { Call }
 import ./files { DanceFile }
@@ -18,6 +19,11 @@ pub fn show(edit state: App) {
   // Whichever key asks for it, a move is only written on a line where it can begin.
   claim before App.use_move(_, call) {
     last App.reading returned reading and call.figure.results.has(reading.lineup_at_caret())
+  }
+
+  // The card that's saved is that of the text as it stands.
+  claim before DanceFile.save_card(_, saved) {
+    last App.reading returned reading and saved == card.text(reading.dance)
   }
 
   // Someone else's changes are only overwritten at a yes to that question.

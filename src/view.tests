@@ -92,13 +92,15 @@ test "at every line, the floor, the flags and the moves agree with a plain walk"
   var desk = Desk(([Text("formation: {formation.name}")] + lines).join("\n"), (80, 60))
   _ = desk.press(page_up)
   var lineup = formation.start()
+  var flags: List<Bool> = [false]  // The first line has the formation.
   for row, at in choices {
     screen = desk.press(keys.down)
     after = calls.get(at)?.figure.results.get(lineup)
     expect floor_of(screen) == side_by_side(lineup, after)
 
     is_flagged = if at < calls.size { after is none } else { lines[row] == "moonwalk" }
-    expect sheet_of(screen, row + 2)[row + 1].starts_with("✗") == is_flagged
+    flags.push(is_flagged)
+    expect sheet_of(screen, flags.size).map(drawn => drawn.starts_with("✗")) == flags
 
     possible = calls
       .filter(call => call.figure.results.has(lineup))
@@ -335,6 +337,15 @@ test "Tab on a whole call goes by where it begins, and not by where it leaves ev
   expect desk.press("\t").contains("Can start here") and desk.state.mode is :writing
 }
 
+test "the moves that would run past the caret's phrase are dimmed" {
+  var desk = Desk("left hand star\nn swi\nleft hand star")
+  _ = desk.press(up)
+  runs = desk.frame().runs().flat_map(row => row)
+  dimmed = runs.filter(run => run.style.dim and run.text.contains("neighbors"))
+  expect dimmed.map(run => Text(run.text.trim()))
+    == ["16 neighbors balance and swing", "12 neighbors swing", "16 neighbors swing"]
+}
+
 test "among several moves, the floor tries each before Enter takes one" {
   var desk = Desk("")
   expect floor_of(desk.press("circle\t")) == "R1 L1 L1 R2 / L2 R2 R1 L2"
@@ -370,6 +381,7 @@ test "a chosen ending is added below the last call, and undone in one step" {
   expect screen.contains("Endings for the last 16 beats")
   expect screen.contains("2. robins chain · right hand star")
   expect desk.press(keys.down).contains("49-56  L2 R2 / R1 L1  robins chain")
+  expect desk.press("").contains("57-64  L2 R2 / R1 L1  right hand star")
   expect desk.press("\r").contains("✓ Passes")
   expect desk.state.sheet.text() == "{begun}robins chain\nright hand star\n"
   _ = desk.press(ctrl('z'))
