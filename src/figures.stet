@@ -51,5 +51,13 @@ pub fn Book.add(edit self, take figure: Figure) {
 
 // Returns every figure in each of its timings.
 pub fn Book.calls(self) -> List<Call> {
+  claim every _, figure in @by_name {
+    every beats in figure.timings {
+      any call in result { identical(call, Call { figure, beats }) }
+    }
+  }
+
+  claim every call in result { call.figure.timings.has(call.beats) }
+
   @by_name.values().flat_map(figure => figure.timings.map(beats => Call { figure, beats }))
 }
