@@ -198,6 +198,13 @@ test "a file that has been emptied, or is no longer text, is only overwritten at
   expect desk.session.has_quit() and Fs.files["reel"] == "older"
 }
 
+test "typing on after a save doesn't overwrite someone else's changes" {
+  var desk = Desk("old")
+  Fs.files["reel"] = copy "theirs".bytes
+  screen = desk.press("er" + each(ctrl('s') + "\rhalf a hey", ctrl('q') + "yy"))
+  expect Fs.files["reel"] == "theirs" and screen.contains("Overwrite the file?")
+}
+
 test "a file that has been removed is saved again without a question" {
   var desk = Desk("old")
   io.remove("reel")
