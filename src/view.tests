@@ -205,6 +205,37 @@ test "typing on after a save doesn't overwrite someone else's changes" {
   expect Fs.files["reel"] == "theirs" and screen.contains("Overwrite the file?")
 }
 
+// Whether the key does anything while writing, or in a list or a box that the user has asked for.
+fn has_another_use(key: Str) -> Bool {
+  ["", "\t", ctrl('e'), ctrl('p'), ctrl('q')].any(opening => {
+    var desk = Desk("tune: A 8\n")
+    before = desk.press(" " + opening)
+    desk.press(key) != before or desk.session.has_quit()
+  })
+}
+
+// Nobody expects that question, so the next keys may well be meant for something else.
+test "no key that has another use can overwrite someone else's changes" {
+  characters = List.filled_by(128, code => "{Char(u8(code))}")
+  others = [
+    up,
+    keys.down,
+    keys.left,
+    keys.right,
+    home,
+    keys.end,
+    keys.delete,
+    "\x1b[200~y\x1b[201~",
+  ]
+  for key in characters + others.map(key => Text(key)) {
+    var desk = Desk("old")
+    Fs.files["reel"] = copy "theirs".bytes
+    expect desk.press("er" + ctrl('s')).contains("Overwrite the file?")
+    _ = desk.press(key)
+    if Fs.files["reel"] != "theirs" { expect not has_another_use(key) }
+  }
+}
+
 test "a file that has been removed is saved again without a question" {
   var desk = Desk("old")
   io.remove("reel")
