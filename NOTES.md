@@ -24,7 +24,7 @@
 - An ending goes below the last line, wherever the caret is. None is offered while a line is flagged. At most eight are shown, and those that keep to the phrases and repeat little come first.
 - A dance that doesn't pass still gets a card, headed DRAFT, with its problems.
 - A card is saved as cards/NAME.txt under the working folder, in place of any earlier one.
-- Ctrl-Q and Ctrl-C ask about unsaved changes, and a save asks before it replaces a file that something else has changed.
+- Ctrl-Q and Ctrl-C ask about unsaved changes, and a save asks before it replaces a file that something else has changed. The key that allows that has no other use, so typing on can't answer.
 - If the editor is stopped without that question, as when its window closes or at Ctrl-C in a dialog, unsaved text goes to a new file in unsaved/ under the working folder.
 - In a dialog, Ctrl-Z suspends the program, as it does in a shell, and undoes nothing.
 - A dance is saved as UTF-8 with LF line endings.

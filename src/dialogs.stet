@@ -12,14 +12,16 @@ fn footer(edit state: App) {
   ui.key_help()
 }
 
-// Whether the user has pressed this letter.
-pub spec fn is_answer(letter: Char) -> Bool {
-  any ui.is_pressed(key, _, _) returned is_hit { is_hit and key == :char(letter) }
+// Whether the user has pressed this letter, with these modifiers.
+pub spec fn is_answer(letter: Char, mods: tui.Mods) -> Bool {
+  any ui.is_pressed(key, held, _) returned is_hit {
+    is_hit and key == :char(letter) and held == mods
+  }
 }
 
 pub fn confirm_quit(edit state: App) {
   claim if state.mode is :finished {
-    old state.mode is :finished or DanceFile.save returned _ or is_answer('n')
+    old state.mode is :finished or DanceFile.save returned _ or is_answer('n', :plain)
   }
 
   ui.dialog("quit", "Save your changes?", () => {
@@ -34,7 +36,12 @@ pub fn confirm_overwrite(edit state: App, then_quits: Bool) {
 
   ui.dialog("overwrite", "Overwrite the file?", gap: 1, () => {
     ui.text("It has been changed by something else since you opened or saved it.")
-    if ui.is_pressed(:char('y'), help: "overwrite") { state.save(then_quits, overwrites: true) }
+
+    // This box opens unasked, maybe while the user is typing on, so its key has no other use.
+    if ui.is_pressed(:char('o'), mods: :ctrl, help: "overwrite") {
+      state.save(then_quits, overwrites: true)
+    }
+
     footer(edit state)
   })
 }

@@ -93,7 +93,7 @@ test "one editor doesn't overwrite another's save without asking" with scenarios
     press(second, escape, "reel (not saved)")
     expect read_file("reel")?.ends_with("# first") == true
 
-    press(second, ctrl('s') + "y", "Saved reel")
+    press(second, ctrl('s') + ctrl('o'), "Saved reel")
     expect read_file("reel")?.ends_with("# second") == true
   })
 }

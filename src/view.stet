@@ -26,10 +26,10 @@ pub fn show(edit state: App) {
     last App.reading returned reading and saved == card.text(reading.dance)
   }
 
-  // Someone else's changes are only overwritten at a yes to that question.
+  // Someone else's changes are only overwritten at Ctrl-O, in answer to that question.
   claim before DanceFile.save(_, _, overwrites) {
     if overwrites {
-      old state.mode is :confirming_overwrite(_) and dialogs.is_answer('y')
+      old state.mode is :confirming_overwrite(_) and dialogs.is_answer('o', :ctrl)
     }
   }
 
@@ -39,7 +39,7 @@ pub fn show(edit state: App) {
     old state.mode is :finished
       or last App.has_unsaved_changes returned false
       or DanceFile.save returned _
-      or (old state.mode is :confirming_quit and dialogs.is_answer('n'))
+      or (old state.mode is :confirming_quit and dialogs.is_answer('n', :plain))
   }
 
   ui.intercept_keys(_ => {

@@ -188,13 +188,13 @@ test "whichever step of a save fails, the editor only quits once the text is on 
   }
 }
 
-test "a file that has been emptied, or is no longer text, is only overwritten at a yes" {
+test "a file that has been emptied, or is no longer text, is only overwritten at Ctrl-O" {
   var desk = Desk("old")
   elsewhere: List<u8> = if each(true, false) { [] } else { [0xff, 0xd8] }
   Fs.files["reel"] = elsewhere
   expect desk.press("er" + ctrl('q') + "y").contains("Overwrite the file?")
   expect desk.press("n\r").contains("Overwrite the file?") and Fs.files["reel"] == elsewhere
-  _ = desk.press("y")
+  _ = desk.press(ctrl('o'))
   expect desk.session.has_quit() and Fs.files["reel"] == "older"
 }
 
@@ -242,7 +242,18 @@ test "a file that has been removed is saved again without a question" {
   expect desk.press(ctrl('s')).contains("Saved reel") and Fs.files["reel"] == "old"
 }
 
-type Deed = write | undo | save | quit | yes | no | go_back | change_elsewhere | toggle_full_disk
+type Deed =
+  | write
+  | undo
+  | save
+  | quit
+  | yes
+  | no
+  | overwrite
+  | go_back
+  | change_elsewhere
+  | toggle_full_disk
+
 type Deeds = List<Deed> where it.size <= 16
 type Question = nothing | quitting | overwriting(then_quits: Bool)
 
@@ -273,7 +284,7 @@ fn Keeper.follow(edit self, deed: Deed, text: Str) {
     (:nothing, :quit) => if text == @saved { @has_quit = true } else { @question = :quitting }
     (:quitting, :yes) => @save(text, true)
     (:quitting, :no) => @has_quit = true
-    (:overwriting(then_quits), :yes) => @save(text, then_quits)
+    (:overwriting(then_quits), :overwrite) => @save(text, then_quits)
     (_, :go_back) => @question = :nothing
     else => {}
   }
@@ -296,6 +307,7 @@ test "saving and quitting agree with a plain model, while the file changes and t
       :quit => typed = ctrl('q')
       :yes => typed = "y"
       :no => typed = "n"
+      :overwrite => typed = ctrl('o')
       :go_back => typed = keys.escape
       :change_elsewhere => {
         keeper.on_disk = "theirs {at}"
