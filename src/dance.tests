@@ -45,3 +45,8 @@ test "every call reads back as it's spelled" {
 test "any text has one meaning for each line" (text: Text) {
   expect read(text, Book.new()).lines.size == text.count("\n") + 1
 }
+
+test "a no-break space, as in text from a web page, is read as a space" {
+  expect read("tune: A\u{a0}8, B\u{a0}8", standard()).tune.beats() == 16
+  expect meaning("partners\u{a0}swing\u{a0}(12)\u{a0}") == "partners swing|12|"
+}

@@ -112,3 +112,9 @@ test "any text is read or refused" (before: Text, after: Text) {
 }
 
 test "the standard figures can be read" { expect standard().find("robins chain") is not none }
+
+// A dance would take a call of it for a blank line.
+test "a name that's blank is refused" {
+  expect refusal(swap.replace("Swap", each("\u{a0}", "\u{200b}")))
+    == "1: a figure needs a name, without parentheses or a colon"
+}
