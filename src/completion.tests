@@ -1,5 +1,6 @@
 import ./figure_file { standard }
 import ./floor { Formation }
+import ./samples { spaces }
 
 fn offered(typed: Str, beat: Int = 0) -> List<Text> {
   from = Position { lineup: Formation.improper.start(), beat }
@@ -11,6 +12,12 @@ expect offered("neighbors swing (12") == ["neighbors swing (12)"]
 
 expect offered("circle l")
   == ["circle left 3 places", "circle left 3 places (6)", "circle left once around"]
+
+test "any kind of space separates the words that are typed" {
+  for space in spaces {
+    expect offered("n{space}sw{space}12{space}") == ["neighbors swing (12)"]
+  }
+}
 
 test "a move that can't begin there isn't offered" {
   expect offered("partners sw") == [] and offered("chain") == []

@@ -1,4 +1,5 @@
 import ./figure_file { standard }
+import ./samples { spaces }
 
 fn meaning(text: Str) -> Text {
   match read(text, standard()).lines.last() else panic("there's always a line") {
@@ -49,4 +50,27 @@ test "any text has one meaning for each line" (text: Text) {
 test "a no-break space, as in text from a web page, is read as a space" {
   expect read("tune: A\u{a0}8, B\u{a0}8", standard()).tune.beats() == 16
   expect meaning("partners\u{a0}swing\u{a0}(12)\u{a0}") == "partners swing|12|"
+}
+
+// Each _ is a place where a space may go.
+const spaced_dance = """
+  _title_:_Reel_
+  _by_:_Jo_
+  _formation_:_proper_#_
+  _tune_:_A_8_,_B_,_Tag_4_
+  _
+  _#_
+  _#_Smile_
+  _circle_left_3_places_(_6_)_#_Quickly_
+  _left_hand_star_
+  _moonwalk_
+  """
+
+test "a dance means the same with any kind of space" {
+  book = standard()
+  expected = read(spaced_dance.replace("_", " "), book)
+  expect expected.lines.count(line => line is :mistake(_)) == 1
+  for space in spaces {
+    expect read(spaced_dance.replace("_", space), book) == expected
+  }
 }

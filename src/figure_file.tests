@@ -1,5 +1,6 @@
 import ./floor { Formation }
 import ./pictures
+import ./samples { spaces }
 
 const swap = "figure: Swap\nbeats: 4, 2\nfrom: partners across the set\nresult: partners swap\n"
 
@@ -117,4 +118,13 @@ test "the standard figures can be read" { expect standard().find("robins chain")
 test "a name that's blank is refused" {
   expect refusal(swap.replace("Swap", each("\u{a0}", "\u{200b}")))
     == "1: a figure needs a name, without parentheses or a colon"
+}
+
+test "the standard figures mean the same with any kind of space" {
+  expected = standard().calls()
+  for space in spaces {
+    calls = parse(standard_text.replace(" ", space).replace("\n", "{space}\n{space}")).calls()
+    expect calls.map(call => (call.line(), call.beats, call.figure.results))
+      == expected.map(call => (call.line(), call.beats, call.figure.results))
+  }
 }
