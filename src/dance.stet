@@ -1,5 +1,6 @@
 // Reads the text of a dance. Any text can be read, since it may be half typed: a line that makes no
 // sense becomes a mistake.
+import unicode
 import ./figures { Book, Call, name_key, parse_beats }
 import ./floor { Formation }
 import ./tune { Tune }
@@ -64,8 +65,8 @@ fn Dance.read_setting(edit self, line: Str, edit seen: List<Setting>) -> Line {
 
   words = value.cut('#').0
   match setting {
-    :title => @title = value.trim()
-    :by => @author = value.trim()
+    :title => @title = unicode.trim(value)
+    :by => @author = unicode.trim(value)
     :formation => {
       @formation = Formation.from_name(name_key(words))
         else return :mistake("a formation is improper or proper")
@@ -83,15 +84,15 @@ fn read_call(line: Str, book: Book) -> Line {
   claim if not is_setting(line) { is_read_as(line, result) }
 
   (words, comment) = line.cut('#')
-  note = (comment else "").trim()
+  note = unicode.trim(comment else "")
   if words.is_blank() {
     return if note.is_empty() { :blank } else { :note(note) }
   }
 
   (name, count) = words.cut('(')
-  figure = book.find(name) else return :mistake("there's no figure called \"{name.trim()}\"")
+  figure = book.find(name) else return :mistake("there's no figure called \"{unicode.trim(name)}\"")
   written = count else return :call(Call { figure, beats: figure.timings[0] }, note)
-  if written.trim().strip_suffix(")") is some(digits)
+  if unicode.trim(written).strip_suffix(")") is some(digits)
       and parse_beats(digits) is some(beats)
       and figure.timings.has(beats) {
     return :call(Call { figure, beats }, note)

@@ -1,4 +1,5 @@
 // Reads a figure file. figures.txt describes the format, and has the standard figures.
+import unicode
 import ./figures { Beats, Book, Figure, Timings, name_key, parse_beats }
 import ./floor { Lineup, lineups }
 import ./notation { Change, Condition }
@@ -43,7 +44,7 @@ fn read_entries(text: Str) -> List<Entry> {
     (key, some(value)) = content.cut(':')
       else fail Mistake { line_number: index + 1, message: "expected a line such as beats: 8" }
 
-    entries.push(Entry { line_number: index + 1, key: name_key(key), value: value.trim() })
+    entries.push(Entry { line_number: index + 1, key: name_key(key), value: unicode.trim(value) })
   }
 
   entries
@@ -86,8 +87,8 @@ fn read_name(heading: Entry) -> Text {
   if heading.key != "figure" { fail heading.mistake("expected figure: and a name") }
 
   // A dance gives these characters other meanings, so it couldn't call such a figure.
-  name = heading.value.words().list().join(" ")
-  if name.is_empty() or name.chars.any(char => char is '(' | ')' | ':') {
+  name = unicode.words(heading.value).join(" ")
+  if name.is_blank() or name.chars.any(char => char is '(' | ')' | ':') {
     fail heading.mistake("a figure needs a name, without parentheses or a colon")
   }
 
@@ -110,7 +111,7 @@ fn read_starts(entry: Entry) -> List<Lineup> {
   for words in entry.value.split(',') {
     conditions.push(
       Condition.parse(name_key(words))
-        else fail entry.mistake("\"{words.trim()}\" isn't a starting position")
+        else fail entry.mistake("\"{unicode.trim(words)}\" isn't a starting position")
     )
   }
 
@@ -132,7 +133,8 @@ fn read_changes(entry: Entry) -> List<Change> {
   var changes = List<Change>()
   for words in entry.value.split(',') {
     changes.push(
-      Change.parse(name_key(words)) else fail entry.mistake("\"{words.trim()}\" isn't a result")
+      Change.parse(name_key(words))
+        else fail entry.mistake("\"{unicode.trim(words)}\" isn't a result")
     )
   }
 

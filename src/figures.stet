@@ -5,7 +5,7 @@ import ./floor { Lineup }
 // The length of a figure or of a phrase.
 pub type Beats = Int where 1 <= it <= 999
 
-pub fn parse_beats(text: Str) -> Beats? { Beats.of(try text.trim().parse_digits(10)) }
+pub fn parse_beats(text: Str) -> Beats? { Beats.of(try unicode.trim(text).parse_digits(10)) }
 
 // The lengths that a figure can be danced in. The first is the usual one.
 pub type Timings = List<Beats> where it.size > 0
@@ -33,7 +33,7 @@ pub fn Call.line(self) -> Text {
 }
 
 // Two names mean the same figure if they differ only in capitals and spacing.
-pub fn name_key(name: Str) -> Text { unicode.nfc(unicode.lower(name)).words().list().join(" ") }
+pub fn name_key(name: Str) -> Text { unicode.words(unicode.nfc(unicode.lower(name))).join(" ") }
 
 // The figures that a dance may use, in the order of their file.
 pub type Book { by_name: Map<Text, Frozen<Figure>> = Map() }

@@ -1,4 +1,5 @@
 // A tune is a row of named phrases. Beats are counted from 0 here, and from 1 on the screen.
+import unicode
 import extra/tui
 import ./figures { Beats, parse_beats }
 
@@ -18,7 +19,8 @@ pub fn usual() -> Tune {
 pub fn parse(text: Str) -> Tune? {
   var phrases = List<Phrase>()
   for part in text.split(',') {
-    phrase = match part.words().list()[..] {
+    if part.is_blank() { return none }
+    phrase = match unicode.words(part)[..] {
       [name] => Phrase { name, beats: usual_phrase_beats }
       [name, count] => Phrase { name, beats: try parse_beats(count) }
       else => return none
@@ -64,5 +66,5 @@ expect usual().span_at(64) is none
 expect not usual().runs_over(8, 8) and usual().runs_over(9, 8)
 
 test "a tune that could be misread is refused" {
-  expect parse(each("", "A,", "A B", "A 0", "A 16 B 16", "32", "16, 16")) is none
+  expect parse(each("", "A,", "A,\u{200b}", "A B", "A 0", "A 16 B 16", "32", "16, 16")) is none
 }
