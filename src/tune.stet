@@ -68,3 +68,13 @@ expect not usual().runs_over(8, 8) and usual().runs_over(9, 8)
 test "a tune that could be misread is refused" {
   expect parse(each("", "A,", "A,\u{200b}", "A B", "A 0", "A 16 B 16", "32", "16, 16")) is none
 }
+
+test "a count is used or refused, whatever sets it off from the name" {
+  for code in 0..0x3001 {
+    mark = Char.of(u32(code)) else continue
+    if unicode.is_letter(mark) or unicode.is_digit(mark) { continue }
+    for text in ["A{mark}8", "B2{mark}8{mark}", "{mark}8"] {
+      if parse(text) is some(tune) { expect tune.beats() == 8 }
+    }
+  }
+}
