@@ -17,7 +17,7 @@
 ## Other rules
 - A flagged line moves nobody, so that the lines below it can still be checked. A call that starts from the wrong places still uses its beats.
 - Capitals and spacing in a figure's name don't matter, and any of Unicode's spaces counts as a space.
-- A figure or a phrase has 1 to 999 beats, and a phrase with no count has 16. A phrase's name can't begin with a digit.
+- A figure or a phrase has 1 to 999 beats, and a phrase with no count has 16. A phrase's name can't begin with a digit, and one that seems to hold its count, such as `A(8)`, is flagged unless a count follows.
 - A setting applies to the whole dance wherever it stands, and a second one of the same kind is flagged.
 - `--figures` takes the place of all the standard figures. A figure file with any mistake is refused, with the line's number.
 - Completions that would run past the phrase are dimmed and listed last. If none match what's typed, every move that can start there is listed.

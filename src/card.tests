@@ -53,7 +53,7 @@ test "a dance that doesn't pass is a draft, with its problems first" {
 test "long, wide and unprintable text stays inside the border" {
   words = each("x".repeat(200), "踊り ".repeat(40), Text("a\tb\x1b[2J"), Text("a\u{2028}b"))
   card = card_of(
-    "title: {words}\ntune: {words.replace(" ", "").replace("\t", "")}\nleft hand star # {words}"
+    "title: {words}\ntune: {words.replace(" ", "").replace("\t", "").replace("\u{2028}", "")} 16\nleft hand star # {words}"
   )
   expect card.lines().all(line => tui.display_width(line) == 50) and not card.contains("\x1b")
 }
