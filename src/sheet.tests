@@ -22,6 +22,10 @@ expect after("ab\ncd\nef", up + ctrl('k')) == "ab\n|ef"
 expect after("ab\ncd", ctrl('k')) == "ab\n|"
 expect after("", "\x1b[200~a\r\nb\x1b[201~") == "a\nb|"
 
+test "Backspace may arrive as Ctrl-H, and Enter as a line feed" {
+  expect after("", "ab\x08\nc") == "a\nc|"
+}
+
 test "Up and Down keep their column across a short line, and stop at the ends" {
   expect after("abcd\n\nabc", up + up) == "abc|d\n\nabc"
   expect after("abcd\nab\nabc", up + left + up) == "a|bcd\nab\nabc"
