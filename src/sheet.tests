@@ -58,6 +58,20 @@ test "any editing can be undone and redone" (steps: List<Typed>) {
   expect sheet.text() == edited
 }
 
+test "editing is the same, whichever way a terminal sends each key" (steps: List<Typed>) {
+  typed = steps.map(step => bytes_of(step)).join("")
+  for (usual, other) in [
+    (backspace, "\x08"),
+    ("\r", "\n"),
+    ("\r", "\x1bOM"),
+    ("\x1b[", "\x1bO"),
+    (home, "\x1b[1~"),
+    (home, "\x1b[7~"),
+  ] {
+    expect after("one\ntwo", typed.replace(usual, other)) == after("one\ntwo", typed)
+  }
+}
+
 test "lines are appended below the last one that's written" {
   (text, expected) = each(("", "x\ny"), ("a", "a\nx\ny"), ("a \n\n", "a \nx\ny\n\n"))
   var sheet = Sheet.new(text)
