@@ -26,5 +26,6 @@
 - A card is saved as cards/NAME.txt under the working folder, in place of any earlier one.
 - Ctrl-Q and Ctrl-C ask about unsaved changes, and a save asks before it replaces a file that something else has changed. The key that allows that has no other use, so typing on can't answer.
 - If the editor is stopped without that question, as when its window closes or at Ctrl-C in a dialog, unsaved text goes to a new file in unsaved/ under the working folder.
+- In the dance's text, Ctrl-H is Backspace and Ctrl-J is Enter, as some terminals send them.
 - In a dialog, Ctrl-Z suspends the program, as it does in a shell, and undoes nothing.
 - A dance is saved as UTF-8 with LF line endings.

@@ -56,7 +56,9 @@ fn Sheet.handle_in_line(edit self, event: Event) -> Bool {
   match event {
     :key(:home, :plain) => @editor.set_cursor(@line_start())
     :key(:end, :plain) => @editor.set_cursor(@line_end())
-    :key(:enter, :plain) => @replace(caret, caret, "\n")
+    // Some terminals send Ctrl-J for Enter, or Ctrl-H for Backspace.
+    :key(:enter, :plain) | :key(:char('j'), :ctrl) => @replace(caret, caret, "\n")
+    :key(:char('h'), :ctrl) => return @editor.handle_event(:key(:backspace, :plain))
     :key(:char('k'), :ctrl) => @delete_line()
     :key(:char(_), :plain)
       | :key(:backspace | :delete, :plain)
