@@ -47,6 +47,10 @@ pub fn DanceFile.card_name(self) -> Text { "cards/{@name}.txt" }
 
 // Saves a card in place of any earlier one.
 pub fn DanceFile.save_card(self, card: Str) {
+  claim never uses files except [io.make_folders, io.save]
+  claim before io.save(_, saved, _) { saved == card.bytes }
+  claim if succeeds { io.save returned _ }
+
   io.make_folders("cards")
   io.save("cards/{@name}.txt", card)
 }
