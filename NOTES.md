@@ -4,6 +4,11 @@
 - **Where is "the required place"?** We take it to be one progression in a longways set: the two couples have changed ends, and everyone is on the side where they began. A set starts improper or proper. Becket dances and double progressions involve a third couple, so they can't be written.
 - **Does it matter which way a dancer faces?** The spec speaks only of positions, so facing and hands aren't followed.
 - **May a figure run over the end of a phrase?** The spec's conditions for passing don't mention it, so it's marked, and the dance still passes.
+- **Who are neighbors in a proper set?** We take them to be a lark and the other couple's robin, who start there on a diagonal. So a proper dance can't open with `swap with your neighbor`. Some callers would mean the dancer beside you, of your own role.
+- **Should quitting look at the file again?** It doesn't. If something else removes or replaces the file after a save, Ctrl-Q asks nothing, though the editor may hold the last copy. Ctrl-S first would put it back.
+- **Where should text go that can't be saved or rescued?** There's no "save as". If unsaved/ can't be written, a rescue prints the text, so it's lost when the window has closed. A folder under the user's home would need wider limits.
+- **Should every phrase need its count?** `tune: Liberty`, `tune: AABB` and `tune: A8` are each read as one phrase of 16 beats, with that name. The bar and the card show that, but nothing is flagged.
+- **May two dances share a card's name?** Dances with one file name in different folders do, so saving one's card replaces the other's. The box names the card that it replaces.
 
 ## Rules that must always hold
 1. A dance passes only if its beats exactly fill the tune, everyone ends in the required place and no line is flagged. A dance that does all that passes.
@@ -18,9 +23,10 @@
 - A flagged line moves nobody, so that the lines below it can still be checked. A call that starts from the wrong places still uses its beats.
 - Capitals and spacing in a figure's name don't matter, and any of Unicode's spaces counts as a space.
 - A figure or a phrase has 1 to 999 beats, and a phrase with no count has 16. A phrase's name can't begin with a digit, and one that seems to hold its count, such as `A(8)`, is flagged unless a count follows.
+- In `title:` and `by:`, a # is part of the text, and doesn't begin a note.
 - A setting applies to the whole dance wherever it stands, and a second one of the same kind is flagged.
 - `--figures` takes the place of all the standard figures. A figure file with any mistake is refused, with the line's number.
-- Completions that would run past the phrase are dimmed and listed last. If none match what's typed, every move that can start there is listed.
+- Completions that would run past the phrase are dimmed, and listed last unless typed in full. If none match what's typed, every move that can start there is listed.
 - An ending goes below the last line, wherever the caret is. None is offered while a line is flagged. At most eight are shown, and those that keep to the phrases and repeat little come first.
 - A dance that doesn't pass still gets a card, headed DRAFT, with its problems.
 - A card is saved as cards/NAME.txt under the working folder, in place of any earlier one.
