@@ -83,6 +83,21 @@ test "a new dance makes no file until it's saved" with scenarios {
   })
 }
 
+test "typing on after a stray Ctrl-Q or Ctrl-C answers nothing" with scenarios {
+  scenarios.run(main, autostart: false, () => {
+    editor = open_editor("reel.dance")
+    press(editor, "long lines forward and back\r", "Line 6")
+    before = screen(editor)
+    press(editor, ctrl(each('q', 'c')), "Save your changes?")
+    editor.type_text("neighbors swing\rhalf a hey\t" + ctrl('q'))
+    _ = tasks.sleep(1s)
+    expect screen(editor).contains("Save your changes?") and read_file("reel.dance") is none
+
+    editor.type_text(escape)
+    expect becomes_true(1s, () => screen(editor) == before)
+  })
+}
+
 test "one editor doesn't overwrite another's save without asking" with scenarios {
   scenarios.run(main, autostart: false, () => {
     if each(true, false) { write_file("reel", "") }
