@@ -205,9 +205,17 @@ test "typing on after a save doesn't overwrite someone else's changes" {
   expect Fs.files["reel"] == "theirs" and screen.contains("Overwrite the file?")
 }
 
-// Whether the key does anything while writing, or in a list or a box that the user has asked for.
-fn has_another_use(key: Str) -> Bool {
-  ["", "\t", ctrl('e'), ctrl('p'), ctrl('q')].any(opening => {
+// Every key of one byte, the editing keys, and a paste of each of those bytes.
+fn every_key() -> List<Text> {
+  characters = List.filled_by(128, code => "{Char(u8(code))}")
+  others = [up, keys.down, keys.left, keys.right, home, keys.end, keys.delete]
+  pastes = characters.map(character => "\x1b[200~{character}\x1b[201~")
+  characters + others.map(key => Text(key)) + pastes
+}
+
+// Whether the key does anything after one of these keys, or while writing if that's "".
+fn has_a_use(key: Str, openings: [Str]) -> Bool {
+  openings.any(opening => {
     var desk = Desk("tune: A 8\n")
     before = desk.press(" " + opening)
     desk.press(key) != before or desk.session.has_quit()
@@ -216,23 +224,36 @@ fn has_another_use(key: Str) -> Bool {
 
 // Nobody expects that question, so the next keys may well be meant for something else.
 test "no key that has another use can overwrite someone else's changes" {
-  characters = List.filled_by(128, code => "{Char(u8(code))}")
-  others = [
-    up,
-    keys.down,
-    keys.left,
-    keys.right,
-    home,
-    keys.end,
-    keys.delete,
-    "\x1b[200~y\x1b[201~",
-  ]
-  for key in characters + others.map(key => Text(key)) {
+  for key in every_key() {
     var desk = Desk("old")
     Fs.files["reel"] = copy "theirs".bytes
     expect desk.press("er" + ctrl('s')).contains("Overwrite the file?")
     _ = desk.press(key)
-    if Fs.files["reel"] != "theirs" { expect not has_another_use(key) }
+    if Fs.files["reel"] != "theirs" {
+      expect not has_a_use(key, ["", "\t", ctrl('e'), ctrl('p'), ctrl('q')])
+    }
+  }
+}
+
+// A slip of the finger can open any box, so the next keys may well be meant for the dance.
+test "in any box, no key that's used in writing ends the editor or changes the dance's file" {
+  opening = ctrl(each('q', 'c', 's', 'p', 'e'))
+  for key in every_key() {
+    var desk = Desk("# old")
+    if opening == ctrl('s') { Fs.files["reel"] = copy "theirs".bytes }
+    held = copy Fs.files["reel"]
+    expect desk.press("er" + opening).contains("go back")
+    _ = desk.press(key)
+
+    // These two lose nothing. Ctrl-S saves as it does while writing, and main rescues at Ctrl-C.
+    if key == ctrl('s') and held == "# old" and Fs.files["reel"] == "# older" { continue }
+    if key == ctrl('c') and desk.state.mode is not :finished and Fs.files["reel"] == held {
+      continue
+    }
+
+    if desk.session.has_quit() or Fs.files["reel"] != held {
+      expect not has_a_use(key, ["", "\t", ctrl('e'), ctrl('p')])
+    }
   }
 }
 
