@@ -18,6 +18,7 @@
 5. A completion is always a move that can begin from there.
 6. A card never passes off a broken dance as a good one.
 7. My writing isn't lost or overwritten unless I say so.
+8. No key that I use in writing a dance can answer a question that discards or overwrites anything.
 
 ## Other rules
 - A flagged line moves nobody, so that the lines below it can still be checked. A call that starts from the wrong places still uses its beats.
@@ -30,7 +31,7 @@
 - An ending goes below the last line, wherever the caret is. None is offered while a line is flagged. At most eight are shown, and those that keep to the phrases and repeat little come first.
 - A dance that doesn't pass still gets a card, headed DRAFT, with its problems.
 - A card is saved as cards/NAME.txt under the working folder, in place of any earlier one.
-- Ctrl-Q and Ctrl-C ask about unsaved changes, and a save asks before it replaces a file that something else has changed. The key that allows that has no other use, so typing on can't answer.
+- Ctrl-Q and Ctrl-C ask about unsaved changes, and a save asks before it replaces a file that something else has changed. Ctrl-D and Ctrl-O do nothing outside their boxes. Letters, Enter, Tab, pasted text and Ctrl-Q answer neither question, and don't reach the dance.
 - If the editor is stopped without that question, as when its window closes or at Ctrl-C in a dialog, unsaved text goes to a new file in unsaved/ under the working folder.
 - In the dance's text, Ctrl-H is Backspace and Ctrl-J is Enter, as some terminals send them.
 - In a dialog, Ctrl-Z suspends the program, as it does in a shell, and undoes nothing.

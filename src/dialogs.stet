@@ -12,21 +12,28 @@ fn footer(edit state: App) {
   ui.key_help()
 }
 
-// Whether the user has pressed this letter, with these modifiers.
-pub spec fn is_answer(letter: Char, mods: tui.Mods) -> Bool {
+// Whether the user has pressed Ctrl and this letter.
+pub spec fn is_answer(letter: Char) -> Bool {
   any ui.is_pressed(key, held, _) returned is_hit {
-    is_hit and key == :char(letter) and held == mods
+    is_hit and key == :char(letter) and held == :ctrl
   }
 }
 
 pub fn confirm_quit(edit state: App) {
   claim if state.mode is :finished {
-    old state.mode is :finished or DanceFile.save returned _ or is_answer('n', :plain)
+    old state.mode is :finished or DanceFile.save returned _ or is_answer('d')
   }
 
-  ui.dialog("quit", "Save your changes?", () => {
-    if ui.is_pressed(:char('y'), help: "save") { state.save(then_quits: true) }
-    if ui.is_pressed(:char('n'), help: "discard them") { state.mode = :finished }
+  ui.dialog("quit", "Save your changes?", width: :fixed(72), () => {
+    // A slip can open this box while the user is typing, so no plain key answers it.
+    if ui.is_pressed(:char('s'), mods: :ctrl, help: "save and quit") {
+      state.save(then_quits: true)
+    }
+
+    if ui.is_pressed(:char('d'), mods: :ctrl, help: "quit without saving") {
+      state.mode = :finished
+    }
+
     footer(edit state)
   })
 }

@@ -98,6 +98,18 @@ test "typing on after a stray Ctrl-Q or Ctrl-C answers nothing" with scenarios {
   })
 }
 
+test "in the quit box, Ctrl-S saves and Ctrl-D doesn't" with scenarios {
+  scenarios.run(main, autostart: false, () => {
+    (answer, kept) = each(('s', "neighbors swing\nleft hand star"), ('d', "neighbors swing"))
+    write_file("reel.dance", "neighbors swing")
+    editor = open_editor("reel.dance")
+    press(editor, "\r" + ctrl('d') + "left hand star", "48 beats short")
+    editor.type_text(ctrl('q') + ctrl(u8(answer)))
+    expect editor.wait_for_exit(1s) == 0 and read_file("reel.dance") == kept
+    expect read_file("unsaved/reel.dance.1") is none
+  })
+}
+
 test "one editor doesn't overwrite another's save without asking" with scenarios {
   scenarios.run(main, autostart: false, () => {
     if each(true, false) { write_file("reel", "") }
@@ -188,7 +200,7 @@ test "nothing is rescued if it was saved or discarded" with scenarios {
       press(editor, "# mine" + ctrl('s'), "Saved reel")
       editor.signal(:term)
     } else {
-      editor.type_text("# mine" + ctrl('q') + "n")
+      editor.type_text("# mine" + ctrl('q') + ctrl('d'))
     }
 
     _ = editor.wait_for_exit(10s)

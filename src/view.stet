@@ -29,7 +29,7 @@ pub fn show(edit state: App) {
   // Someone else's changes are only overwritten at Ctrl-O, in answer to that question.
   claim before DanceFile.save(_, _, overwrites) {
     if overwrites {
-      old state.mode is :confirming_overwrite(_) and dialogs.is_answer('o', :ctrl)
+      old state.mode is :confirming_overwrite(_) and dialogs.is_answer('o')
     }
   }
 
@@ -39,7 +39,7 @@ pub fn show(edit state: App) {
     old state.mode is :finished
       or last App.has_unsaved_changes returned false
       or DanceFile.save returned _
-      or (old state.mode is :confirming_quit and dialogs.is_answer('n', :plain))
+      or (old state.mode is :confirming_quit and dialogs.is_answer('d'))
   }
 
   ui.intercept_keys(_ => {

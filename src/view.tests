@@ -150,20 +150,43 @@ test "quitting asks about unsaved changes, and Esc goes back to them" {
   var desk = Desk("")
   expect desk.press("x" + ctrl(each('q', 'c'))).contains("Save your changes?")
   expect desk.press(keys.escape).contains("reel (not saved)") and not desk.session.has_quit()
-  _ = desk.press(ctrl('q') + "n")
+  _ = desk.press(ctrl('q') + ctrl('d'))
   expect desk.session.has_quit() and Fs.files["reel"] == ""
+}
+
+test "the quit box shows its keys, and others neither answer it nor reach the dance" {
+  var desk = Desk("old")
+  box = desk.press("er" + ctrl('q'))
+  expect box.contains("ctrl+s save and quit") and box.contains("ctrl+d quit without saving")
+  expect box.contains("escape go back")
+
+  // Ctrl-C stops the editor, and Ctrl-Z suspends it.
+  answers = [ctrl('s'), ctrl('d'), Text(keys.escape), ctrl('c'), ctrl('z')]
+  for key in every_key().filter(key => not answers.has(key)) {
+    expect desk.press(key) == box and not desk.session.has_quit()
+  }
+
+  expect desk.state.sheet.text() == "older" and Fs.files["reel"] == "old"
+}
+
+test "Ctrl-D does nothing outside the quit box" {
+  var desk = Desk("# old\n" + "left hand star\n".repeat(7))
+  Fs.files["reel"] = copy "theirs".bytes
+  before = desk.press(each(up + up + home, Text("\t"), ctrl('e'), ctrl('p'), ctrl('s')))
+  expect desk.press(ctrl('d')) == before and not desk.session.has_quit()
+  expect Fs.files["reel"] == "theirs"
 }
 
 test "a save that fails says so, and doesn't quit" {
   var desk = Desk("old")
   Fs.free_bytes = 0
-  screen = desk.press("er" + ctrl('q') + "y")
+  screen = desk.press("er" + ctrl('q') + ctrl('s'))
   expect screen.contains("Not saved: ") and screen.contains("older")
   expect not desk.session.has_quit() and Fs.files["reel"] == "old"
 
   Fs.free_bytes = 1 << 20
   expect not desk.press(keys.left).contains("Not saved: ")
-  _ = desk.press(ctrl('q') + "y")
+  _ = desk.press(ctrl('q') + ctrl('s'))
   expect desk.session.has_quit() and Fs.files["reel"] == "older"
 }
 
@@ -178,7 +201,7 @@ test "a power cut during a save leaves the old dance or the new one" {
 test "whichever step of a save fails, the editor only quits once the text is on the disk" {
   var desk = Desk("old")
   Fs.failing_changes = [Fs.changes_tried + each(0..10)]
-  screen = desk.press("er" + ctrl('q') + "y")
+  screen = desk.press("er" + ctrl('q') + ctrl('s'))
   if desk.session.has_quit() {
     Disk.restart(each(0..4))
     expect Fs.files["reel"] == "older"
@@ -192,7 +215,7 @@ test "a file that has been emptied, or is no longer text, is only overwritten at
   var desk = Desk("old")
   elsewhere: List<u8> = if each(true, false) { [] } else { [0xff, 0xd8] }
   Fs.files["reel"] = elsewhere
-  expect desk.press("er" + ctrl('q') + "y").contains("Overwrite the file?")
+  expect desk.press("er" + ctrl('q') + ctrl('s')).contains("Overwrite the file?")
   expect desk.press("n\r").contains("Overwrite the file?") and Fs.files["reel"] == elsewhere
   _ = desk.press(ctrl('o'))
   expect desk.session.has_quit() and Fs.files["reel"] == "older"
@@ -201,7 +224,8 @@ test "a file that has been emptied, or is no longer text, is only overwritten at
 test "typing on after a save doesn't overwrite someone else's changes" {
   var desk = Desk("old")
   Fs.files["reel"] = copy "theirs".bytes
-  screen = desk.press("er" + each(ctrl('s') + "\rhalf a hey", ctrl('q') + "yy"))
+  screen =
+    desk.press("er" + each(ctrl('s') + "\rhalf a hey", ctrl('q') + ctrl('s').repeat(2) + "y"))
   expect Fs.files["reel"] == "theirs" and screen.contains("Overwrite the file?")
 }
 
@@ -270,6 +294,7 @@ type Deed =
   | quit
   | yes
   | no
+  | discard
   | overwrite
   | go_back
   | change_elsewhere
@@ -303,8 +328,8 @@ fn Keeper.follow(edit self, deed: Deed, text: Str) {
   match (@question, deed) {
     (:nothing, :save) => @save(text, false)
     (:nothing, :quit) => if text == @saved { @has_quit = true } else { @question = :quitting }
-    (:quitting, :yes) => @save(text, true)
-    (:quitting, :no) => @has_quit = true
+    (:quitting, :save) => @save(text, true)
+    (:quitting, :discard) => @has_quit = true
     (:overwriting(then_quits), :overwrite) => @save(text, then_quits)
     (_, :go_back) => @question = :nothing
     else => {}
@@ -328,6 +353,7 @@ test "saving and quitting agree with a plain model, while the file changes and t
       :quit => typed = ctrl('q')
       :yes => typed = "y"
       :no => typed = "n"
+      :discard => typed = ctrl('d')
       :overwrite => typed = ctrl('o')
       :go_back => typed = keys.escape
       :change_elsewhere => {

@@ -41,7 +41,7 @@ fn main() {
     wait_for(terminal, edit screen, shown)
   }
 
-  terminal.add("y".bytes)
+  terminal.add("\x13".bytes)
 
   // Read to the end, since it can't end while the terminal's buffer is full.
   while tasks.limit_waits(10s, () => terminal.next()) is not none {}
