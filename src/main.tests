@@ -2,7 +2,8 @@
 import tasks
 import extra/tui
 import server/scenarios {
-  CommandResult, HostProcess, becomes_true, read_file, run_command, start_command, write_file,
+  CommandResult, HostProcess, becomes_true, read_file, remove_file, run_command, start_command,
+  write_file,
 }
 import ./keys { ctrl, escape }
 import ./samples { baby_rose }
@@ -151,6 +152,54 @@ test "unsaved changes outlive a signal, each in a file of their own" with scenar
 
     expect read_file("dances/reel") == "# saved"
     expect read_file("unsaved/reel.1") == "# saved 1" and read_file("unsaved/reel.2") == "# saved 2"
+  })
+}
+
+// Saves a new dance of one call, which something else then removes.
+fn editor_of_removed_dance() -> HostProcess {
+  editor = open_editor("reel.dance")
+  press(editor, "neighbors swing" + ctrl('s'), "Saved reel.dance")
+  remove_file("reel.dance")
+  editor
+}
+
+test "quitting asks if the file has been removed, and Ctrl-S puts it back" with scenarios {
+  scenarios.run(main, autostart: false, () => {
+    editor = editor_of_removed_dance()
+    press(editor, ctrl('q'), "Something happened to the file")
+    editor.type_text(ctrl('s'))
+    expect editor.wait_for_exit(1s) == 0
+    expect read_file("reel.dance")?.ends_with("\nneighbors swing") == true
+  })
+}
+
+test "quitting asks if the file has been replaced, though nothing was typed" with scenarios {
+  scenarios.run(main, autostart: false, () => {
+    write_file("reel.dance", "neighbors swing")
+    editor = open_editor("reel.dance")
+    write_file("reel.dance", "partners swing")
+    press(editor, ctrl('q'), "Something happened to the file")
+    if each(true, false) {
+      editor.type_text(ctrl('d'))
+      expect editor.wait_for_exit(1s) == 0 and read_file("reel.dance") == "partners swing"
+    } else {
+      press(editor, ctrl('s'), "Overwrite the file?")
+      expect read_file("reel.dance") == "partners swing"
+      editor.type_text(ctrl('o'))
+      expect editor.wait_for_exit(1s) == 0 and read_file("reel.dance") == "neighbors swing"
+    }
+
+    expect read_file("unsaved/reel.dance.1") is none
+  })
+}
+
+test "closing the window rescues a dance whose file has been removed" with scenarios {
+  scenarios.run(main, autostart: false, () => {
+    editor = editor_of_removed_dance()
+    editor.signal(:hup)
+    _ = editor.wait_for_exit(10s)
+    expect read_file("unsaved/reel.dance.1")?.ends_with("\nneighbors swing") == true
+    expect read_file("reel.dance") is none
   })
 }
 
