@@ -2,8 +2,8 @@
 import tasks
 import extra/tui
 import server/scenarios {
-  CommandResult, HostProcess, becomes_true, read_file, remove_file, run_command, start_command,
-  write_file,
+  CommandResult, HostProcess, becomes_true, main_host, read_file, read_file_bytes, remove_file,
+  run_command, start_command, write_file,
 }
 import ./keys { ctrl, escape }
 import ./samples { baby_rose }
@@ -200,6 +200,65 @@ test "closing the window rescues a dance whose file has been removed" with scena
     _ = editor.wait_for_exit(10s)
     expect read_file("unsaved/reel.dance.1")?.ends_with("\nneighbors swing") == true
     expect read_file("reel.dance") is none
+  })
+}
+
+type Mishap = nothing | rewritten | removed | replaced | emptied | garbled | locked_away
+
+// Something else does this to the file "reel", which holds two lines.
+fn Mishap.befall(self) {
+  match self {
+    :nothing => {}
+    :rewritten => write_file("reel", "\u{feff}# one\r\n# two")
+    :removed => remove_file("reel")
+    :replaced => write_file("reel", "# one\n# six")
+    :emptied => write_file("reel", "")
+    :garbled => write_file("reel", [0xff, 0xd8])
+    :locked_away => main_host().edit_disk(disk => { disk.denied = ["reel"] })
+  }
+}
+
+type Stop = quit | interrupt_in_card | hang_up | terminate | end_input
+
+// Ends the editor without choosing to save or to discard anything.
+fn Stop.end(self, editor: HostProcess) {
+  match self {
+    :quit => editor.type_text(ctrl('q') + ctrl('c'))
+    :interrupt_in_card => editor.type_text(ctrl('p') + ctrl('c'))
+    :hang_up => editor.signal(:hup)
+    :terminate => editor.signal(:term)
+    :end_input => editor.close_input()
+  }
+
+  expect editor.wait_for_exit(10s) is not none
+}
+
+test "however the editor ends, the dance is rescued just if it isn't in its file" with scenarios {
+  scenarios.run(main, autostart: false, () => {
+    (opened, typed, is_changed) = each(
+      ("# one\n# two", Text(""), false),
+      ("# one", "\r# two" + ctrl('s'), false),
+      ("# one\n# two", Text(" more"), true),
+    )
+    write_file("reel", opened)
+    editor = open_editor("reel")
+    press(editor, typed, if is_changed { "# two more" } else { "# two" })
+    expect becomes_true(1s, () => read_file("reel") == "# one\n# two")
+
+    mishap = each(Mishap.all)
+    mishap.befall()
+    held = read_file_bytes("reel")
+    each(Stop.all).end(editor)
+
+    expected: Text? = if is_changed {
+      "# one\n# two more"
+    } else if mishap is :nothing | :rewritten {
+      none
+    } else {
+      "# one\n# two"
+    }
+
+    expect read_file("unsaved/reel.1") == expected and read_file_bytes("reel") == held
   })
 }
 

@@ -298,22 +298,24 @@ type Deed =
   | overwrite
   | go_back
   | change_elsewhere
+  | remove_elsewhere
+  | restore_elsewhere
   | toggle_full_disk
 
 type Deeds = List<Deed> where it.size <= 16
-type Question = nothing | quitting | overwriting(then_quits: Bool)
+type Question = nothing | quitting(is_file_disturbed: Bool) | overwriting(then_quits: Bool)
 
 // What the user expects of saving and quitting.
 type Keeper {
   saved: Text,
-  on_disk: Text,
+  on_disk: Text?,
   question: Question = :nothing,
   is_disk_full: Bool = false,
   has_quit: Bool = false,
 }
 
 fn Keeper.save(edit self, text: Str, then_quits: Bool) {
-  is_in_the_way = @on_disk != @saved and @on_disk != text
+  is_in_the_way = @on_disk is not none and @on_disk != @saved and @on_disk != text
   if is_in_the_way and @question is not :overwriting(_) {
     @question = :overwriting(then_quits)
     return
@@ -327,9 +329,13 @@ fn Keeper.save(edit self, text: Str, then_quits: Bool) {
 fn Keeper.follow(edit self, deed: Deed, text: Str) {
   match (@question, deed) {
     (:nothing, :save) => @save(text, false)
-    (:nothing, :quit) => if text == @saved { @has_quit = true } else { @question = :quitting }
-    (:quitting, :save) => @save(text, true)
-    (:quitting, :discard) => @has_quit = true
+    (:nothing, :quit) => if text == @saved and @on_disk == text {
+      @has_quit = true
+    } else {
+      @question = :quitting(@on_disk != @saved)
+    }
+    (:quitting(_), :save) => @save(text, true)
+    (:quitting(_), :discard) => @has_quit = true
     (:overwriting(then_quits), :overwrite) => @save(text, then_quits)
     (_, :go_back) => @question = :nothing
     else => {}
@@ -356,18 +362,25 @@ test "saving and quitting agree with a plain model, while the file changes and t
       :discard => typed = ctrl('d')
       :overwrite => typed = ctrl('o')
       :go_back => typed = keys.escape
-      :change_elsewhere => {
-        keeper.on_disk = "theirs {at}"
-        Fs.files["reel"] = copy keeper.on_disk.bytes
+      :change_elsewhere | :restore_elsewhere => {
+        written = if deed is :restore_elsewhere { keeper.saved } else { "theirs {at}" }
+        keeper.on_disk = written
+        Fs.files["reel"] = copy written.bytes
+      }
+      :remove_elsewhere => {
+        keeper.on_disk = none
+        _ = Fs.files.swap_remove("reel")
       }
       :toggle_full_disk => keeper.is_disk_full = not keeper.is_disk_full
     }
 
     Fs.free_bytes = if keeper.is_disk_full { 0 } else { 1 << 20 }
     screen = desk.press(typed)
-    expect Fs.files["reel"] == keeper.on_disk.bytes and desk.session.has_quit() == keeper.has_quit
+    expect Fs.files.get("reel")?.utf8() == keeper.on_disk
+      and desk.session.has_quit() == keeper.has_quit
     if keeper.has_quit { return }
-    expect screen.contains("Save your changes?") == (keeper.question is :quitting)
+    expect screen.contains("Save your changes?") == (keeper.question is :quitting(_))
+    expect screen.contains("Something happened") == (keeper.question is :quitting(true))
     expect screen.contains("Overwrite the file?") == (keeper.question is :overwriting(_))
     expect screen.contains("(not saved)") == (desk.state.sheet.text() != keeper.saved)
   }
