@@ -5,8 +5,6 @@
 - **Does it matter which way a dancer faces?** The spec speaks only of positions, so facing and hands aren't followed.
 - **May a figure run over the end of a phrase?** The spec's conditions for passing don't mention it, so it's marked, and the dance still passes.
 - **Who are neighbors in a proper set?** We take them to be a lark and the other couple's robin, who start there on a diagonal. So a proper dance can't open with `swap with your neighbor`. Some callers would mean the dancer beside you, of your own role.
-- **Should quitting look at the file again?** It doesn't. If something else removes or replaces the file after a save, Ctrl-Q asks nothing, though the editor may hold the last copy. Ctrl-S first would put it back.
-- **Where should text go that can't be saved or rescued?** There's no "save as". If unsaved/ can't be written, a rescue prints the text, so it's lost when the window has closed. A folder under the user's home would need wider limits.
 - **Should every phrase need its count?** `tune: Liberty`, `tune: AABB` and `tune: A8` are each read as one phrase of 16 beats, with that name. The bar and the card show that, but nothing is flagged.
 - **May two dances share a card's name?** Dances with one file name in different folders do, so saving one's card replaces the other's. The box names the card that it replaces.
 
@@ -19,6 +17,7 @@
 6. A card never passes off a broken dance as a good one.
 7. My writing isn't lost or overwritten unless I say so.
 8. No key that I use in writing a dance can answer a question that discards or overwrites anything.
+9. Unless I choose to discard it, the dance on the screen is in its file, or is rescued, when the editor ends.
 
 ## Other rules
 - A flagged line moves nobody, so that the lines below it can still be checked. A call that starts from the wrong places still uses its beats.
@@ -31,8 +30,10 @@
 - An ending goes below the last line, wherever the caret is. None is offered while a line is flagged. At most eight are shown, and those that keep to the phrases and repeat little come first.
 - A dance that doesn't pass still gets a card, headed DRAFT, with its problems.
 - A card is saved as cards/NAME.txt under the working folder, in place of any earlier one.
-- Ctrl-Q and Ctrl-C ask about unsaved changes, and a save asks before it replaces a file that something else has changed. Ctrl-D and Ctrl-O do nothing outside their boxes. Letters, Enter, Tab, pasted text and Ctrl-Q answer neither question, and don't reach the dance.
-- If the editor is stopped without that question, as when its window closes or at Ctrl-C in a dialog, unsaved text goes to a new file in unsaved/ under the working folder.
+- When quitting looks at the file again, line endings and a byte-order mark make no difference. A new dance that was neither changed nor saved quits at once, whatever has turned up under its name.
+- A save puts back a missing file, and asks before it replaces one that something else has changed. That goes for a save from the quit box too. Ctrl-D leaves the file as it is, and rescues nothing.
+- Ctrl-D and Ctrl-O do nothing outside their boxes. Letters, Enter, Tab, pasted text and Ctrl-Q answer neither question, and don't reach the dance.
+- Ctrl-C in any dialog stops the editor without a question. A rescue then leaves the dance's own file alone.
 - In the dance's text, Ctrl-H is Backspace and Ctrl-J is Enter, as some terminals send them.
 - In a dialog, Ctrl-Z suspends the program, as it does in a shell, and undoes nothing.
 - A dance is saved as UTF-8 with LF line endings.

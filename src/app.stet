@@ -12,12 +12,15 @@ import ./sheet { Sheet }
 
 const new_dance = "title: A new dance\nformation: improper\ntune: A1 16, A2 16, B1 16, B2 16\n\n"
 
+// Why the dance on the screen could be lost if the editor ended.
+pub type Risk = unsaved_changes | file_disturbed
+
 pub type Mode =
   | writing
   | choosing_move(selected: Size)
   | choosing_ending(List<Ending>, selected: Size)
   | showing_card
-  | confirming_quit
+  | confirming_quit(Risk)
   | confirming_overwrite(then_quits: Bool)
   | finished
 
@@ -42,6 +45,22 @@ pub fn App.new(take file: DanceFile, take book: Book) -> App {
 fn App.tell(edit self, take text: Text) { @notice = Notice { text } }
 
 pub fn App.has_unsaved_changes(self) -> Bool { @sheet.text() != (@file.text() else new_dance) }
+
+// This reads the file, so it's for when the editor is about to end, and not for each frame.
+pub fn App.risk(self) -> Risk? {
+  // There's only no risk if the dance was just found in its file, or is new and untouched.
+  claim if result is none {
+    not @has_unsaved_changes()
+      and if @file.text() is none {
+        @sheet.text() == new_dance
+      } else {
+        last files.read_plain returned held and held == @sheet.text()
+      }
+  }
+
+  if not @file.is_intact() { return :file_disturbed }
+  if @has_unsaved_changes() { :unsaved_changes } else { none }
+}
 
 pub fn App.save(edit self, then_quits: Bool = false, overwrites: Bool = false) {
   claim before DanceFile.save(_, text, is_forced) {
@@ -76,7 +95,7 @@ pub fn App.save_card(edit self, reading: Reading) {
 }
 
 pub fn App.ask_to_quit(edit self) {
-  @mode = if @has_unsaved_changes() { :confirming_quit } else { :finished }
+  @mode = if @risk() is some(risk) { :confirming_quit(risk) } else { :finished }
 }
 
 // What the text means, as of now. It's worked out for each frame, so that it's never stale.

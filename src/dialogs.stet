@@ -1,7 +1,7 @@
 // The boxes that open over the editor. Esc closes each of them.
 import extra/term_ui as ui
 import extra/tui { Frame, Style }
-import ./app { App, Reading }
+import ./app { App, Reading, Risk }
 import ./card
 import ./check { Position }
 import ./endings { Ending }
@@ -19,12 +19,16 @@ pub spec fn is_answer(letter: Char) -> Bool {
   }
 }
 
-pub fn confirm_quit(edit state: App) {
+pub fn confirm_quit(edit state: App, risk: Risk) {
   claim if state.mode is :finished {
     old state.mode is :finished or DanceFile.save returned _ or is_answer('d')
   }
 
-  ui.dialog("quit", "Save your changes?", width: :fixed(72), () => {
+  ui.dialog("quit", "Save your changes?", width: :fixed(72), gap: 1, () => {
+    if risk is :file_disturbed {
+      ui.text("Something happened to the file: it's gone, changed or unreadable.")
+    }
+
     // A slip can open this box while the user is typing, so no plain key answers it.
     if ui.is_pressed(:char('s'), mods: :ctrl, help: "save and quit") {
       state.save(then_quits: true)

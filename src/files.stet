@@ -25,6 +25,15 @@ pub fn DanceFile.open(take path: Path, spelling: Str) -> DanceFile {
 
 pub fn DanceFile.text(self) -> Text? { plain_text(try @seen) }
 
+// Looks at the file again, and says whether it still has the text that was last read or saved. One
+// that was never there has nothing to lose.
+pub fn DanceFile.is_intact(self) -> Bool {
+  known = @text() else return true
+
+  // If a pipe has taken the file's place, reading it could wait forever.
+  (io.stat(@path)?.kind == :file and read_plain(@path) == known) catch _ { false }
+}
+
 // Unless it `overwrites`, this fails if the file holds something that it hasn't seen.
 pub fn DanceFile.save(edit self, text: Str, overwrites: Bool) {
   claim never uses files except [io.update]

@@ -102,12 +102,11 @@ fn run_on_screen(edit state: App) {
 // The editor has ended without asking, as when its window is closed. The dance's own file is left
 // alone, since the user may not have wanted these changes.
 fn rescue(state: App) {
-  claim if state.has_unsaved_changes() {
-    any DanceFile.rescue(_, text) returned _ { text == state.sheet.text() }
-      or any Console.print(text) returned _ { text == state.sheet.text() }
-  }
+  claim (not state.has_unsaved_changes() and last App.risk returned none)
+    or any DanceFile.rescue(_, text) returned _ { text == state.sheet.text() }
+    or any Console.print(text) returned _ { text == state.sheet.text() }
 
-  if not state.has_unsaved_changes() { return }
+  if state.risk() is none { return }
   name = state.file.rescue(state.sheet.text()) catch e {
     Log.line("barndance: can't keep your unsaved changes, so here they are: {e}")
     return Console.print(state.sheet.text())

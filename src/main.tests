@@ -193,6 +193,32 @@ test "quitting asks if the file has been replaced, though nothing was typed" wit
   })
 }
 
+test "Ctrl-Q quits at once, and writes nothing, if nothing would be lost" with scenarios {
+  scenarios.run(main, autostart: false, () => {
+    marked = "\u{feff}neighbors swing\r\nleft hand star\r\n"
+    write_file("marked", marked)
+    looker = open_editor("marked")
+    looker.type_text(ctrl('q'))
+    expect looker.wait_for_exit(1s) == 0 and read_file("marked") == marked
+
+    writer = open_editor("reel")
+    press(writer, "neighbors swing" + ctrl('s'), "Saved reel")
+    saved = read_file("reel") else panic("it was saved")
+    again = each(saved, "\u{feff}" + saved.replace("\n", "\r\n"))
+    remove_file("reel")
+    write_file("reel", again)
+    writer.type_text(ctrl('q'))
+    expect writer.wait_for_exit(1s) == 0 and read_file("reel") == again
+
+    // This dance is new and untouched, so a file that turns up under its name is none of its own.
+    idler = open_editor("jig")
+    write_file("jig", "partners swing")
+    idler.type_text(ctrl('q'))
+    expect idler.wait_for_exit(1s) == 0 and read_file("jig") == "partners swing"
+    expect ["marked", "reel", "jig"].all(name => read_file("unsaved/{name}.1") is none)
+  })
+}
+
 test "closing the window rescues a dance whose file has been removed" with scenarios {
   scenarios.run(main, autostart: false, () => {
     editor = editor_of_removed_dance()
@@ -298,6 +324,17 @@ test "unsaved text that can't be kept in a file is printed" with scenarios {
     _ = editor.wait_for_exit(10s)
     expect screen(editor).contains("# saved more") and not screen(editor).contains("band")
     expect read_file("reel") == "# saved"
+  })
+}
+
+test "when a save keeps failing, Ctrl-Q and Ctrl-C leave a copy in unsaved/" with scenarios {
+  scenarios.run(main, autostart: false, () => {
+    write_file("reel", "# saved")
+    editor = open_editor("reel")
+    main_host().edit_disk(disk => { disk.denied = ["reel"] })
+    press(editor, " more" + ctrl('s'), "Not saved: ")
+    editor.type_text(ctrl('q') + ctrl('c'))
+    expect editor.wait_for_exit(10s) == 130 and read_file("unsaved/reel.1") == "# saved more"
   })
 }
 

@@ -33,13 +33,13 @@ pub fn show(edit state: App) {
     }
   }
 
-  // The editor only ends if there's nothing to save, it's been saved, or the user says to discard
+  // The editor only ends if nothing would be lost, it's been saved, or the user says to discard
   // it.
   claim before ui.quit() {
     old state.mode is :finished
-      or last App.has_unsaved_changes returned false
+      or last App.risk returned none
       or DanceFile.save returned _
-      or (old state.mode is :confirming_quit and dialogs.is_answer('d'))
+      or (old state.mode is :confirming_quit(_) and dialogs.is_answer('d'))
   }
 
   ui.intercept_keys(_ => {
@@ -64,7 +64,7 @@ pub fn show(edit state: App) {
   ui.key_help()
 
   prove (state.mode is :finished) == (old state.mode is :finished)
-  prove (state.mode is :confirming_quit) == (old state.mode is :confirming_quit)
+  prove (state.mode is :confirming_quit(_)) == (old state.mode is :confirming_quit(_))
 
   // The keys come last, since `reading` is out of date once one has changed the text.
   match state.mode {
@@ -79,7 +79,7 @@ pub fn show(edit state: App) {
     :choosing_ending(endings, selected) =>
       dialogs.choose_ending(edit state, reading, endings, selected)
     :showing_card => dialogs.show_card(edit state, reading)
-    :confirming_quit => dialogs.confirm_quit(edit state)
+    :confirming_quit(risk) => dialogs.confirm_quit(edit state, risk)
     :confirming_overwrite(then_quits) => dialogs.confirm_overwrite(edit state, then_quits)
     :finished => {}
   }
@@ -164,10 +164,10 @@ table Shortcut | letter: Char | help: Str {
 // These also work while a move is being chosen, and close that list.
 fn editing_keys(edit state: App, reading: Reading) {
   proved require state.mode is not :finished
-  claim if state.mode is :finished { last App.has_unsaved_changes returned false }
+  claim if state.mode is :finished { last App.risk returned none }
 
   for shortcut in Shortcut.all {
-    invariant if state.mode is :finished { last App.has_unsaved_changes returned false }
+    invariant if state.mode is :finished { last App.risk returned none }
 
     help = if state.mode is :writing { shortcut.help } else { "" }
     if not ui.is_pressed(:char(shortcut.letter), mods: :ctrl, help: help) { continue }

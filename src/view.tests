@@ -1,4 +1,5 @@
 // A Session runs the view with no terminal.
+import file_details
 import io
 import system { FakeDisk }
 import unicode
@@ -285,6 +286,17 @@ test "a file that has been removed is saved again without a question" {
   var desk = Desk("old")
   io.remove("reel")
   expect desk.press(ctrl('s')).contains("Saved reel") and Fs.files["reel"] == "old"
+}
+
+test "quitting asks if the file can't be read, and a save that then fails doesn't quit" {
+  var desk = Desk("old")
+  obstacle = each("denied", "folder", "pipe")
+  if obstacle == "denied" { Fs.denied = ["reel"] } else { io.remove("reel") }
+  if obstacle == "folder" { io.make_folders("reel") }
+  if obstacle == "pipe" { file_details.make_pipe("reel", 0x180) }
+
+  expect desk.press(ctrl('q')).contains("Something happened to the file")
+  expect desk.press(ctrl('s')).contains("Not saved: ") and not desk.session.has_quit()
 }
 
 type Deed =
