@@ -17,6 +17,13 @@ pub fn usual() -> Tune {
 
 // Reads a list such as "A, B, C 8".
 pub fn parse(text: Str) -> Tune? {
+  // No phrase is left out, and each has the count that's written after its name.
+  claim if result is some(tune) {
+    tune.phrases.size == text.parts(',').size and every at, part in text.split(',').list() {
+      unicode.words(part)[..] is [_, count] and parse_beats(count) == tune.phrases[at].beats
+    }
+  }
+
   var phrases = List<Phrase>()
   for part in text.split(',') {
     if part.is_blank() { return none }
@@ -85,4 +92,28 @@ test "a count is used or refused, whatever sets it off from the name" {
       if parse(text) is some(tune) { expect tune.beats() == 8 }
     }
   }
+}
+
+type Spelling = spaced | joined | bracketed | name_alone | count_alone
+type Written { name: u8, beats: Beats, spelling: Spelling }
+type WrittenTune = List<Written> where 1 <= it.size <= 4
+
+test "a tune has the counts that were written, each after a space, or it's refused" (
+  written: WrittenTune,
+) {
+  names = ["A", "B2", "A8", "AABB", "Liberty", "Lead-in", "A'", "踊り"]
+  phrases = written.map(one => Phrase { name: names[Int(one.name) % names.size], beats: one.beats })
+  var parts = List<Text>()
+  for at, phrase in phrases {
+    parts.push(match written[at].spelling {
+      :spaced => "{phrase.name} {phrase.beats}"
+      :joined => "{phrase.name}{phrase.beats}"
+      :bracketed => "{phrase.name}({phrase.beats})"
+      :name_alone => phrase.name
+      :count_alone => "{phrase.beats}"
+    })
+  }
+
+  is_clear = written.all(one => one.spelling is :spaced)
+  expect parse(parts.join(", ")) == if is_clear { Tune { phrases } } else { none }
 }
