@@ -5,7 +5,6 @@
 - **Does it matter which way a dancer faces?** The spec speaks only of positions, so facing and hands aren't followed.
 - **May a figure run over the end of a phrase?** The spec's conditions for passing don't mention it, so it's marked, and the dance still passes.
 - **Who are neighbors in a proper set?** We take them to be a lark and the other couple's robin, who start there on a diagonal. So a proper dance can't open with `swap with your neighbor`. Some callers would mean the dancer beside you, of your own role.
-- **Should every phrase need its count?** `tune: Liberty`, `tune: AABB` and `tune: A8` are each read as one phrase of 16 beats, with that name. The bar and the card show that, but nothing is flagged.
 - **May two dances share a card's name?** Dances with one file name in different folders do, so saving one's card replaces the other's. The box names the card that it replaces.
 
 ## Rules that must always hold
@@ -18,11 +17,12 @@
 7. My writing isn't lost or overwritten unless I say so.
 8. No key that I use in writing a dance can answer a question that discards or overwrites anything.
 9. Unless I choose to discard it, the dance on the screen is in its file, or is rescued, when the editor ends.
+10. A phrase in a `tune:` line has the count that I wrote, or the line is flagged.
 
 ## Other rules
 - A flagged line moves nobody, so that the lines below it can still be checked. A call that starts from the wrong places still uses its beats.
 - Capitals and spacing in a figure's name don't matter, and any of Unicode's spaces counts as a space.
-- A figure or a phrase has 1 to 999 beats, and a phrase with no count has 16. A phrase's name can't begin with a digit, and one that seems to hold its count, such as `A(8)`, is flagged unless a count follows.
+- A figure or a phrase has 1 to 999 beats. A phrase's name is one word, and can't begin with a digit.
 - In `title:` and `by:`, a # is part of the text, and doesn't begin a note.
 - A setting applies to the whole dance wherever it stands, and a second one of the same kind is flagged.
 - `--figures` takes the place of all the standard figures. A figure file with any mistake is refused, with the line's number.

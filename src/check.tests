@@ -43,7 +43,7 @@ test "circling three places and passing through only moves the couples on from t
 
 test "a proper dance to a short tune passes" {
   expect problems_of(
-    "formation: proper\ntune: A, B\nright and left through\nright and left through\n"
+    "formation: proper\ntune: A 16, B 16\nright and left through\nright and left through\n"
       + "ones lead down and cast off"
   ).is_empty()
 }
@@ -65,7 +65,7 @@ test "couples who have changed ends but also sides aren't ready" {
 }
 
 test "each wrong start is flagged at its line, though the beats and places come out right" {
-  expect problems_of("tune: A, B\npartners swing\nrobins chain\nneighbors swing (16)") == [
+  expect problems_of("tune: A 16, B 16\npartners swing\nrobins chain\nneighbors swing (16)") == [
     "line 2: partners swing needs partners on the same side",
     "line 3: robins chain needs robins on the right",
   ]

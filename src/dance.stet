@@ -73,7 +73,7 @@ fn Dance.read_setting(edit self, line: Str, edit seen: List<Setting>) -> Line {
     }
     :tune => {
       @tune = tune.parse(words)
-        else return :mistake("list phrases of 1 to 999 beats, as in tune: A 16, B 16, C 8")
+        else return :mistake("give each phrase a name and 1 to 999 beats, as in tune: A 16, B 16")
     }
   }
 

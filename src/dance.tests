@@ -17,7 +17,8 @@ test "a dance is improper and 64 beats long unless it says otherwise" {
 }
 
 test "settings are read" {
-  dance = read("Title: Reel #2: Again\nby: Jo\nformation: Proper # old\ntune: A, B 8", standard())
+  dance =
+    read("Title: Reel #2: Again\nby: Jo\nformation: Proper # old\ntune: A 16, B 8", standard())
   expect dance.title == "Reel #2: Again" and dance.author == "Jo"
   expect dance.formation == :proper and dance.tune.beats() == 24
   expect dance.lines.all(line => line is :setting)
@@ -29,8 +30,8 @@ expect meaning("# Teach: slowly") == "note Teach: slowly"
 expect meaning("robins chain\n") == "blank"
 expect meaning("moonwalk (8)") == `there's no figure called "moonwalk"`
 expect meaning("formation: square") == "a formation is improper or proper"
-expect meaning("tune: A B") == "list phrases of 1 to 999 beats, as in tune: A 16, B 16, C 8"
-expect meaning("tune: A\ntune: B") == "there's already a tune: line"
+expect meaning("tune: A B") == "give each phrase a name and 1 to 999 beats, as in tune: A 16, B 16"
+expect meaning("tune: A 16\ntune: B 16") == "there's already a tune: line"
 expect meaning("A1: robins chain") == "the settings are title:, by:, formation: and tune:"
 
 test "a figure can only be danced in its own timings" {
@@ -57,7 +58,7 @@ const spaced_dance = """
   _title_:_Reel_
   _by_:_Jo_
   _formation_:_proper_#_
-  _tune_:_A_8_,_B_,_Tag_4_
+  _tune_:_A_8_,_B_16_,_Tag_4_
   _
   _#_
   _#_Smile_

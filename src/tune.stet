@@ -15,7 +15,7 @@ pub fn usual() -> Tune {
   Tune { phrases: ["A1", "A2", "B1", "B2"].map(name => Phrase { name, beats: usual_phrase_beats }) }
 }
 
-// Reads a list such as "A, B, C 8".
+// Reads a list such as "A 16, B 16, C 8".
 pub fn parse(text: Str) -> Tune? {
   // No phrase is left out, and each has the count that's written after its name.
   claim if result is some(tune) {
@@ -26,25 +26,12 @@ pub fn parse(text: Str) -> Tune? {
 
   var phrases = List<Phrase>()
   for part in text.split(',') {
-    if part.is_blank() { return none }
-    phrase = match unicode.words(part)[..] {
-      [name] if not holds_a_count(name) => Phrase { name, beats: usual_phrase_beats }
-      [name, count] if not name[0].is_digit() => Phrase { name, beats: try parse_beats(count) }
-      else => return none
-    }
-
-    phrases.push(phrase)
+    [name, count] = unicode.words(part)[..] else return none
+    if name[0].is_digit() { return none }
+    phrases.push(Phrase { name, beats: try parse_beats(count) })
   }
 
   Tune { phrases }
-}
-
-// Whether the word has a number that stands apart, as in "32" or "A(8)" and unlike in "A1". Taken
-// for a name, it would quietly be a phrase of 16 beats.
-fn holds_a_count(word: Str) -> Bool {
-  pieces =
-    unicode.split_where(word, char => not (unicode.is_letter(char) or unicode.is_digit(char)))
-  pieces.any(piece => piece.char_list().first() is some(char) and unicode.is_digit(char))
 }
 
 pub fn Tune.beats(self) -> Int { @phrases.sum(phrase => phrase.beats) }
@@ -72,15 +59,15 @@ pub fn Tune.runs_over(self, start: Int, beats: Beats) -> Bool {
 }
 
 expect usual().beats() == 64
-expect parse("A, B 8 ,Tag 4")?.beats() == 28
-expect parse("A1, A', Lead-in, A-2 8")?.beats() == 56
+expect parse("A 16, B 8 ,Tag 4")?.beats() == 28
+expect parse("A1 16, A' 16, Lead-in 16, A-2 8")?.beats() == 56
 expect usual().span_at(15) == Span { index: 0, start: 0, end: 16 }
 expect usual().span_at(16) == Span { index: 1, start: 16, end: 32 }
 expect usual().span_at(64) is none
 expect not usual().runs_over(8, 8) and usual().runs_over(9, 8)
 
 test "a tune that could be misread is refused" {
-  expect parse(each("", "A,", "A,\u{200b}", "A B", "A 0", "A 16 B 16", "32", "16, 16", "2A 8"))
+  expect parse(each("", "A 8,", "A 8,\u{200b}", "A B", "A 0", "A 16 B 16", "32", "16, 16", "2A 8"))
     is none
 }
 

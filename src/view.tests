@@ -421,7 +421,7 @@ test "the margin brackets each phrase, and counts its beats" {
 }
 
 test "a call that runs over its phrase is marked, and the dance can still pass" {
-  var desk = Desk("tune: A, B\nleft hand star\nneighbors swing (16)\nleft hand star")
+  var desk = Desk("tune: A 16, B 16\nleft hand star\nneighbors swing (16)\nleft hand star")
   screen = desk.press(up)
   expect sheet_of(screen, 4)[1..] == [
     "  2 A┌ 1-8  left hand star",
@@ -607,6 +607,16 @@ test "a half-typed call gets a hint, and nonsense gets a reason" {
   var desk = Desk("")
   expect desk.press("circ").contains("Tab completes it")
   expect desk.press("us").contains(`there's no figure called "circus"`)
+}
+
+test "a phrase with no count is flagged, with how to write it" {
+  var desk = Desk("")
+  screen = desk.press("tune: A8, B8")
+  expect screen.contains(
+    "Line 1: give each phrase a name and 1 to 999 beats, as in tune: A 16, B 16"
+  )
+  expect screen.contains("fix line 1 · 64 beats short")
+  expect desk.press(ctrl('k') + "tune: A 8, B 8").contains("yet: 16 beats short")
 }
 
 test "saving and undoing work while a move is being chosen" {
