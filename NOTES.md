@@ -1,11 +1,7 @@
 # Notes
 
 ## Open questions about the spec
-- **Where is "the required place"?** We take it to be one progression in a longways set: the two couples have changed ends, and everyone is on the side where they began. A set starts improper or proper. Becket dances and double progressions involve a third couple, so they can't be written.
-- **Does it matter which way a dancer faces?** The spec speaks only of positions, so facing and hands aren't followed.
-- **May a figure run over the end of a phrase?** The spec's conditions for passing don't mention it, so it's marked, and the dance still passes.
-- **Who are neighbors in a proper set?** We take them to be a lark and the other couple's robin, who start there on a diagonal. So a proper dance can't open with `swap with your neighbor`. Some callers would mean the dancer beside you, of your own role.
-- **May two dances share a card's name?** Dances with one file name in different folders do, so saving one's card replaces the other's. The box names the card that it replaces.
+- **Does rule 8 cover the card's box?** Enter there saves the card in place of any earlier one, so typing on after a stray Ctrl-P can replace a card, though never a dance. We left that, since replacing a card was settled as built and a card can be made again. The alternative is to ask for Ctrl-O whenever a different card is already there.
 
 ## Rules that must always hold
 1. A dance passes only if its beats exactly fill the tune, everyone ends in the required place and no line is flagged. A dance that does all that passes.
@@ -20,16 +16,19 @@
 10. A phrase in a `tune:` line has the count that I wrote, or the line is flagged.
 
 ## Other rules
+- The required place is one progression in a longways set that starts improper or proper: the couples have changed ends, and everyone is on the side where they began. Becket dances and double progressions can't be written.
+- Facing and hands aren't followed.
+- A call that runs over the end of a phrase is marked, and the dance can still pass.
 - A flagged line moves nobody, so that the lines below it can still be checked. A call that starts from the wrong places still uses its beats.
 - Capitals and spacing in a figure's name don't matter, and any of Unicode's spaces counts as a space.
 - A figure or a phrase has 1 to 999 beats. A phrase's name is one word, and can't begin with a digit.
 - In `title:` and `by:`, a # is part of the text, and doesn't begin a note.
-- A setting applies to the whole dance wherever it stands, and a second one of the same kind is flagged.
+- A setting applies to the whole dance wherever it stands, and a second one of the same kind is flagged and has no effect.
 - `--figures` takes the place of all the standard figures. A figure file with any mistake is refused, with the line's number.
 - Completions that would run past the phrase are dimmed, and listed last unless typed in full. If none match what's typed, every move that can start there is listed.
 - An ending goes below the last line, wherever the caret is. None is offered while a line is flagged. At most eight are shown, and those that keep to the phrases and repeat little come first.
 - A dance that doesn't pass still gets a card, headed DRAFT, with its problems.
-- A card is saved as cards/NAME.txt under the working folder, in place of any earlier one.
+- A card is saved as cards/NAME.txt under the working folder, in place of any earlier one. So dances with the same file name in different folders share a card's name. The box names the card that it replaces.
 - When quitting looks at the file again, line endings and a byte-order mark make no difference. A new dance that was neither changed nor saved quits at once, whatever has turned up under its name.
 - A save puts back a missing file, and asks before it replaces one that something else has changed. That goes for a save from the quit box too. Ctrl-D leaves the file as it is, and rescues nothing.
 - Ctrl-D and Ctrl-O do nothing outside their boxes. Letters, Enter, Tab, pasted text and Ctrl-Q answer neither question, and don't reach the dance.
