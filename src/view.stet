@@ -33,8 +33,7 @@ pub fn show(edit state: App) {
     }
   }
 
-  // The editor only ends if nothing would be lost, it's been saved, or the user says to discard
-  // it.
+  // The editor only ends if the text is safe, it's been saved, or the user says to discard it.
   claim before ui.quit() {
     old state.mode is :finished
       or last App.risk returned none
