@@ -1,7 +1,7 @@
 # Notes
 
 ## Open questions about the spec
-- **Does rule 8 cover the card's box?** Enter there saves the card in place of any earlier one, so typing on after a stray Ctrl-P can replace a card, though never a dance. We left that, since replacing a card was settled as built and a card can be made again. The alternative is to ask for Ctrl-O whenever a different card is already there.
+None.
 
 ## Rules that must always hold
 1. A dance passes only if its beats exactly fill the tune, everyone ends in the required place and no line is flagged. A dance that does all that passes.
@@ -11,9 +11,12 @@
 5. A completion is always a move that can begin from there.
 6. A card never passes off a broken dance as a good one.
 7. My writing isn't lost or overwritten unless I say so.
-8. No key that I use in writing a dance can answer a question that discards or overwrites anything.
+8. No key that I use in writing a dance can answer a question that discards or overwrites a dance.
 9. Unless I choose to discard it, the dance on the screen is in its file, or is rescued, when the editor ends.
 10. A phrase in a `tune:` line has the count that I wrote, or the line is flagged.
+11. A call of a name that my dance defines is danced as I defined it, or is flagged. It never falls back on another figure of that name.
+12. A figure made with `like:` starts and ends exactly as its figures would, danced in turn.
+13. A dance that defines no figure is judged by the usual figures alone, as it was before dances could define any.
 
 ## Other rules
 - The required place is one progression in a longways set that starts improper or proper: the couples have changed ends, and everyone is on the side where they began. Becket dances and double progressions can't be written.
@@ -25,10 +28,17 @@
 - In `title:` and `by:`, a # is part of the text, and doesn't begin a note.
 - A setting applies to the whole dance wherever it stands, and a second one of the same kind is flagged and has no effect.
 - `--figures` takes the place of all the standard figures. A figure file with any mistake is refused, with the line's number.
+- A faulty figure gets one flag, at its first mistake. If `like:` is mixed with `from:` or `result:`, the mistake is the first `like:` line.
+- If a figure's `like:` lines add up to more than 999 beats, it needs a `beats:` line, and is flagged at `figure:` without one.
+- The first figure of a name in a dance is the one that counts, even if it's faulty.
+- A name ends at a parenthesis, as it does in a call. So `figure: partners swing (12)` is a faulty `partners swing`, and calls of that are flagged.
+- A note on a line of its own goes at the foot of the card, even from inside a definition. One on a `beats:`, `from:`, `result:` or `like:` line isn't on the card.
+- A call in a length that its figure doesn't have isn't among the card's calls, and doesn't put the figure in "Figures of this dance". One that starts from the wrong places does.
+- Tab writes no move on a blank line in the middle of a definition, since that would cut the figure in two.
 - Completions that would run past the phrase are dimmed, and listed last unless typed in full. If none match what's typed, every move that can start there is listed.
 - An ending goes below the last line, wherever the caret is. None is offered while a line is flagged. At most eight are shown, and those that keep to the phrases and repeat little come first.
 - A dance that doesn't pass still gets a card, headed DRAFT, with its problems.
-- A card is saved as cards/NAME.txt under the working folder, in place of any earlier one. So dances with the same file name in different folders share a card's name. The box names the card that it replaces.
+- A card is saved as cards/NAME.txt under the working folder, in place of any earlier one. So dances with the same file name in different folders share a card's name. The box names the card that it replaces, and Enter is enough to replace it.
 - When quitting looks at the file again, line endings and a byte-order mark make no difference. A new dance that was neither changed nor saved quits at once, whatever has turned up under its name.
 - A save puts back a missing file, and asks before it replaces one that something else has changed. That goes for a save from the quit box too. Ctrl-D leaves the file as it is, and rescues nothing.
 - Ctrl-D and Ctrl-O do nothing outside their boxes. Letters, Enter, Tab, pasted text and Ctrl-Q answer neither question, and don't reach the dance.
