@@ -16,9 +16,13 @@
 #            circle left N, or circle right N (by N places)
 #            larks end on the left (on each side that has a lark and a robin)
 #            a picture of all four, as in L2 R2 / R1 L1
+# like:    A figure from higher up, which moves everyone as this one does.
 #
 # A GROUP is partners, neighbors, larks, robins, ones or twos. A figure may have
 # several from: lines, and each goes with the next result: line below it.
+#
+# In place of from: and result:, a figure may have like: lines, which are danced
+# in order. Without beats:, it then takes the sum of their usual lengths.
 
 figure: neighbors balance and swing
 beats: 16

@@ -27,7 +27,7 @@ pub fn parse(text: Str) -> Book {
   while rest.size > 0 {
     heading = rest[0]
     size = rest[1..].find_where(entry => entry.key == "figure") else rest.size - 1
-    figure = read_figure(heading, rest[1..1 + size])
+    figure = read_figure(heading, rest[1..1 + size], book)
     if book.find(figure.name) is not none { fail heading.mistake("that name is already taken") }
     book.add(figure)
     rest = rest[1 + size..]
@@ -50,10 +50,13 @@ fn read_entries(text: Str) -> List<Entry> {
   entries
 }
 
-fn read_figure(heading: Entry, body: [Entry]) -> Figure {
+// `known` has the figures that a like: line may name.
+fn read_figure(heading: Entry, body: [Entry], known: Book) -> Figure {
   name = read_name(heading)
+  is_spelled_out = body.any(entry => entry.key == "from" or entry.key == "result")
   var timings: Timings? = none, results = Map<Lineup, Lineup>(), needs = List<Text>()
   var starts = List<Lineup>()  // These are still waiting for their result.
+  var likeness = Likeness.new()
   for entry in body {
     match entry.key {
       "beats" if timings is none => timings = read_timings(entry)
@@ -67,10 +70,13 @@ fn read_figure(heading: Entry, body: [Entry]) -> Figure {
         add_results(edit results, starts, read_changes(entry), entry)
         starts.clear()
       }
-      else => fail entry.mistake("expected figure:, beats:, from: or result:")
+      "like" if is_spelled_out => fail entry.mistake("like: can't be mixed with from: or result:")
+      "like" => likeness.add(entry, known)
+      else => fail entry.mistake("expected figure:, beats:, from:, result: or like:")
     }
   }
 
+  if not is_spelled_out { return likeness.figure(heading, name, timings) }
   if results.is_empty() or not starts.is_empty() {
     fail heading.mistake("this figure needs a from: line, and a result: line after it")
   }
@@ -81,6 +87,46 @@ fn read_figure(heading: Entry, body: [Entry]) -> Figure {
     results,
     needs: needs.join(", or "),
   }
+}
+
+// The figures that like: lines have named so far, and where they lead if they're danced in turn.
+type Likeness { models: List<Frozen<Figure>>, results: Map<Lineup, Lineup> }
+
+fn Likeness.new() -> Likeness {
+  Likeness { models: [], results: Map.of(lineups, lineup => (lineup, lineup)) }
+}
+
+fn Likeness.add(edit self, entry: Entry, known: Book) {
+  model = known.find(entry.value)
+    else fail entry.mistake("there's no figure called \"{entry.value}\" above this one")
+
+  var results = Map<Lineup, Lineup>()
+  for start, middle in @results {
+    if model.results.get(middle) is some(end) { results[start] = end }
+  }
+
+  if results.is_empty() {
+    fail entry.mistake("{model.name} can never follow the like: lines above it")
+  }
+
+  @results = results
+  @models.push(model)
+}
+
+fn Likeness.figure(self, heading: Entry, name: Str, timings: Timings?) -> Figure {
+  needs = match @models[..] {
+    [] => fail heading.mistake("this figure needs a like: line, or a from: and a result: line")
+    [only] => only.needs
+    else => "places that allow {@models.map(model => model.name).join(", then ")}"
+  }
+
+  Figure { name, timings: timings else [@usual_beats(heading)], results: @results, needs }
+}
+
+fn Likeness.usual_beats(self, heading: Entry) -> Beats {
+  total = @models.sum(model => Int(model.timings[0]))
+  Beats.of(total)
+    else fail heading.mistake("this figure needs a beats: line, since {total} is more than 999")
 }
 
 fn read_name(heading: Entry) -> Text {

@@ -77,7 +77,7 @@ test "a mistake is reported with its line" {
   expect refusal("# Nothing") == "1: there are no figures"
   expect refusal("beats: 8") == "1: expected figure: and a name"
   expect refusal("{swap}oops") == "5: expected a line such as beats: 8"
-  expect refusal("{swap}hands: 2") == "5: expected figure:, beats:, from: or result:"
+  expect refusal("{swap}hands: 2") == "5: expected figure:, beats:, from:, result: or like:"
   expect refusal("{swap}beats: 2") == "5: this figure already has its beats"
   expect refusal(swap + swap.lower_ascii()) == "5: that name is already taken"
   expect refusal("{swap}result: same places") == "5: a result needs a from: line above it"
@@ -88,8 +88,13 @@ test "a mistake is reported with its line" {
 }
 
 test "a figure with a start that has no result is refused" {
-  expect refusal(each("{swap}from: anywhere", Text("figure: f\nbeats: 8")))
+  expect refusal("{swap}from: anywhere")
     == "1: this figure needs a from: line, and a result: line after it"
+}
+
+test "a figure that doesn't say how it moves is refused" {
+  expect refusal("figure: f\nbeats: 8")
+    == "1: this figure needs a like: line, or a from: and a result: line"
 }
 
 test "a figure can't have two results from one lineup" {
@@ -126,5 +131,73 @@ test "the standard figures mean the same with any kind of space" {
     calls = parse(standard_text.replace(" ", space).replace("\n", "{space}\n{space}")).calls()
     expect calls.map(call => (call.line(), call.beats, call.figure.results))
       == expected.map(call => (call.line(), call.beats, call.figure.results))
+  }
+}
+
+// Returns a figure with these lines, from a file that has the standard figures above it.
+fn figure_of(body: Str) -> Frozen<Figure> {
+  parse("{standard_text}figure: f\n{body}").find("f") else panic("not found")
+}
+
+test "a figure that's like others takes the sum of their usual lengths, unless it has its own" {
+  likes = "like: Circle  left 3 places # or so\nlike: pass through along\n"
+  expect figure_of(likes).timings == [10]
+  expect figure_of(each("beats: 8, 12\n{likes}", "{likes}beats: 8, 12")).timings == [8, 12]
+}
+
+test "a figure that's like others says what it needs" {
+  expect figure_of("like: robins chain").needs == "robins on the right"
+  expect figure_of("like: half a hey\nlike: robins chain").needs
+    == "places that allow half a hey, then robins chain"
+}
+
+test "a figure that would add up to more than 999 beats needs its own" {
+  long = swap.replace("4, 2", "333") + "figure: f\n" + "like: swap\n".repeat(3)
+  expect parse(long).find("f")?.timings == [999]
+  expect refusal("{long}like: swap")
+    == "5: this figure needs a beats: line, since 1332 is more than 999"
+  expect refusal("{long}like: swap\nbeats: 8") == "accepted"
+}
+
+test "like: only names a figure that's higher up in the same file" {
+  name = each("f", "later", "robins chain", "swap (2)", "swap, swap", "")
+  expect refusal("{swap}figure: f\nlike: {name}\nfigure: later\nlike: swap")
+    == "6: there's no figure called \"{name}\" above this one"
+}
+
+test "a like: that can never follow the others is refused at its line" {
+  down = "figure: down\nbeats: 8\nfrom: ones at the top\nresult: swap along\n"
+  expect refusal("{down}figure: f\nlike: down\nlike: down\nlike: down")
+    == "7: down can never follow the like: lines above it"
+}
+
+test "a like: that's mixed with from: or result: is refused at its line" {
+  (body, line) = each(
+    ("like: swap\nfrom: anywhere\nresult: same places", 6),
+    ("like: swap\nresult: same places", 6),
+    ("from: anywhere\nlike: swap", 7),
+    ("from: anywhere\nresult: same places\nlike: swap", 8),
+  )
+  expect refusal("{swap}figure: f\n{body}") == "{line}: like: can't be mixed with from: or result:"
+}
+
+type Likes = List<u8> where 1 <= it.size <= 4
+
+test "a figure that's like others starts and ends as they do in turn, or is refused" (
+  likes: Likes,
+) {
+  calls = standard().calls()
+  models = likes.map(pick => calls[pick % calls.size].figure)
+  expected = Map.of_pairs(lineups.filter_map(start => {
+    var lineup = start
+    for model in models { lineup = try model.results.get(lineup) }
+    (start, lineup)
+  }))
+
+  body = models.map(model => "like: {model.name}").join("\n")
+  if expected.is_empty() {
+    expect refusal("{standard_text}figure: f\n{body}").contains("can never follow")
+  } else {
+    expect figure_of(body).results == expected
   }
 }

@@ -15,7 +15,7 @@ pub data Figure {
   timings: Timings,
   // For each lineup that the figure can start from, the one that it ends in.
   results: Map<Lineup, Lineup>,
-  // The starting positions, in the figure file's words.
+  // The starting positions, in words.
   needs: Text,
 }
 
