@@ -20,8 +20,8 @@ pub spec fn total_beats(lines: [Line]) -> Int {
 spec fn danced_line(from: Lineup, line: Line) -> Lineup? {
   match line {
     :call(call, _) => call.figure.results.get(from)
-    :mistake(_) => none
-    :blank | :setting | :note(_) => from
+    :faulty_call(_) | :mistake(_) => none
+    :blank | :setting | :note(_) | :definition(_) => from
   }
 }
 
@@ -49,7 +49,9 @@ spec fn describes(step: Step, line: Line) -> Bool {
 pub fn take_step(before: Position, line: Line) -> Step {
   claim result.before == before and describes(result, line)
 
-  :call(call, _) = line else return Step { before, after: before, is_flagged: line is :mistake(_) }
+  :call(call, _) = line
+    else return Step { before, after: before, is_flagged: line is :faulty_call(_) | :mistake(_) }
+
   outcome = call.after(before.lineup)
   after = Position { lineup: outcome else before.lineup, beat: before.beat + call.beats }
   Step { before, after, is_flagged: outcome is none }

@@ -1,17 +1,28 @@
 // Reads the text of a dance. Any text can be read, since it may be half typed: a line that makes no
 // sense becomes a mistake.
 import unicode
-import ./figures { Book, Call, name_key, parse_beats }
+import ./definitions { Definition }
+import ./figures { Book, Call, Figure, name_key, parse_beats }
 import ./floor { Formation }
 import ./tune { Tune }
 
-pub type Line = blank | setting | note(Text) | call(Call, note: Text) | mistake(message: Text)
+pub type Line =
+  | blank
+  | setting
+  | note(Text)
+  | call(Call, note: Text)
+  // A line of a definition. It has no figure if another of that definition's lines is a mistake.
+  | definition(Frozen<Figure>?)
+  | faulty_call(line_to_fix: Int)
+  | mistake(message: Text)
 
 pub data Dance {
   title: Text = "",
   author: Text = "",
   formation: Formation = :improper,
   tune: Tune,
+  // The figures that it can call, including its own.
+  book: Book,
   // One for each line of the text, including an empty one after a final line break.
   lines: List<Line> = [],
 }
@@ -23,31 +34,43 @@ type Setting = title | by | formation | tune
 spec fn is_read_as(line: Str, meaning: Line) -> Bool {
   match meaning {
     :blank | :note(_) => has_no_words(line)
-    :setting => is_setting(line)
+    :setting | :definition(_) => is_setting(line)
     :call(call, _) => not is_setting(line) and call.figure.timings.has(call.beats)
-    :mistake(_) => true
+    :faulty_call(_) | :mistake(_) => true
   }
 }
 
 spec fn has_no_words(line: Str) -> Bool { line.cut('#').0.is_blank() }
 
-pub fn read(text: Str, book: Book) -> Dance {
+pub fn read(text: Str, usual: Book) -> Dance {
   // Each line of the text has one meaning, so a flag is never put on the wrong line.
   claim result.lines.size == text.parts('\n').size
   claim every at, line in text.split('\n').list() { is_read_as(line, result.lines[at]) }
 
-  var dance = Dance { tune: tune.usual() }, seen = List<Setting>()
-  for line in text.split('\n') {
-    meaning = if is_setting(line) {
-      dance.read_setting(line, edit seen)
+  lines = text.split('\n').list()
+  own = definitions.read(lines, usual)
+  var dance = Dance { tune: tune.usual(), book: own.book }, seen = List<Setting>()
+  for row, line in lines {
+    meaning = if not is_setting(line) {
+      read_call(line, own.book)
+    } else if own.by_row.get(row) is some(definition) {
+      line_of(definition, row)
     } else {
-      read_call(line, book)
+      dance.read_setting(line, edit seen)
     }
 
     dance.lines.push(meaning)
   }
 
   dance
+}
+
+fn line_of(definition: Definition, row: Size) -> Line {
+  match definition {
+    :sound(figure) => :definition(figure)
+    :faulty(mistake) if mistake.line_number == row + 1 => :mistake(mistake.message)
+    :faulty(_) => :definition(none)
+  }
 }
 
 // A colon in a note doesn't make a setting, and a # in a title doesn't begin a note.
@@ -58,7 +81,12 @@ fn Dance.read_setting(edit self, line: Str, edit seen: List<Setting>) -> Line {
   claim identical(@lines, old @lines)
 
   (key, some(value)) = line.cut(':') else panic("a setting has a colon")
-  setting = Setting.from_name(name_key(key))
+  name = name_key(key)
+  if definitions.is_body_key(name) {
+    return :mistake("a {name}: line belongs to a figure, below its figure: line")
+  }
+
+  setting = Setting.from_name(name)
     else return :mistake("the settings are title:, by:, formation: and tune:")
   if seen.has(setting) { return :mistake("there's already a {setting.name}: line") }
   seen.push(setting)
@@ -90,7 +118,12 @@ fn read_call(line: Str, book: Book) -> Line {
   }
 
   (name, count) = words.cut('(')
-  figure = book.find(name) else return :mistake("there's no figure called \"{unicode.trim(name)}\"")
+  figure = match book.look_up(name) {
+    some(:sound(found)) => found
+    some(:faulty(line_to_fix)) => return :faulty_call(line_to_fix)
+    none => return :mistake("there's no figure called \"{unicode.trim(name)}\"")
+  }
+
   written = count else return :call(Call { figure, beats: figure.timings[0] }, note)
   if unicode.trim(written).strip_suffix(")") is some(digits)
       and parse_beats(digits) is some(beats)

@@ -7,6 +7,8 @@ fn meaning(text: Str) -> Text {
     :setting => "setting"
     :note(note) => "note {note}"
     :call(call, note) => "{call.figure.name}|{call.beats}|{note}"
+    :definition(_) => "definition"
+    :faulty_call(line_to_fix) => "fix line {line_to_fix}"
     :mistake(message) => message
   }
 }

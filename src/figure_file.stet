@@ -9,9 +9,19 @@ const standard_text: Str = embed "../figures.txt"
 pub data Mistake { line_number: Int, message: Text }
 
 // A line such as "beats: 8". Its key is in lower case.
-type Entry { line_number: Int, key: Text, value: Text }
+pub data Entry { line_number: Int, key: Text, value: Text }
 
-fn Entry.mistake(self, message: Str) -> Mistake { Mistake { line_number: @line_number, message } }
+// Returns none unless the line has a colon before any note. Rows are counted from 0.
+pub fn Entry.parse(row: Size, line: Str) -> Entry? {
+  (key, some(value)) = line.cut('#').0.cut(':') else return none
+  Entry { line_number: row + 1, key: name_key(key), value: unicode.trim(value) }
+}
+
+pub fn has_no_words(line: Str) -> Bool { line.cut('#').0.is_blank() }
+
+pub fn Entry.mistake(self, message: Str) -> Mistake {
+  Mistake { line_number: @line_number, message }
+}
 
 pub fn standard() -> Book {
   parse(standard_text) catch e { panic("figures.txt, line {e.line_number}: {e.message}") }
@@ -29,7 +39,7 @@ pub fn parse(text: Str) -> Book {
     size = rest[1..].find_where(entry => entry.key == "figure") else rest.size - 1
     figure = read_figure(heading, rest[1..1 + size], book)
     if book.find(figure.name) is not none { fail heading.mistake("that name is already taken") }
-    book.add(figure)
+    book.put(figure.name, :sound(Frozen.of(figure)))
     rest = rest[1 + size..]
   }
 
@@ -39,19 +49,18 @@ pub fn parse(text: Str) -> Book {
 fn read_entries(text: Str) -> List<Entry> {
   var entries = List<Entry>()
   for index, line in text.lines() {
-    content = line.cut('#').0
-    if content.is_blank() { continue }
-    (key, some(value)) = content.cut(':')
+    if has_no_words(line) { continue }
+    entry = Entry.parse(index, line)
       else fail Mistake { line_number: index + 1, message: "expected a line such as beats: 8" }
 
-    entries.push(Entry { line_number: index + 1, key: name_key(key), value: unicode.trim(value) })
+    entries.push(entry)
   }
 
   entries
 }
 
 // `known` has the figures that a like: line may name.
-fn read_figure(heading: Entry, body: [Entry], known: Book) -> Figure {
+pub fn read_figure(heading: Entry, body: [Entry], known: Book) -> Figure {
   name = read_name(heading)
   is_spelled_out = body.any(entry => entry.key == "from" or entry.key == "result")
   var timings: Timings? = none, results = Map<Lineup, Lineup>(), needs = List<Text>()
@@ -97,8 +106,11 @@ fn Likeness.new() -> Likeness {
 }
 
 fn Likeness.add(edit self, entry: Entry, known: Book) {
-  model = known.find(entry.value)
-    else fail entry.mistake("there's no figure called \"{entry.value}\" above this one")
+  model = match known.look_up(entry.value) {
+    some(:sound(figure)) => figure
+    some(:faulty(line)) => fail entry.mistake("that figure has a mistake, so fix line {line}")
+    none => fail entry.mistake("there's no figure called \"{entry.value}\" above this one")
+  }
 
   var results = Map<Lineup, Lineup>()
   for start, middle in @results {

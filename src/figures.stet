@@ -35,29 +35,37 @@ pub fn Call.line(self) -> Text {
 // Two names mean the same figure if they differ only in capitals and spacing.
 pub fn name_key(name: Str) -> Text { unicode.words(unicode.nfc(unicode.lower(name))).join(" ") }
 
-// The figures that a dance may use, in the order of their file.
-pub type Book { by_name: Map<Text, Frozen<Figure>> = Map() }
+// What a name stands for. Only a dance's own figure can be faulty.
+pub type Listing = sound(Frozen<Figure>) | faulty(line_to_fix: Int)
+
+// The figures that a dance may use, in the order that their names were first defined.
+pub type Book { by_name: Map<Text, Listing> = Map() }
 
 pub fn Book.new() -> Book { Book {} }
 
-pub fn Book.find(self, name: Str) -> Frozen<Figure>? { @by_name.get(name_key(name)) }
+pub fn Book.look_up(self, name: Str) -> Listing? { @by_name.get(name_key(name)) }
 
-pub fn Book.add(edit self, take figure: Figure) {
-  require @find(figure.name) is none
-
-  key = name_key(figure.name)
-  @by_name[key] = Frozen.of(figure)
+// Returns none for a faulty figure, too.
+pub fn Book.find(self, name: Str) -> Frozen<Figure>? {
+  if @look_up(name) is some(:sound(figure)) { figure } else { none }
 }
 
-// Returns every figure in each of its timings.
+// Takes the place of whatever had that name.
+pub fn Book.put(edit self, name: Str, take listing: Listing) { @by_name[name_key(name)] = listing }
+
+// Returns every sound figure in each of its timings.
 pub fn Book.calls(self) -> List<Call> {
-  claim every _, figure in @by_name {
-    every beats in figure.timings {
-      any call in result { identical(call, Call { figure, beats }) }
+  claim every _, listing in @by_name {
+    if listing is :sound(figure) {
+      every beats in figure.timings {
+        any call in result { identical(call, Call { figure, beats }) }
+      }
     }
   }
 
   claim every call in result { call.figure.timings.has(call.beats) }
 
-  @by_name.values().flat_map(figure => figure.timings.map(beats => Call { figure, beats }))
+  @by_name
+    .filter_map((_, listing) => if listing is :sound(figure) { figure } else { none })
+    .flat_map(figure => figure.timings.map(beats => Call { figure, beats }))
 }

@@ -9,7 +9,8 @@ pub fn flag(line: Line, step: Step) -> Text? {
   match line {
     :mistake(message) => message
     :call(call, _) => "{call.figure.name} needs {call.figure.needs}"
-    :blank | :setting | :note(_) => panic("only a call or a mistake is flagged")
+    :faulty_call(line_to_fix) => "this figure has a mistake, so fix line {line_to_fix}"
+    :blank | :setting | :note(_) | :definition(_) => panic("only a call or a mistake is flagged")
   }
 }
 

@@ -16,3 +16,55 @@ pub const spaces: List<Text> = List
   .filter_map(code => Char.of(code))
   .filter(char => char.is_space() and char is not '\n' | '\r')
   .map(char => "{char}")
+
+// Lets a short text be written on one line, with "; " for each line break.
+pub fn lines_of(text: Str) -> Text { text.replace("; ", "\n") }
+
+pub const airpants = """
+  neighbors balance and swing
+  long lines forward and back
+  robins allemande 1 1/2
+  partners balance and swing
+  circle left 3 places
+  neighbors do-si-do 1 1/2
+  figure: neighbors do-si-do 1 1/2 # once round, and pass on
+  beats: 8
+  like: swap with your neighbor
+  """
+
+pub const broken_sixpence = """
+  figure: down the hall, turn alone
+  beats: 16
+  from: ones at the top
+  result: swap along
+  figure: robins do-si-do
+  beats: 8
+  from: robins on a diagonal
+  result: same places
+  figure: larks do-si-do
+  like: larks allemande 1 1/2
+  like: larks allemande 1 1/2
+  beats: 8
+  figure: spare
+  like: half a hey
+  neighbors do-si-do
+  larks do-si-do
+  robins do-si-do
+  ones swing and face down
+  down the hall, turn alone
+  circle left once around
+  left hand star
+  """
+
+pub const changed_swing = """
+  figure: partners swing
+  beats: 8, 10
+  like: partners swing
+  neighbors balance and swing
+  circle left 3 places (6)
+  partners swing (10)
+  long lines forward and back
+  robins chain
+  left hand star
+  right hand star
+  """

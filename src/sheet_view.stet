@@ -49,9 +49,9 @@ fn draw(edit frame: Frame, state: App, reading: Reading) {
 fn line_style(line: Line, is_flagged: Bool) -> Style {
   if is_flagged { return Style { color: :red } }
   match line {
-    :setting => Style { bold: true }
+    :setting | :definition(_) => Style { bold: true }
     :note(_) => Style { dim: true }
-    :blank | :call(..) | :mistake(_) => Style {}
+    :blank | :call(..) | :faulty_call(_) | :mistake(_) => Style {}
   }
 }
 
