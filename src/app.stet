@@ -29,6 +29,7 @@ pub data Notice { text: Text, is_error: Bool = false }
 
 pub data App {
   file: DanceFile,
+  // The usual figures. The dance may add to them, or replace them.
   book: Frozen<Book>,
   sheet: Sheet,
   mode: Mode = :writing,
@@ -139,13 +140,13 @@ pub fn App.moves(self, reading: Reading) -> Moves {
   // A move that can begin there is only left out in favor of some that match what's typed.
   spec typed = if result.are_matches { @typed_call() else "" } else { "" }
   claim if result.are_matches { result.calls.size > 0 }
-  claim every call in @book.calls() {
+  claim every call in reading.dance.repertoire() {
     if call.figure.results.has(lineup) and completion.matches(call, typed) {
       result.calls.has(call)
     }
   }
 
-  calls = @book.calls()
+  calls = reading.dance.repertoire()
   from = reading.caret_step().before
   matches = completion.complete(calls, reading.dance.tune, from, @typed_call() else "")
   if not matches.is_empty() { return Moves { calls: matches, are_matches: true } }
@@ -161,9 +162,11 @@ pub fn App.typed_call(self) -> Text? {
 }
 
 // Uses the only move that matches, or else starts choosing among them.
-pub fn App.complete(edit self, moves: Moves) {
+pub fn App.complete(edit self, reading: Reading, moves: Moves) {
   if @typed_call() is none {
     @tell("A move goes on a line of its own.")
+  } else if reading.dance.definitions.by_row.has(reading.caret_row) {
+    @tell("A move here would cut the figure's definition in two.")
   } else if moves.are_matches and moves.calls[..] is [only] {
     @use_move(only)
   } else if not moves.calls.is_empty() {
@@ -180,7 +183,7 @@ pub fn App.use_move(edit self, call: Call) {
 // Offers endings, or says why there are none.
 pub fn App.suggest_endings(edit self, reading: Reading) {
   proved require @mode is :writing
-  spec suggested = endings.suggest(reading.dance, (old @book).calls())
+  spec suggested = endings.suggest(reading.dance, reading.dance.repertoire())
   claim (@mode is :choosing_ending(..))
     == (suggested.size > 0 and every step in reading.review.steps { not step.is_flagged })
   claim if @mode is :choosing_ending(offered, _) { identical(offered, suggested) }
@@ -197,7 +200,7 @@ pub fn App.suggest_endings(edit self, reading: Reading) {
     return @tell("No beats are left for an ending. Take out a call first.")
   }
 
-  found = endings.suggest(reading.dance, @book.calls())
+  found = endings.suggest(reading.dance, reading.dance.repertoire())
   if found.is_empty() {
     return @tell(
       "No figures reach the right places in {left.with_noun("beat", "beats")}. Take out a call first."

@@ -1,7 +1,7 @@
 // Reads the text of a dance. Any text can be read, since it may be half typed: a line that makes no
 // sense becomes a mistake.
 import unicode
-import ./definitions { Definition }
+import ./definitions { Definition, Definitions }
 import ./figures { Book, Call, Figure, name_key, parse_beats }
 import ./floor { Formation }
 import ./tune { Tune }
@@ -21,11 +21,13 @@ pub data Dance {
   author: Text = "",
   formation: Formation = :improper,
   tune: Tune,
-  // The figures that it can call, including its own.
-  book: Book,
+  definitions: Definitions,
   // One for each line of the text, including an empty one after a final line break.
   lines: List<Line> = [],
 }
+
+// Returns every call that this dance could make.
+pub fn Dance.repertoire(self) -> List<Call> { @definitions.book.calls() }
 
 type Setting = title | by | formation | tune
 
@@ -48,12 +50,12 @@ pub fn read(text: Str, usual: Book) -> Dance {
   claim every at, line in text.split('\n').list() { is_read_as(line, result.lines[at]) }
 
   lines = text.split('\n').list()
-  own = definitions.read(lines, usual)
-  var dance = Dance { tune: tune.usual(), book: own.book }, seen = List<Setting>()
+  var dance = Dance { tune: tune.usual(), definitions: definitions.read(lines, usual) }
+  var seen = List<Setting>()
   for row, line in lines {
     meaning = if not is_setting(line) {
-      read_call(line, own.book)
-    } else if own.by_row.get(row) is some(definition) {
+      read_call(line, dance.definitions.book)
+    } else if dance.definitions.by_row.get(row) is some(definition) {
       line_of(definition, row)
     } else {
       dance.read_setting(line, edit seen)

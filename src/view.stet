@@ -4,7 +4,7 @@ import extra/tui { Style }
 import ./app { App, Moves, Reading }
 import ./card
 import ./dialogs
-import ./figures { Call }
+import ./figures { Figure }
 import ./files { DanceFile }
 import ./floor { Lineup }
 import ./floor_view { Scene }
@@ -68,7 +68,7 @@ pub fn show(edit state: App) {
   // The keys come last, since `reading` is out of date once one has changed the text.
   match state.mode {
     :writing => {
-      if ui.is_pressed(:tab, help: "complete") { state.complete(moves) }
+      if ui.is_pressed(:tab, help: "complete") { state.complete(reading, moves) }
       editing_keys(edit state, reading)
     }
     :choosing_move(selected) => {
@@ -86,9 +86,9 @@ pub fn show(edit state: App) {
   if state.mode is :finished { ui.quit() }
 }
 
-// Whether the scene has the dancers at `from`, and shows what the call, if any, does from there.
-spec fn depicts(scene: Scene, from: Lineup, call: Call?) -> Bool {
-  figure = call?.figure else return scene == :standing(from)
+// Whether the scene has the dancers at `from`, and shows what the figure, if any, does from there.
+spec fn depicts(scene: Scene, from: Lineup, shown: Frozen<Figure>?) -> Bool {
+  figure = shown else return scene == :standing(from)
   to = figure.results.get(from) else return scene == :stuck(from)
   scene == :moving(from, to)
 }
@@ -99,9 +99,11 @@ fn floor_panel(state: App, reading: Reading, moves: Moves) {
   claim before floor_view.show(_, scene, goal) {
     goal == reading.dance.formation.goal()
       and if state.mode is :choosing_move(selected) {
-        depicts(scene, reading.lineup_at_caret(), moves.calls.get(selected))
+        depicts(scene, reading.lineup_at_caret(), moves.calls.get(selected)?.figure)
       } else if reading.dance.lines.get(reading.caret_row) is some(:call(call, _)) {
-        depicts(scene, reading.lineup_at_caret(), call)
+        depicts(scene, reading.lineup_at_caret(), call.figure)
+      } else if reading.dance.lines.get(reading.caret_row) is some(:definition(figure)) {
+        depicts(scene, reading.lineup_at_caret(), figure)
       } else {
         depicts(scene, reading.lineup_at_caret(), none)
       }
@@ -109,9 +111,11 @@ fn floor_panel(state: App, reading: Reading, moves: Moves) {
 
   before = reading.caret_step().before.lineup
   scene: Scene = if state.mode is :choosing_move(selected) {
-    scene_of(moves.calls[selected], before)
+    scene_of(moves.calls[selected].figure, before)
   } else if reading.caret_line() is :call(call, _) {
-    scene_of(call, before)
+    scene_of(call.figure, before)
+  } else if reading.caret_line() is :definition(some(figure)) {
+    scene_of(figure, before)
   } else {
     :standing(before)
   }
@@ -122,8 +126,8 @@ fn floor_panel(state: App, reading: Reading, moves: Moves) {
   floor_view.show(title, scene, reading.dance.formation.goal())
 }
 
-fn scene_of(call: Call, before: Lineup) -> Scene {
-  if call.after(before) is some(after) { :moving(before, after) } else { :stuck(before) }
+fn scene_of(figure: Frozen<Figure>, before: Lineup) -> Scene {
+  if figure.results.get(before) is some(after) { :moving(before, after) } else { :stuck(before) }
 }
 
 fn message_line(state: App, reading: Reading, moves: Moves) {

@@ -7,7 +7,7 @@ import ./figure_file { standard }
 import ./files { DanceFile }
 import ./floor { Formation }
 import ./keys { ctrl, home, page_up, up }
-import ./samples { baby_rose }
+import ./samples { baby_rose, lines_of }
 
 with Fs, Disk, FileInfo, FileControl = FakeDisk.new()
 
@@ -637,4 +637,101 @@ test "a file with other line endings is unchanged when it's opened, and once it'
   var desk = Desk(baby_rose.replace("\n", each("\r\n", "\r", "\r\r\n")))
   expect desk.press("").contains("✓ Passes") and not desk.state.has_unsaved_changes()
   expect desk.press(" " + ctrl('s')).contains("Saved reel") and not desk.state.has_unsaved_changes()
+}
+
+const cross_and_swing = "figure: cross and swing; like: larks allemande 1 1/2; like: partners swing"
+
+test "a dance's own figure is offered just where it can start" {
+  var desk = Desk(lines_of("{cross_and_swing}; "))
+  expect moves_of(desk.press("cross")) == ["16 cross and swing"]
+  expect floor_of(desk.press("\t")) == "R1 L1 L1 R2 / L2 R2 R1 L2"
+
+  screen = desk.press(ctrl('k') + "circle left 3 places\rcross and swing")
+  expect screen.contains("No match") and screen.contains("Line 5: cross and swing needs places")
+}
+
+test "on each line of a sound figure, the floor tries it from where the calls above end" {
+  stay = "figure: stay; beats: 4; from: anywhere; result: same places"
+  var desk = Desk(lines_of("{cross_and_swing}; neighbors swing; {stay}"))
+  for _ in 0..4 {
+    expect floor_of(desk.press("")) == "L2 R2 L2 R2 / R1 L1 R1 L1"
+    _ = desk.press(up)
+  }
+
+  for _ in 0..3 {
+    expect floor_of(desk.press(up)) == "R1 L1 L1 R2 / L2 R2 R1 L2"
+  }
+}
+
+test "a figure that can't start where it's defined says so, and isn't flagged" {
+  var desk = Desk(lines_of("circle left 3 places; {cross_and_swing}"))
+  screen = desk.press("")
+  expect screen.contains("can't start") and not screen.contains("✗")
+}
+
+test "the floor tries no figure on a faulty or repeated one's lines, or on a note in one" {
+  var desk = Desk(
+    lines_of(
+      each(
+        "figure: a; beats: 0; like: half a hey",
+        "figure: a; like: half a hey; figure: a; like: half a hey",
+        "figure: a; # slowly; like: half a hey",
+      )
+    )
+  )
+  screen = desk.press(up)
+  expect floor_of(screen) == "R1 L1 / L2 R2" and not screen.contains("can't start")
+}
+
+const lakeside: Str = embed "../examples/lakeside.dance"
+
+test "mending a figure mends its calls at once, and undoing that flags both again" {
+  chain = "figure: robins chain; beats: 8; from: robins on the right; result: robins fly"
+  var desk = Desk(lakeside + lines_of(chain))
+  faulty = "fix line 12 and 1 more · 8 beats short"
+  screen = desk.press(up.repeat(4) + "\t")
+  expect screen.contains(faulty) and screen.contains("Line 12: this figure has a mistake")
+  expect screen.contains("No match")
+  expect desk.state.moves(desk.state.reading()).calls.all(call => call.line() != "robins chain")
+
+  _ = desk.press(keys.escape)
+  expect desk.press(keys.page_down + keys.end + keys.backspace.repeat(3) + "swap")
+    .contains("✓ Passes")
+  while not desk.state.sheet.text().ends_with("fly") {
+    expect not desk.press(ctrl('z')).contains("✓ Passes")
+  }
+
+  expect desk.press("").contains(faulty) and not desk.state.has_unsaved_changes()
+}
+
+test "a call of a faulty figure names the line to fix, even if other moves match it" {
+  var desk = Desk(lines_of("figure: neighbors swing; beats: lots; neighbors swing"))
+  screen = desk.press("")
+  expect moves_of(screen) == ["16 neighbors balance and swing"]
+  expect screen.contains("Line 3: this figure has a mistake, so fix line 2")
+}
+
+test "Tab doesn't cut a definition in two, and works again below it" {
+  text = lines_of("figure: hop; beats: 4; ; from: anywhere; result: same places; ")
+  var desk = Desk(text)
+  expect desk.press(up.repeat(3) + "\t").contains("cut the figure's definition in two")
+  expect desk.state.mode is :writing and desk.state.sheet.text() == text
+  _ = desk.press(keys.page_down + "\t")
+  expect desk.state.mode is :choosing_move(_)
+}
+
+test "an ending can use a figure that has just been defined, and goes below it" {
+  var desk = Desk("tune: A 5")
+  expect desk.press(ctrl('e')).contains("No figures reach")
+
+  figure = lines_of("; figure: cross over; beats: 5; like: pass through along")
+  screen = desk.press(figure.replace("\n", "\r") + ctrl('e'))
+  expect screen.contains("1. cross over") and not screen.contains("2. ")
+  expect desk.press("\r").contains("✓ Passes")
+  expect desk.state.sheet.text() == "tune: A 5{figure}\ncross over"
+}
+
+test "an ending doesn't use a usual figure that the dance has replaced" {
+  var desk = Desk(lines_of("tune: A 2; figure: pass through along; like: balance the ring"))
+  expect desk.press(ctrl('e')).contains("No figures reach")
 }
