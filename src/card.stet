@@ -62,7 +62,7 @@ fn rows(dance: Dance) -> List<Row> {
   claim lists_calls(result, dance.lines)
 
   review = check.review(dance)
-  body = heading_rows(dance) + call_rows(dance, review) + note_rows(dance)
+  body = heading_rows(dance) + call_rows(dance, review) + figure_rows(dance) + note_rows(dance)
   if review.passes { return body }
 
   var warning: List<Row> = [plain(draft_warning)]
@@ -105,6 +105,25 @@ fn call_rows(dance: Dance, review: Review) -> List<Row> {
     if not note.is_empty() {
       found.push(:text(padded("", tui.display_width(margin) + 2), note))
     }
+  }
+
+  found
+}
+
+// Lists the dance's own figures, in order of first call.
+fn figure_rows(dance: Dance) -> List<Row> {
+  claim calls_among(result).is_empty()
+
+  var found = List<Row>(), listed = Set<Text>()
+  for line in dance.lines {
+    :call(call, _) = line else continue
+    :own(note, is_changed) = call.figure.origin else continue
+    if listed.has(call.figure.name) { continue }
+    listed.add(call.figure.name)
+
+    if found.is_empty() { found = [:rule, plain("Figures of this dance")] }
+    found.push(:text("  ", call.figure.name + if is_changed { " (changed)" } else { "" }))
+    if not note.is_empty() { found.push(:text("    ", note)) }
   }
 
   found

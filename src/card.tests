@@ -1,6 +1,6 @@
 import ./figure_file { standard }
 import ./floor { Formation }
-import ./samples { baby_rose }
+import ./samples { airpants, baby_rose, broken_sixpence, changed_swing, lines_of }
 
 fn card_of(written: Str) -> Text { text(dance.read(written, standard())) }
 
@@ -112,3 +112,60 @@ test "the printed card has every call once, in order, under its phrase" (
 const example: Str = embed "../examples/lakeside.dance"
 
 test "the example dance passes" { expect card_of(example).lines()[1].contains("Lakeside Reel") }
+
+test "a dance's own figures come between the calls and the notes, wherever they're defined" {
+  lines = airpants.lines()
+  written = each(Text(airpants), (copy lines[6..] + lines[..6]).join("\n"))
+  expect card_of("# Smile.\n{written}").ends_with("""
+    │      (8) neighbors do-si-do 1 1/2              │
+    ├────────────────────────────────────────────────┤
+    │ Figures of this dance                          │
+    │   neighbors do-si-do 1 1/2                     │
+    │     once round, and pass on                    │
+    ├────────────────────────────────────────────────┤
+    │ Smile.                                         │
+    └────────────────────────────────────────────────┘
+
+    """)
+  expect card_of(written) == card_of(airpants)
+}
+
+// Returns the rows below the heading of the dance's own figures, or none if there's no such part.
+fn figures_on(written: Str) -> List<Text>? {
+  below = try card_of(lines_of(written)).cut_text("│ Figures of this dance").1
+  below.lines()[1..]
+    .filter_map(line => Text((try line.strip_prefix("│")?.strip_suffix("│")).trim()))
+}
+
+test "the card lists the figures that are called, once each, in order of first call" {
+  expect figures_on(each(Text(broken_sixpence), "{broken_sixpence}\nLarks do-si-do"))
+    == ["larks do-si-do", "robins do-si-do", "down the hall, turn alone"]
+}
+
+test "a figure that replaces a usual one is marked as changed" {
+  expect figures_on(changed_swing) == ["partners swing (changed)"]
+  expect figures_on("figure: Half  a Hey; like: robins chain; half a hey")
+    == ["Half a Hey (changed)"]
+}
+
+test "a figure isn't listed for being like a called one, or with another figure's note" {
+  expect figures_on("figure: a # one; like: half a hey; figure: b; like: a; figure: b # two; b")
+    == ["b"]
+}
+
+test "there's no part for figures if no sound one is called" {
+  expect figures_on(
+    each(
+      Text(baby_rose),
+      "{baby_rose}; figure: spare; like: half a hey",
+      "{baby_rose}; figure: robins chain; like: moonwalk",
+    )
+  ) is none
+}
+
+test "a figure's name and note stay inside the border" {
+  words = each("x".repeat(200), "踊り ".repeat(40), Text("a\tb\x1b[2J"))
+  card = card_of("figure: {words} # {words}\nlike: half a hey\n{words}")
+  expect card.contains("Figures of this dance") and not card.contains("\x1b")
+  expect card.lines().all(line => tui.display_width(line) == 50)
+}

@@ -1,7 +1,8 @@
 // Finds the figures that a dance defines for itself. They're read before its calls, which may stand
 // above them.
+import unicode
 import ./figure_file { Entry, Mistake }
-import ./figures { Book, Figure, name_key }
+import ./figures { Book, Figure, Origin, name_key }
 
 pub type Definition = sound(Frozen<Figure>) | faulty(Frozen<Mistake>)
 
@@ -24,7 +25,8 @@ pub fn read(lines: [Str], usual: Book) -> Definitions {
     name = heading.value.cut('(').0
     first_line = first_lines.get_or_insert(name_key(name), heading.line_number)
     definition: Definition = if first_line == heading.line_number {
-      define(edit found.book, name, heading, body)
+      note = unicode.trim(line.cut('#').1 else "")
+      define(edit found.book, name, heading, body, :own(note, usual.find(name) is not none))
     } else {
       :faulty(Frozen.of(heading.mistake("that name is already taken, on line {first_line}")))
     }
@@ -52,13 +54,13 @@ fn body_below(heading_row: Size, lines: [Str]) -> List<Entry> {
 }
 
 // A faulty figure takes its name too, so that no call or like: can fall back on a usual one.
-fn define(edit book: Book, name: Str, heading: Entry, body: [Entry]) -> Definition {
+fn define(edit book: Book, name: Str, heading: Entry, body: [Entry], origin: Origin) -> Definition {
   figure = figure_file.read_figure(heading, body, book) catch mistake {
     book.put(name, :faulty(mistake.line_number))
     return :faulty(Frozen.of(mistake))
   }
 
-  shared_figure = Frozen.of(figure)
+  shared_figure = Frozen.of(Figure { ..figure, origin })
   book.put(name, :sound(shared_figure))
   :sound(shared_figure)
 }

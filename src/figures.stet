@@ -10,6 +10,9 @@ pub fn parse_beats(text: Str) -> Beats? { Beats.of(try unicode.trim(text).parse_
 // The lengths that a figure can be danced in. The first is the usual one.
 pub type Timings = List<Beats> where it.size > 0
 
+// Whether a figure comes from a figure file or from the dance, where it may replace a usual one.
+pub type Origin = usual | own(note: Text, is_changed: Bool)
+
 pub data Figure {
   name: Text,
   timings: Timings,
@@ -17,6 +20,7 @@ pub data Figure {
   results: Map<Lineup, Lineup>,
   // The starting positions, in words.
   needs: Text,
+  origin: Origin = :usual,
 }
 
 // A figure, danced in a certain number of beats.

@@ -6,7 +6,7 @@ import server/scenarios {
   run_command, start_command, write_file,
 }
 import ./keys { ctrl, escape }
-import ./samples { baby_rose }
+import ./samples { baby_rose, lines_of }
 
 const lakeside: Str = embed "../examples/lakeside.dance"
 
@@ -73,6 +73,41 @@ test "--figures takes the place of the standard figures" with scenarios {
     write_file("rose", baby_rose)
     expect run_command("gallop --print --figures own").exit_code == 0
     expect run_command("rose --print --figures own").exit_code == 1
+  })
+}
+
+test "a dance's figures can be like those of --figures, and only its own are listed"
+    with scenarios {
+  scenarios.run(main, autostart: false, () => {
+    cross = "figure: cross; beats: 4; from: anywhere; result: swap along"
+    write_file("own", lines_of("{cross}; figure: there and back; like: cross; like: cross"))
+    three = "figure: three crossings; like: there and back; like: cross"
+    write_file("reel", lines_of("tune: A 12; {three}; three crossings"))
+    printed = run_command("reel --print --figures own")
+    listed = printed.stdout.cut_text("Figures of this dance").1 else panic("nothing is listed")
+    expect printed.exit_code == 0 and listed.lines().size == 3
+    expect listed.contains("three crossings") and not listed.contains("(changed)")
+
+    write_file("own", lines_of("{cross}; figure: there and back; like: cross; like: robins chain"))
+    expect run_command("reel --print --figures own") == CommandResult {
+      exit_code: 2,
+      stderr: "barndance: own, line 7: there's no figure called \"robins chain\" above this one\n",
+    }
+  })
+}
+
+test "a dance with a faulty figure is a draft, and opens and saves as ever" with scenarios {
+  scenarios.run(main, autostart: false, () => {
+    chain = "figure: robins chain; beats: 8; from: robins on the right; result: robins fly"
+    written = lakeside + lines_of(chain)
+    write_file("reel", written)
+    printed = run_command("reel --print")
+    expect printed.exit_code == 1 and printed.stdout.contains("8 beats short")
+    expect printed.stdout.contains("line 12: ") and printed.stdout.contains("line 16: ")
+
+    editor = open_editor("reel")
+    press(editor, " # to do" + ctrl('s'), "Saved reel")
+    expect read_file("reel") == "{written} # to do"
   })
 }
 
