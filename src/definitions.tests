@@ -1,6 +1,8 @@
 import ./check
 import ./dance
 import ./figure_file { standard }
+import ./floor { Formation }
+import ./pictures
 import ./report
 import ./samples { airpants, baby_rose, broken_sixpence, changed_swing, lines_of, spaces }
 
@@ -95,4 +97,120 @@ test "like: means a figure from higher up, even a faulty one, or else a usual on
 test "a definition means the same in capitals, and with any kind of space" {
   text = "tune: A 3; _FIGURE_:_Go_On_#_; _; _Beats_:_3_; _LIKE_:_Pass_through_along_; go on"
   for space in spaces { expect review_of(text.replace("_", space)).passes }
+}
+
+// With so few names, figures often replace, repeat and name each other.
+table Name | words: Str {
+  hop      | "hop"
+  skip     | "skip"
+  swing    | "neighbors swing"
+  chain    | "robins chain"
+  circle   | "circle left 3 places"
+}
+
+// `spelled_out` is a from: line and its result: line.
+type Piece = like(Name) | beats(Bool) | spelled_out(is_swap: Bool) | note | nonsense
+type Pieces = List<Piece> where it.size <= 3
+type Item = figure(Name, Pieces) | sound_figure(Name, is_swap: Bool) | call(Name)
+type Items = List<Item> where it.size <= 8
+
+fn pieces_of(item: Item) -> List<Piece> {
+  match item {
+    :figure(_, pieces) => pieces
+    :sound_figure(_, is_swap) => [:beats(is_swap), :spelled_out(is_swap)]
+    :call(_) => []
+  }
+}
+
+fn name_of(item: Item) -> Name {
+  match item {
+    :figure(name, _) | :sound_figure(name, _) | :call(name) => name
+  }
+}
+
+fn spelled(item: Item) -> Text {
+  if item is :call(name) { return name.words }
+  body = pieces_of(item).map(piece => match piece {
+    :like(name) => "\nlike: {name.words}"
+    :beats(is_long) => "\nbeats: {if is_long { 600 } else { 3 }}"
+    :spelled_out(is_swap) => "\nfrom: ones across the set\nresult: {change(is_swap)}"
+    :note => Text("\n# like: hop")
+    :nonsense => Text("\nbeats: lots")
+  })
+
+  "figure: {name_of(item).words}{body.join("")}"
+}
+
+fn change(is_swap: Bool) -> Str {
+  if is_swap { "swap along" } else { "circle left 1" }
+}
+
+// A sound figure's usual length, and where it leads from each picture that it can start from.
+type Plain { beats: Int, moves: Map<Text, Text> }
+
+fn plain_of(figure: Frozen<Figure>) -> Plain {
+  moves = figure.results.map((start, end) => (start.picture(), end.picture()))
+  Plain { beats: figure.timings[0], moves: Map.of_pairs(moves) }
+}
+
+// Returns what a name means, given these items, or none if that's unknown or faulty.
+fn meaning_of(name: Name, items: [Item], usual: Book) -> Plain? {
+  at = items.find_where(item => item is not :call(_) and name_of(item) == name)
+    else return plain_of(try usual.find(name.words))
+
+  var beats = List<Int>(), likes = List<Plain>(), changes = Set<Text>()
+  for piece in pieces_of(items[at]) {
+    match piece {
+      :like(other) => likes.push(try meaning_of(other, items[..at], usual))
+      :beats(is_long) => beats.push(if is_long { 600 } else { 3 })
+      :spelled_out(is_swap) => changes.add(change(is_swap))
+      :note => {}
+      :nonsense => return none
+    }
+  }
+
+  if beats.is_empty() and not likes.is_empty() { beats.push(likes.sum(like => like.beats)) }
+  if beats.size != 1 or beats[0] > 999 { return none }
+  if changes.size != (if likes.is_empty() { 1 } else { 0 }) { return none }
+  moves = pictures.all().filter_map(start => {
+    var end = copy start
+    for like in likes { end = try like.moves.get(end) }
+    for words in changes {
+      if not pictures.meets(end, "ones across the set") { return none }
+      end = pictures.changed(end, words)
+    }
+
+    (start, end)
+  })
+
+  if moves.is_empty() { none } else { Plain { beats: beats[0], moves: Map.of_pairs(moves) } }
+}
+
+test "a dance's figures, flags, beats and places agree with a plain model" (items: Items) {
+  usual = standard()
+  written = dance.read(items.map(item => spelled(item)).join("\n"), usual)
+  for name in Name.all {
+    offered = written.repertoire().first_where(call => call.figure.name == name.words)
+    expect offered.map(call => plain_of(call.figure)) == meaning_of(name, items, usual)
+  }
+
+  steps = check.review(written).steps
+  var row = 0, beat = 0, picture = Formation.improper.start().picture()
+  for at, item in items {
+    figure = meaning_of(name_of(item), items, usual)
+    var is_flagged = figure is none
+    if item is :call(_) {
+      end = figure?.moves.get(picture)
+      is_flagged = end is none
+      beat += figure?.beats else 0
+      picture = end else picture
+    } else if items[..at].any(above => above is not :call(_) and name_of(above) == name_of(item)) {
+      is_flagged = true
+    }
+
+    own_steps = steps[row..row + spelled(item).lines().size]
+    expect own_steps.count(step => step.is_flagged) == if is_flagged { 1 } else { 0 }
+    expect own_steps.all(step => step.after.beat == beat and step.after.lineup.picture() == picture)
+    row += own_steps.size
+  }
 }

@@ -17,3 +17,18 @@ status=0
 "$PROGRAM" long.dance --print > card.txt || status=$?
 test "$status" = 1
 grep -q '4 beats over' card.txt
+
+# Here each of 40,000 calls has a figure of its own, which is like the one before it.
+awk 'BEGIN {
+  printf "tune: P 800"
+  for (i = 1; i < 400; i++) printf ", P 800"
+  print ""
+  print "figure: swing 0\nlike: neighbors swing\nswing 0"
+  for (i = 1; i < 40000; i++) {
+    print "swing " i "\nfigure: swing " i " # mine\nbeats: 8"
+    print "like: swing " i - 1 "\nlike: swing " i - 1
+  }
+}' > own.dance
+"$PROGRAM" own.dance --print > card.txt
+test "$(grep -c '(8) swing' card.txt)" = 40000
+test "$(grep -c ' mine ' card.txt)" = 39999
