@@ -44,15 +44,45 @@ spec fn is_read_as(line: Str, meaning: Line) -> Bool {
 
 spec fn has_no_words(line: Str) -> Bool { line.cut('#').0.is_blank() }
 
+spec fn called_name(line: Str) -> Str { line.cut('#').0.cut('(').0 }
+
 pub fn read(text: Str, usual: Book) -> Dance {
   // Each line of the text has one meaning, so a flag is never put on the wrong line.
   claim result.lines.size == text.parts('\n').size
   claim every at, line in text.split('\n').list() { is_read_as(line, result.lines[at]) }
 
+  // A call of a name that the dance defines has the figure of its first definition. Only other
+  // names reach the usual figures.
+  spec written = text.split('\n').list()
+  claim every at, line in written {
+    if result.lines[at] is :call(call, _) {
+      if definitions.first_definition(written, written.size, name_key(called_name(line)))
+          is some(row) {
+        result.lines[row] is :definition(some(figure)) and identical(call.figure, figure)
+      } else {
+        usual.find(called_name(line)) is some(figure) and identical(call.figure, figure)
+      }
+    }
+  }
+
   lines = text.split('\n').list()
   var dance = Dance { tune: tune.usual(), definitions: definitions.read(lines, usual) }
   var seen = List<Setting>()
   for row, line in lines {
+    invariant identical(dance.definitions, definitions.read(lines, usual))
+    invariant every at in 0..row {
+      if dance.lines[at] is :call(call, _) {
+        dance.definitions.book.find(called_name(lines[at])) is some(figure)
+          and identical(call.figure, figure)
+      }
+    }
+
+    invariant every at in 0..row {
+      if is_setting(lines[at]) and dance.definitions.by_row.get(at) is some(:sound(figure)) {
+        dance.lines[at] is :definition(some(shown)) and identical(shown, figure)
+      }
+    }
+
     meaning = if not is_setting(line) {
       read_call(line, dance.definitions.book)
     } else if dance.definitions.by_row.get(row) is some(definition) {
@@ -80,7 +110,7 @@ pub fn is_setting(line: Str) -> Bool { line.cut('#').0.has(':') }
 
 fn Dance.read_setting(edit self, line: Str, edit seen: List<Setting>) -> Line {
   claim result is :setting | :mistake(_)
-  claim identical(@lines, old @lines)
+  claim identical(@lines, old @lines) and identical(@definitions, old @definitions)
 
   (key, some(value)) = line.cut(':') else panic("a setting has a colon")
   name = name_key(key)
@@ -112,6 +142,9 @@ fn Dance.read_setting(edit self, line: Str, edit seen: List<Setting>) -> Line {
 
 fn read_call(line: Str, book: Book) -> Line {
   claim if not is_setting(line) { is_read_as(line, result) }
+  claim if result is :call(call, _) {
+    book.find(called_name(line)) is some(figure) and identical(call.figure, figure)
+  }
 
   (words, comment) = line.cut('#')
   note = unicode.trim(comment else "")

@@ -59,14 +59,38 @@ fn read_entries(text: Str) -> List<Entry> {
   entries
 }
 
+// Where the figures that the like: lines name leave the dancers, or none if one of them can't
+// start.
+spec fn danced_in_turn(start: Lineup, body: [Entry], known: Book) -> Lineup? {
+  last = body.last() else return start
+  from = danced_in_turn(start, body[..body.size - 1], known) else return none
+  if last.key != "like" { return from }
+  known.find(last.value)?.results.get(from)
+}
+
 // `known` has the figures that a like: line may name.
 pub fn read_figure(heading: Entry, body: [Entry], known: Book) -> Figure {
+  // A figure that's like others starts and ends exactly as they would.
+  claim if succeeds and any entry in body { entry.key == "like" } {
+    every start: Lineup {
+      result.results.get(start) == danced_in_turn(start, body, known)
+    }
+  }
+
   name = read_name(heading)
   is_spelled_out = body.any(entry => entry.key == "from" or entry.key == "result")
   var timings: Timings? = none, results = Map<Lineup, Lineup>(), needs = List<Text>()
   var starts = List<Lineup>()  // These are still waiting for their result.
   var likeness = Likeness.new()
-  for entry in body {
+  for done, entry in body {
+    invariant if is_spelled_out {
+      every earlier in body[..done] { earlier.key != "like" }
+    }
+
+    invariant every start: Lineup {
+      likeness.results.get(start) == danced_in_turn(start, body[..done], known)
+    }
+
     match entry.key {
       "beats" if timings is none => timings = read_timings(entry)
       "beats" => fail entry.mistake("this figure already has its beats")
@@ -102,10 +126,20 @@ pub fn read_figure(heading: Entry, body: [Entry], known: Book) -> Figure {
 type Likeness { models: List<Frozen<Figure>>, results: Map<Lineup, Lineup> }
 
 fn Likeness.new() -> Likeness {
+  claim every start: Lineup { result.results.get(start) == start }
+
+  prove every lineup: Lineup { lineups.has(lineup) } by { floor.is_listed(lineup) }
   Likeness { models: [], results: Map.of(lineups, lineup => (lineup, lineup)) }
 }
 
 fn Likeness.add(edit self, entry: Entry, known: Book) {
+  claim if succeeds {
+    known.find(entry.value) is some(model) and every start: Lineup {
+      @results.get(start)
+        == if (old @results).get(start) is some(middle) { model.results.get(middle) } else { none }
+    }
+  }
+
   model = match known.look_up(entry.value) {
     some(:sound(figure)) => figure
     some(:faulty(line)) => fail entry.mistake("that figure has a mistake, so fix line {line}")

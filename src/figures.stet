@@ -49,6 +49,9 @@ pub fn Book.new() -> Book { Book {} }
 
 pub fn Book.look_up(self, name: Str) -> Listing? { @by_name.get(name_key(name)) }
 
+// The same, for a name that's already a `name_key`.
+pub spec fn Book.listing(self, key: Str) -> Listing? { @by_name.get(key) }
+
 // Returns none for a faulty figure, too.
 pub fn Book.find(self, name: Str) -> Frozen<Figure>? {
   if @look_up(name) is some(:sound(figure)) { figure } else { none }
@@ -68,6 +71,9 @@ pub fn Book.calls(self) -> List<Call> {
   }
 
   claim every call in result { call.figure.timings.has(call.beats) }
+  claim every call in result {
+    any _, listing in @by_name { identical(listing, :sound(call.figure)) }
+  }
 
   @by_name
     .filter_map((_, listing) => if listing is :sound(figure) { figure } else { none })
