@@ -128,7 +128,7 @@ type Likeness { models: List<Frozen<Figure>>, results: Map<Lineup, Lineup> }
 fn Likeness.new() -> Likeness {
   claim every start: Lineup { result.results.get(start) == start }
 
-  prove every lineup: Lineup { lineups.has(lineup) } by { floor.is_listed(lineup) }
+  prove every lineup: Lineup { lineups.has(lineup) }
   Likeness { models: [], results: Map.of(lineups, lineup => (lineup, lineup)) }
 }
 
