@@ -113,6 +113,12 @@ const example: Str = embed "../examples/lakeside.dance"
 
 test "the example dance passes" { expect card_of(example).lines()[1].contains("Lakeside Reel") }
 
+const example_with_figure: Str = embed "../examples/airpants.dance"
+
+test "the example with a figure of its own passes" {
+  expect card_of(example_with_figure).lines()[1].contains("Airpants")
+}
+
 test "a dance's own figures come between the calls and the notes, wherever they're defined" {
   lines = airpants.lines()
   written = each(Text(airpants), (copy lines[6..] + lines[..6]).join("\n"))
