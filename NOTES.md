@@ -1,7 +1,7 @@
 # Notes
 
 ## Open questions about the spec
-None.
+- What should `spin x2` mean if a figure is named `spin x2`? The ticket on counts makes it `spin` twice, but that would break rule 11, and rules 4 and 5 for a figure file's names. So for now it's the figure of that name, once. `spin (4) x2` is still `spin` twice, and Tab writes it so.
 
 ## Rules that must always hold
 1. A dance passes only if its beats exactly fill the tune, everyone ends in the required place and no line is flagged. A dance that does all that passes.
@@ -17,14 +17,18 @@ None.
 11. A call of a name that my dance defines is danced as I defined it, or is flagged. It never falls back on another figure of that name.
 12. A figure made with `like:` starts and ends exactly as its figures would, danced in turn.
 13. A dance that defines no figure is judged by the usual figures alone, as it was before dances could define any.
+14. A call with a count takes that many times the beats of one, in the margin, in the verdict and on the card.
+15. The card shows every count that I wrote on a call that it lists.
 
 ## Other rules
 - The required place is one progression in a longways set that starts improper or proper: the couples have changed ends, and everyone is on the side where they began. Becket dances and double progressions can't be written.
 - Facing and hands aren't followed.
 - A call that runs over the end of a phrase is marked, and the dance can still pass.
 - A flagged line moves nobody, so that the lines below it can still be checked. A call that starts from the wrong places still uses its beats.
+- A call with a count is flagged if any of its times starts from the wrong places. It then moves nobody, and uses the beats of all its times.
+- A count is one digit, so `x02` is flagged. A last word of an x and no other letter is taken for a count, and its flag comes before any other on that line.
 - Capitals and spacing in a figure's name don't matter, and any of Unicode's spaces counts as a space.
-- A figure or a phrase has 1 to 999 beats. A phrase's name is one word, and can't begin with a digit.
+- A figure or a phrase has 1 to 999 beats, though a call with a count may take more. A phrase's name is one word, and can't begin with a digit.
 - In `title:` and `by:`, a # is part of the text, and doesn't begin a note.
 - A setting applies to the whole dance wherever it stands, and a second one of the same kind is flagged and has no effect.
 - `--figures` takes the place of all the standard figures. A figure file with any mistake is refused, with the line's number.
@@ -36,7 +40,8 @@ None.
 - A call in a length that its figure doesn't have isn't among the card's calls, and doesn't put the figure in "Figures of this dance". One that starts from the wrong places does.
 - Tab writes no move on a blank line in the middle of a definition, since that would cut the figure in two.
 - Completions that would run past the phrase are dimmed, and listed last unless typed in full. If none match what's typed, every move that can start there is listed.
-- An ending goes below the last line, wherever the caret is. None is offered while a line is flagged. At most eight are shown, and those that keep to the phrases and repeat little come first.
+- With a count typed, a move is offered if its first time can start. It's dimmed, and tried on the floor, with the count. Tab writes the x small, and leaves the caret after the count. One that isn't allowed, such as `x10`, is matched like any other word.
+- An ending goes below the last line, wherever the caret is. None is offered while a line is flagged. At most eight are shown, and those that keep to the phrases and repeat little come first. A call with a count weighs as that many repeats.
 - A dance that doesn't pass still gets a card, headed DRAFT, with its problems.
 - A card is saved as cards/NAME.txt under the working folder, in place of any earlier one. So dances with the same file name in different folders share a card's name. The box names the card that it replaces, and Enter is enough to replace it.
 - When quitting looks at the file again, line endings and a byte-order mark make no difference. A new dance that was neither changed nor saved quits at once, whatever has turned up under its name.
