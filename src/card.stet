@@ -22,7 +22,7 @@ spec fn calls_among(rows: [Row]) -> [Row] { rows.filter(row => row is :call(..))
 
 spec fn spells(row: Row, call: Call) -> Bool {
   row is :call(margin, words)
-    and margin.ends_with("({call.beats}) ")
+    and margin.ends_with("({call.beats()}) ")
     and (words == call.figure.name or words == call.figure.name + " (over the phrase)")
 }
 
@@ -99,8 +99,8 @@ fn call_rows(dance: Dance, review: Review) -> List<Row> {
     }
 
     last_phrase = phrase
-    margin = padded(label, label_columns) + "({call.beats}) ".pad_start(7)
-    over = if dance.tune.runs_over(start, call.beats) { " (over the phrase)" } else { "" }
+    margin = padded(label, label_columns) + "({call.beats()}) ".pad_start(7)
+    over = if dance.tune.runs_over(start, call.beats()) { " (over the phrase)" } else { "" }
     found.push(:call(margin, call.figure.name + over))
     if not note.is_empty() {
       found.push(:text(padded("", tui.display_width(margin) + 2), note))

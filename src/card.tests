@@ -95,11 +95,11 @@ test "the printed card has every call once, in order, under its phrase" (
     if beat == 0 { body.add(label) }
     if beat >= boundary and not is_in_b { body.add("B") }
     is_in_b = beat >= boundary
-    body.add("({call.beats}) {call.figure.name}")
-    if beat < boundary < beat + call.beats { body.add("(over the phrase)") }
+    body.add("({call.length}) {call.figure.name}")
+    if beat < boundary < beat + call.length { body.add("(over the phrase)") }
     body.add(note)
     lineup = call.figure.results[lineup]
-    beat += call.beats
+    beat += call.length
   }
 
   total = if is_short { beat + 1 } else { beat }

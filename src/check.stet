@@ -13,7 +13,7 @@ pub fn Step.is_call(self) -> Bool { @after.beat > @before.beat }
 pub data Review { steps: List<Step>, end: Position, passes: Bool }
 
 pub spec fn total_beats(lines: [Line]) -> Int {
-  lines.sum(line => if line is :call(call, _) { call.beats } else { 0 })
+  lines.sum(line => if line is :call(call, _) { call.beats() } else { 0 })
 }
 
 // Where one line leaves the dancers, or none if they can't dance it.
@@ -43,7 +43,8 @@ spec fn describes(step: Step, line: Line) -> Bool {
   outcome = danced_line(step.before.lineup, line)
   step.is_flagged == (outcome is none)
     and step.after.lineup == (outcome else step.before.lineup)
-    and step.after.beat == step.before.beat + (if line is :call(call, _) { call.beats } else { 0 })
+    and step.after.beat
+      == step.before.beat + (if line is :call(call, _) { call.beats() } else { 0 })
 }
 
 pub fn take_step(before: Position, line: Line) -> Step {
@@ -53,7 +54,7 @@ pub fn take_step(before: Position, line: Line) -> Step {
     else return Step { before, after: before, is_flagged: line is :faulty_call(_) | :mistake(_) }
 
   outcome = call.after(before.lineup)
-  after = Position { lineup: outcome else before.lineup, beat: before.beat + call.beats }
+  after = Position { lineup: outcome else before.lineup, beat: before.beat + call.beats() }
   Step { before, after, is_flagged: outcome is none }
 }
 

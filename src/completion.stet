@@ -18,12 +18,12 @@ pub fn complete(calls: [Call], tune: Tune, from: Position, typed: Str) -> List<C
 
 // Whether the call would end within the phrase that it begins in.
 pub fn fits(call: Call, tune: Tune, from: Position) -> Bool {
-  from.beat < tune.beats() and not tune.runs_over(from.beat, call.beats)
+  from.beat < tune.beats() and not tune.runs_over(from.beat, call.beats())
 }
 
 // Each typed word has to begin one of the call's words, so "n sw 12" is "neighbors swing (12)".
 pub fn matches(call: Call, typed: Str) -> Bool {
-  spelled = name_key("{call.figure.name} {call.beats}")
+  spelled = name_key("{call.figure.name} {call.length}")
   wanted = name_key(typed.replace("(", " ").replace(")", " "))
   wanted.words().all(start => spelled.words().any(word => word.starts_with(start)))
 }

@@ -37,7 +37,7 @@ spec fn is_read_as(line: Str, meaning: Line) -> Bool {
   match meaning {
     :blank | :note(_) => has_no_words(line)
     :setting | :definition(_) => is_setting(line)
-    :call(call, _) => not is_setting(line) and call.figure.timings.has(call.beats)
+    :call(call, _) => not is_setting(line) and call.figure.timings.has(call.length)
     :faulty_call(_) | :mistake(_) => true
   }
 }
@@ -159,11 +159,11 @@ fn read_call(line: Str, book: Book) -> Line {
     none => return :mistake("there's no figure called \"{unicode.trim(name)}\"")
   }
 
-  written = count else return :call(Call { figure, beats: figure.timings[0] }, note)
+  written = count else return :call(Call { figure, length: figure.timings[0] }, note)
   if unicode.trim(written).strip_suffix(")") is some(digits)
-      and parse_beats(digits) is some(beats)
-      and figure.timings.has(beats) {
-    return :call(Call { figure, beats }, note)
+      and parse_beats(digits) is some(length)
+      and figure.timings.has(length) {
+    return :call(Call { figure, length }, note)
   }
 
   choices = figure.timings.map(beats => "({beats})").join(" or ")

@@ -6,7 +6,7 @@ fn meaning(text: Str) -> Text {
     :blank => "blank"
     :setting => "setting"
     :note(note) => "note {note}"
-    :call(call, note) => "{call.figure.name}|{call.beats}|{note}"
+    :call(call, note) => "{call.figure.name}|{call.length}|{note}"
     :definition(_) => "definition"
     :faulty_call(line_to_fix) => "fix line {line_to_fix}"
     :mistake(message) => message

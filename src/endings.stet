@@ -25,7 +25,7 @@ spec fn danced(start: Lineup, calls: [Call]) -> Lineup? {
 }
 
 spec fn finishes(calls: [Call], start: Lineup, beats: Int, goal: Lineup) -> Bool {
-  calls.sum(call => call.beats) == beats and danced(start, calls) == goal
+  calls.sum(call => call.beats()) == beats and danced(start, calls) == goal
 }
 
 // Whether some sequence of the calls leads from `from` to `goal` in exactly this many beats.
@@ -34,7 +34,8 @@ spec fn can_reach(calls: [Call], from: Lineup, beats: Int, goal: Lineup) -> Bool
 
   if beats <= 0 { return beats == 0 and from == goal }
   any call in calls {
-    call.figure.results.get(from) is some(next) and can_reach(calls, next, beats - call.beats, goal)
+    call.figure.results.get(from) is some(next)
+      and can_reach(calls, next, beats - call.beats(), goal)
   }
 }
 
@@ -95,7 +96,7 @@ pub proof fn any_ending_passes(begun: Dance, calls: [Call], choice: Size, finish
 
 proof fn continuing(start: Lineup, lines: [Line], begun: [Line], calls: [Call]) {
   require is_continued(lines, begun, calls)
-  claim check.total_beats(lines) == check.total_beats(begun) + calls.sum(call => call.beats)
+  claim check.total_beats(lines) == check.total_beats(begun) + calls.sum(call => call.beats())
   claim if check.danced(start, begun) is some(from) {
     check.danced(start, lines) == danced(from, calls)
   }
@@ -159,7 +160,7 @@ type Stage {
 fn Stage.cost_of(self, call: Call, from: Lineup) -> Int {
   timing = if call.is_usual() { 0 } else { unusual_timing_cost }
   staying = if call.after(from) == from { staying_put_cost } else { 0 }
-  overrun = if call.beats > @room { overrun_cost } else { 0 }
+  overrun = if call.beats() > @room { overrun_cost } else { 0 }
   call_cost + timing + staying + overrun
 }
 
@@ -199,7 +200,7 @@ fn Chart.new(calls: [Call], tune: Tune, beats: Size, goal: Lineup) -> Chart {
       prove every call in calls {
         chart.leads_on(call, lineup, left)
           == (call.figure.results.get(lineup) is some(next)
-            and can_reach(calls, next, left - call.beats, goal))
+            and can_reach(calls, next, left - call.beats(), goal))
       }
 
       cheapest = calls.filter_map(call => chart.cost_through(call, lineup, left)).min()
@@ -215,17 +216,17 @@ fn Chart.new(calls: [Call], tune: Tune, beats: Size, goal: Lineup) -> Chart {
 }
 
 spec fn Chart.leads_on(self, call: Call, from: Lineup, left: Int) -> Bool {
-  0 <= left - call.beats < @stages.size
+  0 <= left - call.beats() < @stages.size
     and call.figure.results.get(from) is some(next)
-    and @stages[left - call.beats].costs.has(next)
+    and @stages[left - call.beats()].costs.has(next)
 }
 
 // Returns the least cost of finishing by this call, or none if that can't be done.
 fn Chart.cost_through(self, call: Call, from: Lineup, left: Size) -> Int? {
   claim (result is not none) == @leads_on(call, from, left)
 
-  if call.beats > left { return none }
-  rest = try @stages[left - call.beats].costs.get(try call.after(from))
+  if call.beats() > left { return none }
+  rest = try @stages[left - call.beats()].costs.get(try call.after(from))
   @stages[left].cost_of(call, from) + rest
 }
 
@@ -251,7 +252,7 @@ fn Chart.walk(
     ending.calls.push(call)
     repeats.add(call)
     lineup = call.after(lineup) else panic("the chart only has calls that can start")
-    left -= call.beats
+    left -= call.beats()
     if left == 0 { return ending }
     call = @best_call(calls, lineup, left, repeats)
   }

@@ -72,7 +72,7 @@ test "an ending is found whenever there is one" (
     var results = Map<Lineup, Lineup>()
     for (from, to) in sketch.moves { results[place(from)] = place(to) }
     figure = Figure { name: "figure {index}", timings: [sketch.beats], results, needs: "" }
-    calls.push(Call { figure: Frozen.of(figure), beats: sketch.beats })
+    calls.push(Call { figure: Frozen.of(figure), length: sketch.beats })
   }
 
   unwritten = dance.read("tune: A {a}, B {b}", figures.Book.new())

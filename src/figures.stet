@@ -23,17 +23,20 @@ pub data Figure {
   origin: Origin = :usual,
 }
 
-// A figure, danced in a certain number of beats.
-pub data Call { figure: Frozen<Figure>, beats: Beats }
+// A figure, danced in one of its lengths.
+pub data Call { figure: Frozen<Figure>, length: Beats }
+
+// Returns how much of the tune the call takes.
+pub fn Call.beats(self) -> Int { @length }
 
 // Returns none if the call can't start from there.
 pub fn Call.after(self, before: Lineup) -> Lineup? { @figure.results.get(before) }
 
-pub fn Call.is_usual(self) -> Bool { @beats == @figure.timings[0] }
+pub fn Call.is_usual(self) -> Bool { @length == @figure.timings[0] }
 
 // Returns the call as a dance spells it.
 pub fn Call.line(self) -> Text {
-  if @is_usual() { @figure.name } else { "{@figure.name} ({@beats})" }
+  if @is_usual() { @figure.name } else { "{@figure.name} ({@length})" }
 }
 
 // Two names mean the same figure if they differ only in capitals and spacing.
@@ -64,18 +67,18 @@ pub fn Book.put(edit self, name: Str, take listing: Listing) { @by_name[name_key
 pub fn Book.calls(self) -> List<Call> {
   claim every _, listing in @by_name {
     if listing is :sound(figure) {
-      every beats in figure.timings {
-        any call in result { identical(call, Call { figure, beats }) }
+      every length in figure.timings {
+        any call in result { identical(call, Call { figure, length }) }
       }
     }
   }
 
-  claim every call in result { call.figure.timings.has(call.beats) }
+  claim every call in result { call.figure.timings.has(call.length) }
   claim every call in result {
     any _, listing in @by_name { identical(listing, :sound(call.figure)) }
   }
 
   @by_name
     .filter_map((_, listing) => if listing is :sound(figure) { figure } else { none })
-    .flat_map(figure => figure.timings.map(beats => Call { figure, beats }))
+    .flat_map(figure => figure.timings.map(length => Call { figure, length }))
 }

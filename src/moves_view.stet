@@ -25,7 +25,7 @@ pub fn show(edit state: App, reading: Reading, moves: Moves) {
 
 fn move_row(call: Call, reading: Reading) {
   style = Style { dim: not completion.fits(call, reading.dance.tune, reading.caret_step().before) }
-  ui.label("{"{call.beats}".pad_start(2)} {call.figure.name}", style: style)
+  ui.label("{"{call.length}".pad_start(2)} {call.figure.name}", style: style)
 }
 
 pub fn choosing_keys(edit state: App, moves: Moves, selected: Size) {

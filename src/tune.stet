@@ -54,7 +54,7 @@ pub fn Tune.span_at(self, beat: Int) -> Span? {
 }
 
 // Whether a call that begins at `start` is still going when its phrase ends.
-pub fn Tune.runs_over(self, start: Int, beats: Beats) -> Bool {
+pub fn Tune.runs_over(self, start: Int, beats: Int) -> Bool {
   @span_at(start) is some(span) and start + beats > span.end
 }
 

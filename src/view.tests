@@ -105,7 +105,7 @@ test "at every line, the floor, the flags and the moves agree with a plain walk"
 
     possible = calls
       .filter(call => call.figure.results.has(lineup))
-      .map(call => Text(unicode.first_graphemes("{call.beats} {call.figure.name}", 30)))
+      .map(call => Text(unicode.first_graphemes("{call.length} {call.figure.name}", 30)))
     listed = moves_of(screen)
     if at >= calls.size {
       expect listed.sorted() == possible.sorted()
