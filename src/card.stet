@@ -99,9 +99,9 @@ fn call_rows(dance: Dance, review: Review) -> List<Row> {
     }
 
     last_phrase = phrase
-    margin = padded(label, label_columns) + "({call.beats()}) ".pad_start(7)
+    margin = padded(label, label_columns) + " ({call.beats()}) ".pad_start(7)
     over = if dance.tune.runs_over(start, call.beats()) { " (over the phrase)" } else { "" }
-    found.push(:call(margin, call.figure.name + over))
+    found.push(:call(margin, call.with_count(call.figure.name) + over))
     if not note.is_empty() {
       found.push(:text(padded("", tui.display_width(margin) + 2), note))
     }

@@ -2,7 +2,7 @@
 // sense becomes a mistake.
 import unicode
 import ./definitions { Definition, Definitions }
-import ./figures { Book, Call, Figure, name_key, parse_beats }
+import ./figures { Book, Call, Count, Figure, name_key, parse_beats, parse_count }
 import ./floor { Formation }
 import ./tune { Tune }
 
@@ -152,18 +152,24 @@ fn read_call(line: Str, book: Book) -> Line {
     return if note.is_empty() { :blank } else { :note(note) }
   }
 
-  (name, count) = words.cut('(')
+  (move, number) = book.cut_count(words)
+  var count: Count = 1
+  if number is some(digits) {
+    count = parse_count(digits) else return :mistake("a count is from x2 to x9")
+  }
+
+  (name, bracketed) = move.cut('(')
   figure = match book.look_up(name) {
     some(:sound(found)) => found
     some(:faulty(line_to_fix)) => return :faulty_call(line_to_fix)
     none => return :mistake("there's no figure called \"{unicode.trim(name)}\"")
   }
 
-  written = count else return :call(Call { figure, length: figure.timings[0] }, note)
+  written = bracketed else return :call(Call { figure, length: figure.timings[0], count }, note)
   if unicode.trim(written).strip_suffix(")") is some(digits)
       and parse_beats(digits) is some(length)
       and figure.timings.has(length) {
-    return :call(Call { figure, length }, note)
+    return :call(Call { figure, length, count }, note)
   }
 
   choices = figure.timings.map(beats => "({beats})").join(" or ")

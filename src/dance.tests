@@ -6,7 +6,7 @@ fn meaning(text: Str) -> Text {
     :blank => "blank"
     :setting => "setting"
     :note(note) => "note {note}"
-    :call(call, note) => "{call.figure.name}|{call.length}|{note}"
+    :call(call, note) => "{call.with_count(call.figure.name)}|{call.length}|{note}"
     :definition(_) => "definition"
     :faulty_call(line_to_fix) => "fix line {line_to_fix}"
     :mistake(message) => message
@@ -41,9 +41,32 @@ test "a figure can only be danced in its own timings" {
     == "partners swing takes (8) or (12) or (16) beats"
 }
 
+expect meaning("pass through along (4) X3 # keep going") == "pass through along x3|4|keep going"
+expect meaning("left hand star x9#") == "left hand star x9|8|"
+expect meaning("left hand star # x2") == "left hand star|8|x2"
+expect meaning("moonwalk x2") == `there's no figure called "moonwalk"`
+expect meaning("left hand star xylophone") == `there's no figure called "left hand star xylophone"`
+
+test "any other number after the x is flagged, with the counts that are allowed" {
+  count = each("x1", "x10", "x", "X0", "x02", "x-2", "x+2", "x2.5", "x٢", "x99999999999999999999")
+  expect meaning("left hand star {each("", "(8) ")}{count}") == "a count is from x2 to x9"
+}
+
+test "a count comes once, after a space and after any length, which is that of one time" {
+  expect meaning("left hand star x2 (8)") == `there's no figure called "left hand star x2"`
+  expect meaning("left hand star x2 x3") == `there's no figure called "left hand star x2"`
+  expect meaning("left hand starx2") == `there's no figure called "left hand starx2"`
+  expect meaning("left hand star " + each("(16) x2", "(8)x2")) == "left hand star takes (8) beats"
+}
+
 test "every call reads back as it's spelled" {
   book = standard()
-  for call in book.calls() { expect read(call.line(), book).lines == [:call(call, "")] }
+  for once in book.calls() {
+    for count in 1..=9 {
+      call = Call { ..once, count }
+      expect read(call.line(), book).lines == [:call(call, "")]
+    }
+  }
 }
 
 test "any text has one meaning for each line" (text: Text) {
@@ -66,6 +89,8 @@ const spaced_dance = """
   _#_Smile_
   _circle_left_3_places_(_6_)_#_Quickly_
   _left_hand_star_
+  _left_hand_star_x2_
+  _pass_through_along_(_4_)_X3_#_Keep going_
   _moonwalk_
   """
 

@@ -120,7 +120,7 @@ fn Repeats.of(dance: Dance) -> Repeats {
 }
 
 fn Repeats.add(edit self, call: Call) {
-  for word in call.figure.name.words() { @counts.increment(word) }
+  for word in call.figure.name.words() { @counts.get_or_insert(word, 0) += call.count }
 }
 
 fn Repeats.cost_of(self, call: Call) -> Int {

@@ -78,3 +78,9 @@ test "an ending is found whenever there is one" (
   unwritten = dance.read("tune: A {a}, B {b}", figures.Book.new())
   expect (suggest(unwritten, calls).size > 0) == can_finish(sketches, 0, a + b)
 }
+
+test "the endings after a count are those after the calls written out" {
+  (line, count) = each(("balance and spin right", 2), ("left hand star", 5), ("half a hey", 3))
+  endings = endings_of("{line} x{count}")
+  expect endings.size > 0 and endings == endings_of("{line}\n".repeat(count))
+}

@@ -23,20 +23,39 @@ pub data Figure {
   origin: Origin = :usual,
 }
 
-// A figure, danced in one of its lengths.
-pub data Call { figure: Frozen<Figure>, length: Beats }
+// How many times running a figure is danced.
+pub type Count = Int where 1 <= it <= 9
+
+// Reads what follows the x of a count. A call that's danced once is written with no count.
+pub fn parse_count(number: Str) -> Count? {
+  [digit] = number.bytes else return none
+  if digit is '2'..='9' { Int(digit - '0') } else { none }
+}
+
+// A figure, danced `count` times running in one of its lengths.
+pub data Call { figure: Frozen<Figure>, length: Beats, count: Count = 1 }
 
 // Returns how much of the tune the call takes.
-pub fn Call.beats(self) -> Int { @length }
+pub fn Call.beats(self) -> Int { @count * @length }
 
-// Returns none if the call can't start from there.
-pub fn Call.after(self, before: Lineup) -> Lineup? { @figure.results.get(before) }
+// Returns none if the figure can't start from there, or from where an earlier time leaves everyone.
+pub fn Call.after(self, before: Lineup) -> Lineup? {
+  var lineup = before
+  for _ in 0..@count { lineup = try @figure.results.get(lineup) }
+  lineup
+}
 
 pub fn Call.is_usual(self) -> Bool { @length == @figure.timings[0] }
 
 // Returns the call as a dance spells it.
 pub fn Call.line(self) -> Text {
-  if @is_usual() { @figure.name } else { "{@figure.name} ({@length})" }
+  move = if @is_usual() { @figure.name } else { "{@figure.name} ({@length})" }
+  @with_count(move)
+}
+
+// Returns these words, and then the call's count if it has one.
+pub fn Call.with_count(self, words: Str) -> Text {
+  if @count == 1 { words } else { "{words} x{@count}" }
 }
 
 // Two names mean the same figure if they differ only in capitals and spacing.
@@ -58,6 +77,18 @@ pub spec fn Book.listing(self, key: Str) -> Listing? { @by_name.get(key) }
 // Returns none for a faulty figure, too.
 pub fn Book.find(self, name: Str) -> Frozen<Figure>? {
   if @look_up(name) is some(:sound(figure)) { figure } else { none }
+}
+
+// Parts a call's words from what follows the x of their count. That may be a count that isn't
+// allowed, as in "x10" or "x". Words that are a figure's name have no count, however they end.
+pub fn Book.cut_count(self, words: Str) -> (Str, Str?) {
+  trimmed = unicode.split_suffix_where(words, char => char.is_space()).0
+  (move, last) = unicode.split_suffix_where(trimmed, char => not char.is_space())
+  number = last.strip_prefix("x") else last.strip_prefix("X") else return (words, none)
+  is_count = not move.is_empty()
+    and not number.chars.any(char => unicode.is_letter(char) or char == '(')
+    and @look_up(words) is none
+  if is_count { (move, number) } else { (words, none) }
 }
 
 // Takes the place of whatever had that name.

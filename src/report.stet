@@ -1,6 +1,8 @@
 // Puts a review into words.
 import ./check { Review, Step }
 import ./dance { Dance, Line }
+import ./figures { Call }
+import ./floor { Lineup }
 import ./tune { Tune }
 
 // Returns why a line is flagged, or none if it isn't.
@@ -8,10 +10,16 @@ pub fn flag(line: Line, step: Step) -> Text? {
   if not step.is_flagged { return none }
   match line {
     :mistake(message) => message
-    :call(call, _) => "{call.figure.name} needs {call.figure.needs}"
+    :call(call, _) => wrong_start(call, step.before.lineup)
     :faulty_call(line_to_fix) => "this figure has a mistake, so fix line {line_to_fix}"
     :blank | :setting | :note(_) | :definition(_) => panic("only a call or a mistake is flagged")
   }
+}
+
+fn wrong_start(call: Call, from: Lineup) -> Text {
+  needs = "{call.figure.name} needs {call.figure.needs}"
+  if not call.figure.results.has(from) { return needs }
+  "{needs}, so it can't be danced {call.count} times running"
 }
 
 // Says so if a call goes on past the end of its phrase, or of the tune.

@@ -56,6 +56,15 @@ pub const broken_sixpence = """
   left hand star
   """
 
+pub const spin_twice = """
+  balance and spin right x2
+  neighbors balance and swing
+  circle left 3 places
+  partners swing
+  right and left through
+  robins chain
+  """
+
 pub const changed_swing = """
   figure: partners swing
   beats: 8, 10
