@@ -5,7 +5,7 @@ import ./check { Review }
 import ./completion
 import ./dance { Dance }
 import ./endings { Ending }
-import ./figures { Book, Call }
+import ./figures { Book, Call, Count, parse_count }
 import ./files { ChangedElsewhere, DanceFile }
 import ./floor { Lineup }
 import ./sheet { Sheet }
@@ -131,6 +131,7 @@ pub fn Reading.caret_step(self) -> check.Step {
 }
 
 // The moves that can begin at the caret's line. If none match what's typed there, it has them all.
+// Each has the count that's typed there.
 pub data Moves { calls: List<Call>, are_matches: Bool }
 
 pub fn App.moves(self, reading: Reading) -> Moves {
@@ -138,45 +139,57 @@ pub fn App.moves(self, reading: Reading) -> Moves {
   claim every call in result.calls { call.figure.results.has(lineup) }
 
   // A move that can begin there is only left out in favor of some that match what's typed.
-  spec typed = if result.are_matches { @typed_call() else "" } else { "" }
+  spec words = if result.are_matches { @typed_call(reading)?.move else "" } else { "" }
+  spec times = @typed_call(reading)?.count else 1
   claim if result.are_matches { result.calls.size > 0 }
   claim every call in reading.dance.repertoire() {
-    if call.figure.results.has(lineup) and completion.matches(call, typed) {
-      result.calls.has(call)
+    if call.figure.results.has(lineup) and completion.matches(call, words) {
+      result.calls.has(Call { ..call, count: times })
     }
   }
 
-  calls = reading.dance.repertoire()
+  typed = @typed_call(reading) else TypedCall {}
+  calls = reading.dance.repertoire().map(call => Call { ..call, count: typed.count })
   from = reading.caret_step().before
-  matches = completion.complete(calls, reading.dance.tune, from, @typed_call() else "")
+  matches = completion.complete(calls, reading.dance.tune, from, typed.move)
   if not matches.is_empty() { return Moves { calls: matches, are_matches: true } }
   Moves { calls: completion.complete(calls, reading.dance.tune, from, ""), are_matches: false }
 }
 
+// The part of a line that a completion replaces, which is its first `size` bytes.
+pub data TypedCall { move: Text = "", count: Count = 1, size: Size = 0 }
+
 // Returns the caret's line without its note, or none if the line isn't one for a call.
-pub fn App.typed_call(self) -> Text? {
+pub fn App.typed_call(self, reading: Reading) -> TypedCall? {
   line = @sheet.caret_line()
   (words, note) = line.cut('#')
   if dance.is_setting(line) or (words.is_blank() and note is not none) { return none }
-  words.trim_end()
+  size = words.trim_end().size
+  (move, number) = reading.dance.definitions.book.cut_count(words)
+  if number is some(digits) and parse_count(digits) is some(count) {
+    return TypedCall { move, count, size }
+  }
+
+  // An x with no proper count after it may be the start of a word in a figure's name.
+  TypedCall { move: words, size }
 }
 
 // Uses the only move that matches, or else starts choosing among them.
 pub fn App.complete(edit self, reading: Reading, moves: Moves) {
-  if @typed_call() is none {
+  if @typed_call(reading) is none {
     @tell("A move goes on a line of its own.")
   } else if reading.dance.definitions.by_row.has(reading.caret_row) {
     @tell("A move here would cut the figure's definition in two.")
   } else if moves.are_matches and moves.calls[..] is [only] {
-    @use_move(only)
+    @use_move(reading, only)
   } else if not moves.calls.is_empty() {
     @mode = :choosing_move(0)
   }
 }
 
-pub fn App.use_move(edit self, call: Call) {
-  typed = @typed_call() else panic("moves are only chosen on a line for a call")
-  @sheet.replace_line_start(typed.size, call.line())
+pub fn App.use_move(edit self, reading: Reading, call: Call) {
+  typed = @typed_call(reading) else panic("moves are only chosen on a line for a call")
+  @sheet.replace_line_start(typed.size, reading.dance.definitions.book.spelling(call))
   @mode = :writing
 }
 

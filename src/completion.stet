@@ -4,7 +4,8 @@ import ./figures { Call, name_key }
 import ./tune { Tune }
 
 // Returns the calls that can start at `from` and match what's typed. One that's typed in full comes
-// first, and those that would run over the phrase come last.
+// first, and those that would run over the phrase come last. `typed` has no count, and only a
+// call's first time has to be able to start.
 pub fn complete(calls: [Call], tune: Tune, from: Position, typed: Str) -> List<Call> {
   claim every call in result { call.figure.results.has(from.lineup) }
   claim every call in calls {
@@ -12,8 +13,8 @@ pub fn complete(calls: [Call], tune: Tune, from: Position, typed: Str) -> List<C
   }
 
   calls
-    .filter(call => call.after(from.lineup) is not none and matches(call, typed))
-    .sorted_by(call => (name_key(call.line()) != name_key(typed), not fits(call, tune, from)))
+    .filter(call => call.figure.results.has(from.lineup) and matches(call, typed))
+    .sorted_by(call => (name_key(call.move()) != name_key(typed), not fits(call, tune, from)))
 }
 
 // Whether the call would end within the phrase that it begins in.

@@ -48,10 +48,14 @@ pub fn Call.after(self, before: Lineup) -> Lineup? {
 pub fn Call.is_usual(self) -> Bool { @length == @figure.timings[0] }
 
 // Returns the call as a dance spells it.
-pub fn Call.line(self) -> Text {
-  move = if @is_usual() { @figure.name } else { "{@figure.name} ({@length})" }
-  @with_count(move)
+pub fn Call.line(self) -> Text { @with_count(@move()) }
+
+// The same, without its count.
+pub fn Call.move(self) -> Text {
+  if @is_usual() { @figure.name } else { @move_with_length() }
 }
+
+fn Call.move_with_length(self) -> Text { "{@figure.name} ({@length})" }
 
 // Returns these words, and then the call's count if it has one.
 pub fn Call.with_count(self, words: Str) -> Text {
@@ -89,6 +93,12 @@ pub fn Book.cut_count(self, words: Str) -> (Str, Str?) {
     and not number.chars.any(char => unicode.is_letter(char) or char == '(')
     and @look_up(words) is none
   if is_count { (move, number) } else { (words, none) }
+}
+
+// Returns the call's line, with its length if the name and count would spell another figure's name.
+pub fn Book.spelling(self, call: Call) -> Text {
+  is_ambiguous = call.count > 1 and @look_up(call.line()) is not none
+  if is_ambiguous { call.with_count(call.move_with_length()) } else { call.line() }
 }
 
 // Takes the place of whatever had that name.

@@ -28,8 +28,8 @@ fn move_row(call: Call, reading: Reading) {
   ui.label("{"{call.length}".pad_start(2)} {call.figure.name}", style: style)
 }
 
-pub fn choosing_keys(edit state: App, moves: Moves, selected: Size) {
-  if ui.is_pressed(:enter, help: "use this move") { state.use_move(moves.calls[selected]) }
+pub fn choosing_keys(edit state: App, reading: Reading, moves: Moves, selected: Size) {
+  if ui.is_pressed(:enter, help: "use this move") { state.use_move(reading, moves.calls[selected]) }
   if ui.is_pressed(:tab, help: "next") {
     state.mode = :choosing_move((selected + 1) % moves.calls.size)
   }

@@ -17,7 +17,7 @@ const side_columns = 32
 
 pub fn show(edit state: App) {
   // Whichever key asks for it, a move is only written on a line where it can begin.
-  claim before App.use_move(_, call) {
+  claim before App.use_move(_, _, call) {
     last App.reading returned reading and call.figure.results.has(reading.lineup_at_caret())
   }
 
@@ -72,7 +72,7 @@ pub fn show(edit state: App) {
       editing_keys(edit state, reading)
     }
     :choosing_move(selected) => {
-      moves_view.choosing_keys(edit state, moves, selected)
+      moves_view.choosing_keys(edit state, reading, moves, selected)
       editing_keys(edit state, reading)
     }
     :choosing_ending(endings, selected) =>
@@ -111,11 +111,11 @@ fn floor_panel(state: App, reading: Reading, moves: Moves) {
 
   before = reading.caret_step().before.lineup
   scene: Scene = if state.mode is :choosing_move(selected) {
-    scene_of(moves.calls[selected].figure, before)
+    scene_of(before, moves.calls[selected].after(before))
   } else if reading.caret_line() is :call(call, _) {
-    scene_of(call.figure, before)
+    scene_of(before, call.after(before))
   } else if reading.caret_line() is :definition(some(figure)) {
-    scene_of(figure, before)
+    scene_of(before, figure.results.get(before))
   } else {
     :standing(before)
   }
@@ -126,8 +126,8 @@ fn floor_panel(state: App, reading: Reading, moves: Moves) {
   floor_view.show(title, scene, reading.dance.formation.goal())
 }
 
-fn scene_of(figure: Frozen<Figure>, before: Lineup) -> Scene {
-  if figure.results.get(before) is some(after) { :moving(before, after) } else { :stuck(before) }
+fn scene_of(before: Lineup, outcome: Lineup?) -> Scene {
+  if outcome is some(after) { :moving(before, after) } else { :stuck(before) }
 }
 
 fn message_line(state: App, reading: Reading, moves: Moves) {
@@ -137,7 +137,9 @@ fn message_line(state: App, reading: Reading, moves: Moves) {
 
   step = reading.caret_step()
   heading = "Line {reading.caret_row + 1}:"
-  if reading.caret_line() is :mistake(_) and moves.are_matches and state.typed_call() is not none {
+  if reading.caret_line() is :mistake(_)
+      and moves.are_matches
+      and state.typed_call(reading) is not none {
     ui.text("{heading} this isn't a whole call yet, and Tab completes it")
   } else if report.flag(reading.caret_line(), step) is some(why) {
     ui.text("{heading} {why}", style: Style { color: :red })

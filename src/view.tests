@@ -7,7 +7,7 @@ import ./figure_file { standard }
 import ./files { DanceFile }
 import ./floor { Formation }
 import ./keys { ctrl, home, page_up, up }
-import ./samples { baby_rose, lines_of }
+import ./samples { baby_rose, lines_of, spaces, spin_twice }
 
 with Fs, Disk, FileInfo, FileControl = FakeDisk.new()
 
@@ -532,6 +532,10 @@ test "a figure's name may have capitals, accents, odd spaces and control charact
   check_reads_back(each("İ  ΣΣ", "\u{301}e\u{301}", "a\u{a0}", "a\tb\u{2028}", "\x1b[2J", "踊り 3"))
 }
 
+test "a figure's name may end like a count" {
+  check_reads_back(each("spin x2", "spin X10", "spin x", "x2"))
+}
+
 // Writes the figure in its second timing, by Tab or as an ending, and then saves and opens the
 // dance.
 fn check_reads_back(name: Str) {
@@ -734,4 +738,105 @@ test "an ending can use a figure that has just been defined, and goes below it" 
 test "an ending doesn't use a usual figure that the dance has replaced" {
   var desk = Desk(lines_of("tune: A 2; figure: pass through along; like: balance the ring"))
   expect desk.press(ctrl('e')).contains("No figures reach")
+}
+
+test "a line with a count is one call, in the margin and on the floor" {
+  var desk = Desk(spin_twice)
+  screen = desk.press(page_up)
+  expect sheet_of(screen, 1) == ["  1 A1[ 1-16 balance and spin right x2"]
+  expect floor_of(screen) == "R1 L1 R2 L2 / L2 R2 L1 R1" and screen.contains("✓ Passes")
+}
+
+test "a call is marked if its count takes it past its phrase" {
+  var desk = Desk("long lines forward and back\nbalance and spin right x2")
+  screen = desk.press("")
+  expect sheet_of(screen, 2)[1] == "  2   ~ 9-24 balance and spin right x2"
+  expect screen.contains("Line 2: this runs 8 beats past the end of A1")
+}
+
+test "a count that isn't allowed says which are, and Tab doesn't drop it" {
+  text = "left hand star " + each("x1", "x10", "x")
+  var desk = Desk(text)
+  screen = desk.press("\t")
+  expect screen.contains("Line 1: a count is from x2 to x9") and screen.contains("64 beats short")
+  expect desk.state.sheet.text() == text
+}
+
+test "Tab completes the move before a count, keeps the count, and is undone in one step" {
+  (typed, written) = each(
+    ("bal spin x2 # clap", "balance and spin right x2 # clap"),
+    ("circ l 3 6 x2", "circle left 3 places (6) x2"),
+    ("n sw (12) X9", "neighbors swing (12) x9"),
+  )
+  var desk = Desk("")
+  expect desk.press(typed).contains("Tab completes it")
+  _ = desk.press("\t")
+  expect desk.state.sheet.text() == written
+  _ = desk.press(ctrl('z'))
+  expect desk.state.sheet.text() == typed
+}
+
+test "Tab leaves the caret after the count, whatever space sets that off" {
+  for space in spaces {
+    var desk = Desk("bal spin{space}x2")
+    _ = desk.press(home + "\t\r")
+    expect desk.state.sheet.text() == "balance and spin right x2\n"
+  }
+}
+
+test "the moves are listed, dimmed and tried on the floor with the count that's typed" {
+  var desk = Desk("n swi x2")
+  expect moves_of(desk.press("")) == [
+    "8 neighbors swing",
+    "16 neighbors balance and swing",
+    "12 neighbors swing",
+    "16 neighbors swing",
+  ]
+  runs = desk.frame().runs().flat_map(row => row)
+  expect runs.count(run => run.style.dim and run.text.contains("neighbors")) == 3
+
+  expect floor_of(desk.press(ctrl('k') + "circle x2\t")) == "R1 L1 R2 L2 / L2 R2 L1 R1"
+  _ = desk.press(keys.down + "\r")
+  expect desk.state.sheet.text() == "circle left 3 places (6) x2"
+}
+
+test "a move that's typed in full before a count comes first" {
+  var desk = Desk("neighbors swing x3")
+  expect moves_of(desk.press(""))[0] == "8 neighbors swing"
+}
+
+test "a count is kept when nothing before it matches, or nothing is there" {
+  var desk = Desk(each("moonwalk x2", " x2"))
+  _ = desk.press("\t\r")
+  expect desk.state.sheet.text() == "neighbors swing x2"
+}
+
+test "a move that can begin is completed, and flagged if it can't be repeated" {
+  var desk = Desk("ones lead x2")
+  screen = desk.press("\t")
+  expect desk.state.sheet.text() == "ones lead down and cast off x2"
+  expect screen.contains("times running") and screen.contains("fix line 1 · 32 beats short")
+  expect floor_of(screen) == "R1 L1 / L2 R2" and screen.contains("can't start")
+}
+
+test "Tab tells a count from the end of a figure's name" {
+  (typed, written) = each(
+    ("hop x", "hop xmas"),
+    ("skip x2", "skip x2"),
+    ("skip x2 x3", "skip x2 x3"),
+    ("ski x2", "skip (2) x2"),
+  )
+  var desk = Desk("")
+  desk.use_figures(["hop xmas", "skip", "skip x2"].map(name => passing(name, "2")).join("\n"))
+  _ = desk.press(typed + "\t")
+  if desk.state.mode is :choosing_move(_) { _ = desk.press("\r") }
+  expect desk.state.sheet.text() == written
+}
+
+test "an ending has no count, and leaves the one above it alone" {
+  var desk = Desk("tune: A 6\npass through along x2")
+  screen = desk.press(ctrl('e'))
+  expect screen.contains("1. pass through along ") and not screen.contains("2. ")
+  expect desk.press("\r").contains("✓ Passes")
+  expect desk.state.sheet.text() == "tune: A 6\npass through along x2\npass through along"
 }
