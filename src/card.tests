@@ -62,7 +62,7 @@ test "long, wide and unprintable text stays inside the border" {
 const homing = "find your own way to the places where you will meet your new neighbors"
 const standard_text: Str = embed "../figures.txt"
 
-type Pick { call: u8, has_note: Bool }
+type Pick { call: u8, has_note: Bool, repeats: u8 }
 type Picks = List<Pick> where it.size <= 8
 
 // Returns what's inside the card's border, without the spaces and line breaks.
@@ -90,16 +90,26 @@ test "the printed card has every call once, in order, under its phrase" (
     call =
       possible[if pick is some(one) { one.call % (possible.size - 1) } else { possible.size - 1 }]
     note = if pick?.has_note == true { "note {at}" } else { Text("") }
-    written.add("{call.line()} # {note}\n")
+
+    // Repeats stop where the call can't start, or while phrase B can still have under 999 beats.
+    wanted = if beat < 400 { 1 + (pick?.repeats else 0) % 9 } else { 1 }
+    var times = 0, beats = 0
+    while times < wanted and call.figure.results.has(lineup) {
+      lineup = call.figure.results[lineup]
+      beats += call.length
+      times += 1
+    }
+
+    count = if times > 1 { " x{times}" } else { Text("") }
+    written.add("{call.line()}{count} # {note}\n")
 
     if beat == 0 { body.add(label) }
     if beat >= boundary and not is_in_b { body.add("B") }
     is_in_b = beat >= boundary
-    body.add("({call.length}) {call.figure.name}")
-    if beat < boundary < beat + call.length { body.add("(over the phrase)") }
+    body.add("({beats}) {call.figure.name}{count}")
+    if beat < boundary < beat + beats { body.add("(over the phrase)") }
     body.add(note)
-    lineup = call.figure.results[lineup]
-    beat += call.length
+    beat += beats
   }
 
   total = if is_short { beat + 1 } else { beat }

@@ -132,25 +132,29 @@ table Name | words: Str {
 // `spelled_out` is a from: line and its result: line.
 type Piece = like(Name) | beats(Bool) | spelled_out(is_swap: Bool) | note | nonsense
 type Pieces = List<Piece> where it.size <= 3
-type Item = figure(Name, Pieces) | sound_figure(Name, is_swap: Bool) | call(Name)
+type Times = Int where 1 <= it <= 9
+type Item = figure(Name, Pieces) | sound_figure(Name, is_swap: Bool) | call(Name, Times)
 type Items = List<Item> where it.size <= 8
 
 fn pieces_of(item: Item) -> List<Piece> {
   match item {
     :figure(_, pieces) => pieces
     :sound_figure(_, is_swap) => [:beats(is_swap), :spelled_out(is_swap)]
-    :call(_) => []
+    :call(..) => []
   }
 }
 
 fn name_of(item: Item) -> Name {
   match item {
-    :figure(name, _) | :sound_figure(name, _) | :call(name) => name
+    :figure(name, _) | :sound_figure(name, _) | :call(name, _) => name
   }
 }
 
 fn spelled(item: Item) -> Text {
-  if item is :call(name) { return name.words }
+  if item is :call(name, times) {
+    return name.words + if times > 1 { " x{times}" } else { "" }
+  }
+
   body = pieces_of(item).map(piece => match piece {
     :like(name) => "\nlike: {name.words}"
     :beats(is_long) => "\nbeats: {if is_long { 600 } else { 3 }}"
@@ -176,7 +180,7 @@ fn plain_of(figure: Frozen<Figure>) -> Plain {
 
 // Returns what a name means, given these items, or none if that's unknown or faulty.
 fn meaning_of(name: Name, items: [Item], usual: Book) -> Plain? {
-  at = items.find_where(item => item is not :call(_) and name_of(item) == name)
+  at = items.find_where(item => item is not :call(..) and name_of(item) == name)
     else return plain_of(try usual.find(name.words))
 
   var beats = List<Int>(), likes = List<Plain>(), changes = Set<Text>()
@@ -220,12 +224,16 @@ test "a dance's figures, flags, beats and places agree with a plain model" (item
   for at, item in items {
     figure = meaning_of(name_of(item), items, usual)
     var is_flagged = figure is none
-    if item is :call(_) {
-      end = figure?.moves.get(picture)
+    if item is :call(_, times) {
+      var end: Text? = picture
+      for _ in 0..times {
+        end = if end is some(from) { figure?.moves.get(from) } else { none }
+        beat += figure?.beats else 0
+      }
+
       is_flagged = end is none
-      beat += figure?.beats else 0
       picture = end else picture
-    } else if items[..at].any(above => above is not :call(_) and name_of(above) == name_of(item)) {
+    } else if items[..at].any(above => above is not :call(..) and name_of(above) == name_of(item)) {
       is_flagged = true
     }
 

@@ -6,7 +6,7 @@ import server/scenarios {
   run_command, start_command, write_file,
 }
 import ./keys { ctrl, escape }
-import ./samples { baby_rose, lines_of }
+import ./samples { baby_rose, lines_of, spin_twice }
 
 const lakeside: Str = embed "../examples/lakeside.dance"
 
@@ -39,6 +39,18 @@ test "--print prints the card, and its exit code is the verdict" with scenarios 
     write_file("short", "neighbors swing")
     short = run_command("short --print")
     expect short.exit_code == 1 and short.stdout.contains("56 beats short")
+  })
+}
+
+test "a dance with a count passes, and one with a wrong count is a draft" with scenarios {
+  scenarios.run(main, autostart: false, () => {
+    write_file("good", spin_twice)
+    good = run_command("good --print")
+    expect good.exit_code == 0 and good.stdout.contains("A1  (16) balance and spin right x2 ")
+
+    write_file("wrong", spin_twice.replace("x2", "x10"))
+    wrong = run_command("wrong --print")
+    expect wrong.exit_code == 1 and wrong.stdout.contains("line 1: a count is from x2 to x9")
   })
 }
 

@@ -79,8 +79,9 @@ fn moves_of(screen: Str) -> List<Text> {
     .filter(row => not row.is_empty())
 }
 
-// Each number picks a call, or a line of another kind.
-type ShortDance = List<u8> where it.size <= 5
+// Each `line` picks a call, or a line of another kind. Only a call is repeated.
+type Pick { line: u8, repeats: u8 }
+type ShortDance = List<Pick> where it.size <= 5
 
 test "at every line, the floor, the flags and the moves agree with a plain walk" (
   formation: Formation,
@@ -88,15 +89,24 @@ test "at every line, the floor, the flags and the moves agree with a plain walk"
 ) {
   calls = standard().calls()
   others = ["", "# a note", "moonwalk"]
-  choices = picks.map(pick => Int(pick) % (calls.size + others.size))
-  lines = choices.map(at => calls.get(at)?.line() else Text(others[at - calls.size]))
+  choices = picks.map(pick => Int(pick.line) % (calls.size + others.size))
+  counts = picks.map(pick => if pick.repeats % 2 == 0 { 1 } else { 2 + Int(pick.repeats) / 2 % 8 })
+  lines = List.filled_by(picks.size, row => {
+    call = calls.get(choices[row]) else return Text(others[choices[row] - calls.size])
+    call.line() + if counts[row] > 1 { " x{counts[row]}" } else { "" }
+  })
+
   var desk = Desk(([Text("formation: {formation.name}")] + lines).join("\n"), (80, 60))
   _ = desk.press(page_up)
   var lineup = formation.start()
   var flags: List<Bool> = [false]  // The first line has the formation.
   for row, at in choices {
     screen = desk.press(keys.down)
-    after = calls.get(at)?.figure.results.get(lineup)
+    var after: Lineup? = lineup
+    for _ in 0..counts[row] {
+      after = if after is some(from) { calls.get(at)?.figure.results.get(from) } else { none }
+    }
+
     expect floor_of(screen) == side_by_side(lineup, after)
 
     is_flagged = if at < calls.size { after is none } else { lines[row] == "moonwalk" }

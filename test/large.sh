@@ -18,6 +18,16 @@ status=0
 test "$status" = 1
 grep -q '4 beats over' card.txt
 
+# Here each of 40,000 calls has the largest count.
+awk 'BEGIN {
+  printf "tune: P 720"
+  for (i = 1; i < 4000; i++) printf ", P 720"
+  print ""
+  for (i = 0; i < 40000; i++) print "neighbors swing x9"
+}' > counts.dance
+"$PROGRAM" counts.dance --print > card.txt
+test "$(grep -c '(72) neighbors swing x9' card.txt)" = 40000
+
 # Here each of 40,000 calls has a figure of its own, which is like the one before it.
 awk 'BEGIN {
   printf "tune: P 800"
