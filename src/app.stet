@@ -142,6 +142,7 @@ pub fn App.moves(self, reading: Reading) -> Moves {
   spec words = if result.are_matches { @typed_call(reading)?.move else "" } else { "" }
   spec times = @typed_call(reading)?.count else 1
   claim if result.are_matches { result.calls.size > 0 }
+  claim every call in result.calls { call.count == times }
   claim every call in reading.dance.repertoire() {
     if call.figure.results.has(lineup) and completion.matches(call, words) {
       result.calls.has(Call { ..call, count: times })
@@ -165,8 +166,9 @@ pub fn App.typed_call(self, reading: Reading) -> TypedCall? {
   (words, note) = line.cut('#')
   if dance.is_setting(line) or (words.is_blank() and note is not none) { return none }
   size = words.trim_end().size
-  (move, number) = reading.dance.definitions.book.cut_count(words)
-  if number is some(digits) and parse_count(digits) is some(count) {
+  parts = reading.dance.definitions.book.parts_of(words)
+  if parts.number is some(digits) and parse_count(digits) is some(count) {
+    move = parts.name + if parts.bracketed is some(length) { "({length}" } else { "" }
     return TypedCall { move, count, size }
   }
 

@@ -21,12 +21,14 @@ spec fn calls_in(lines: [Line]) -> [Call] {
 spec fn calls_among(rows: [Row]) -> [Row] { rows.filter(row => row is :call(..)) }
 
 spec fn spells(row: Row, call: Call) -> Bool {
+  name = if call.count > 1 { "{call.figure.name} x{call.count}" } else { call.figure.name }
   row is :call(margin, words)
-    and margin.ends_with("({call.beats()}) ")
-    and (words == call.figure.name or words == call.figure.name + " (over the phrase)")
+    and margin.ends_with("({call.count * call.length}) ")
+    and (words == name or words == name + " (over the phrase)")
 }
 
-// Whether the rows have every call once and in order, with its beats, and no other call.
+// Whether the rows have every call once and in order, with its beats and any count, and no
+// other call.
 spec fn lists_calls(rows: [Row], lines: [Line]) -> Bool {
   calls_among(rows).size == calls_in(lines).size
     and every i, call in calls_in(lines) { spells(calls_among(rows)[i], call) }

@@ -1,5 +1,6 @@
 // Follows the dancers through a dance, flags the lines that can't be danced, and gives the verdict.
 import ./dance { Dance, Line }
+import ./figures { Call }
 import ./floor { Lineup }
 
 // Where everyone stands, and how many beats have gone by.
@@ -19,7 +20,7 @@ pub spec fn total_beats(lines: [Line]) -> Int {
 // Where one line leaves the dancers, or none if they can't dance it.
 spec fn danced_line(from: Lineup, line: Line) -> Lineup? {
   match line {
-    :call(call, _) => call.figure.results.get(from)
+    :call(call, _) => call.outcome(from)
     :faulty_call(_) | :mistake(_) => none
     :blank | :setting | :note(_) | :definition(_) => from
   }
@@ -37,6 +38,30 @@ pub spec fn standing_after(start: Lineup, lines: [Line]) -> Lineup {
   last = lines.last() else return start
   from = standing_after(start, lines[..lines.size - 1])
   danced_line(from, last) else from
+}
+
+// A call with a count takes the beats of that many lines without one, and can start and ends just
+// where they do.
+pub proof fn count_is_repetition(start: Lineup, call: Call, lines: [Line]) {
+  require lines.size == call.count and repeats(lines, call)
+  claim total_beats([:call(call, "")]) == total_beats(lines)
+  claim danced_line(start, :call(call, "")) == danced(start, lines)
+
+  repeating(start, call, lines)
+}
+
+spec fn repeats(lines: [Line], call: Call) -> Bool {
+  every line in lines {
+    line is :call(once, _) and identical(once, Call { ..call, count: 1 })
+  }
+}
+
+proof fn repeating(start: Lineup, call: Call, lines: [Line]) {
+  require repeats(lines, call) and lines.size <= call.count
+  claim total_beats(lines) == lines.size * call.length
+  claim danced(start, lines) == call.figure.repeated(start, lines.size)
+
+  if lines.size > 0 { repeating(start, call, lines[..lines.size - 1]) }
 }
 
 spec fn describes(step: Step, line: Line) -> Bool {

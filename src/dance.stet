@@ -2,7 +2,7 @@
 // sense becomes a mistake.
 import unicode
 import ./definitions { Definition, Definitions }
-import ./figures { Book, Call, Count, Figure, name_key, parse_beats, parse_count }
+import ./figures { Book, Call, CallParts, Count, Figure, name_key, parse_beats, parse_count }
 import ./floor { Formation }
 import ./tune { Tune }
 
@@ -44,7 +44,15 @@ spec fn is_read_as(line: Str, meaning: Line) -> Bool {
 
 spec fn has_no_words(line: Str) -> Bool { line.cut('#').0.is_blank() }
 
-spec fn called_name(line: Str) -> Str { line.cut('#').0.cut('(').0 }
+spec fn whole_name(line: Str) -> Str { line.cut('#').0.cut('(').0 }
+
+spec fn called_name(line: Str, book: Book) -> Str { book.parts_of(line.cut('#').0).name }
+
+// Whether the call has the count that's written on its line, or is danced once if there's none.
+spec fn has_written_count(call: Call, line: Str, book: Book) -> Bool {
+  number = book.parts_of(line.cut('#').0).number else return call.count == 1
+  call.count > 1 and figures.spells_count(number, call.count)
+}
 
 pub fn read(text: Str, usual: Book) -> Dance {
   // Each line of the text has one meaning, so a flag is never put on the wrong line.
@@ -54,15 +62,29 @@ pub fn read(text: Str, usual: Book) -> Dance {
   // A call of a name that the dance defines has the figure of its first definition. Only other
   // names reach the usual figures.
   spec written = text.split('\n').list()
+  spec book = definitions.read(written, usual).book
   claim every at, line in written {
     if result.lines[at] is :call(call, _) {
-      if definitions.first_definition(written, written.size, name_key(called_name(line)))
+      if definitions.first_definition(written, written.size, name_key(called_name(line, book)))
           is some(row) {
         result.lines[row] is :definition(some(figure)) and identical(call.figure, figure)
       } else {
-        usual.find(called_name(line)) is some(figure) and identical(call.figure, figure)
+        usual.find(called_name(line, book)) is some(figure) and identical(call.figure, figure)
       }
     }
+  }
+
+  // No part of a name that the dance defines is taken for a count.
+  claim every at, line in written {
+    if result.lines[at] is :call(call, _)
+        and definitions.first_definition(written, written.size, name_key(whole_name(line)))
+          is some(row) {
+      result.lines[row] is :definition(some(figure)) and identical(call.figure, figure)
+    }
+  }
+
+  claim every at, line in written {
+    if result.lines[at] is :call(call, _) { has_written_count(call, line, book) }
   }
 
   lines = text.split('\n').list()
@@ -72,8 +94,12 @@ pub fn read(text: Str, usual: Book) -> Dance {
     invariant identical(dance.definitions, definitions.read(lines, usual))
     invariant every at in 0..row {
       if dance.lines[at] is :call(call, _) {
-        dance.definitions.book.find(called_name(lines[at])) is some(figure)
+        dance.definitions.book.find(called_name(lines[at], book)) is some(figure)
           and identical(call.figure, figure)
+          and has_written_count(call, lines[at], book)
+          and if book.look_up(whole_name(lines[at])) is not none {
+            called_name(lines[at], book) == whole_name(lines[at])
+          }
       }
     }
 
@@ -143,7 +169,12 @@ fn Dance.read_setting(edit self, line: Str, edit seen: List<Setting>) -> Line {
 fn read_call(line: Str, book: Book) -> Line {
   claim if not is_setting(line) { is_read_as(line, result) }
   claim if result is :call(call, _) {
-    book.find(called_name(line)) is some(figure) and identical(call.figure, figure)
+    book.find(called_name(line, book)) is some(figure) and identical(call.figure, figure)
+  }
+
+  claim if result is :call(call, _) { has_written_count(call, line, book) }
+  claim if result is :call(..) and book.look_up(whole_name(line)) is not none {
+    called_name(line, book) == whole_name(line)
   }
 
   (words, comment) = line.cut('#')
@@ -152,13 +183,12 @@ fn read_call(line: Str, book: Book) -> Line {
     return if note.is_empty() { :blank } else { :note(note) }
   }
 
-  (move, number) = book.cut_count(words)
+  CallParts { name, bracketed, number } = book.parts_of(words)
   var count: Count = 1
   if number is some(digits) {
     count = parse_count(digits) else return :mistake("a count is from x2 to x9")
   }
 
-  (name, bracketed) = move.cut('(')
   figure = match book.look_up(name) {
     some(:sound(found)) => found
     some(:faulty(line_to_fix)) => return :faulty_call(line_to_fix)

@@ -21,7 +21,7 @@ pub data Ending { calls: List<Call>, cost: Int }
 spec fn danced(start: Lineup, calls: [Call]) -> Lineup? {
   last = calls.last() else return start
   from = danced(start, calls[..calls.size - 1]) else return none
-  last.figure.results.get(from)
+  last.outcome(from)
 }
 
 spec fn finishes(calls: [Call], start: Lineup, beats: Int, goal: Lineup) -> Bool {
@@ -34,8 +34,7 @@ spec fn can_reach(calls: [Call], from: Lineup, beats: Int, goal: Lineup) -> Bool
 
   if beats <= 0 { return beats == 0 and from == goal }
   any call in calls {
-    call.figure.results.get(from) is some(next)
-      and can_reach(calls, next, beats - call.beats(), goal)
+    call.outcome(from) is some(next) and can_reach(calls, next, beats - call.beats(), goal)
   }
 }
 
@@ -199,7 +198,7 @@ fn Chart.new(calls: [Call], tune: Tune, beats: Size, goal: Lineup) -> Chart {
 
       prove every call in calls {
         chart.leads_on(call, lineup, left)
-          == (call.figure.results.get(lineup) is some(next)
+          == (call.outcome(lineup) is some(next)
             and can_reach(calls, next, left - call.beats(), goal))
       }
 
@@ -217,7 +216,7 @@ fn Chart.new(calls: [Call], tune: Tune, beats: Size, goal: Lineup) -> Chart {
 
 spec fn Chart.leads_on(self, call: Call, from: Lineup, left: Int) -> Bool {
   0 <= left - call.beats() < @stages.size
-    and call.figure.results.get(from) is some(next)
+    and call.outcome(from) is some(next)
     and @stages[left - call.beats()].costs.has(next)
 }
 

@@ -26,8 +26,14 @@ pub data Figure {
 // How many times running a figure is danced.
 pub type Count = Int where 1 <= it <= 9
 
+pub spec fn spells_count(number: Str, count: Int) -> Bool {
+  number.size == 1 and number[0] == '0' + count
+}
+
 // Reads what follows the x of a count. A call that's danced once is written with no count.
 pub fn parse_count(number: Str) -> Count? {
+  claim if result is some(count) { count > 1 and spells_count(number, count) }
+
   [digit] = number.bytes else return none
   if digit is '2'..='9' { Int(digit - '0') } else { none }
 }
@@ -38,10 +44,26 @@ pub data Call { figure: Frozen<Figure>, length: Beats, count: Count = 1 }
 // Returns how much of the tune the call takes.
 pub fn Call.beats(self) -> Int { @count * @length }
 
+// Where the figure leaves the dancers if it's danced so many times, or none if one can't start.
+pub spec fn Figure.repeated(self, start: Lineup, times: Size) -> Lineup? {
+  if times == 0 { return start }
+  from = @repeated(start, times - 1) else return none
+  @results.get(from)
+}
+
+pub spec fn Call.outcome(self, start: Lineup) -> Lineup? { @figure.repeated(start, @count) }
+
 // Returns none if the figure can't start from there, or from where an earlier time leaves everyone.
 pub fn Call.after(self, before: Lineup) -> Lineup? {
+  claim result == @outcome(before)
+
   var lineup = before
-  for _ in 0..@count { lineup = try @figure.results.get(lineup) }
+  for done in 0..@count {
+    invariant @figure.repeated(before, done) == lineup
+
+    lineup = try @figure.results.get(lineup)
+  }
+
   lineup
 }
 
@@ -83,16 +105,28 @@ pub fn Book.find(self, name: Str) -> Frozen<Figure>? {
   if @look_up(name) is some(:sound(figure)) { figure } else { none }
 }
 
-// Parts a call's words from what follows the x of their count. That may be a count that isn't
-// allowed, as in "x10" or "x". Words that are a figure's name have no count, however they end.
-pub fn Book.cut_count(self, words: Str) -> (Str, Str?) {
+// The words of a call: its name, what follows any opening parenthesis, and what follows the x of
+// any count. That may be a count that isn't allowed, as in "x10" or "x".
+pub data CallParts { name: Str, bracketed: Str? = none, number: Str? = none }
+
+pub fn Book.parts_of(self, words: Str) -> CallParts {
+  // A figure's name is taken whole, even if it ends like a count.
+  claim if @look_up(words.cut('(').0) is not none { result.name == words.cut('(').0 }
+
+  (name, bracketed) = words.cut('(')
+  (before, number) = cut_count(bracketed else name)
+  if bracketed is not none { return CallParts { name, bracketed: before, number } }
+  if number is none or @look_up(name) is not none { return CallParts { name } }
+  CallParts { name: before, number }
+}
+
+// A count is a last word, after a space, that has an x and then no letter.
+fn cut_count(words: Str) -> (Str, Str?) {
   trimmed = unicode.split_suffix_where(words, char => char.is_space()).0
-  (move, last) = unicode.split_suffix_where(trimmed, char => not char.is_space())
+  (before, last) = unicode.split_suffix_where(trimmed, char => not char.is_space())
   number = last.strip_prefix("x") else last.strip_prefix("X") else return (words, none)
-  is_count = not move.is_empty()
-    and not number.chars.any(char => unicode.is_letter(char) or char == '(')
-    and @look_up(words) is none
-  if is_count { (move, number) } else { (words, none) }
+  is_count = not before.is_empty() and not number.chars.any(char => unicode.is_letter(char))
+  if is_count { (before, number) } else { (words, none) }
 }
 
 // Returns the call's line, with its length if the name and count would spell another figure's name.
@@ -104,7 +138,7 @@ pub fn Book.spelling(self, call: Call) -> Text {
 // Takes the place of whatever had that name.
 pub fn Book.put(edit self, name: Str, take listing: Listing) { @by_name[name_key(name)] = listing }
 
-// Returns every sound figure in each of its timings.
+// Returns every sound figure in each of its timings, with no count.
 pub fn Book.calls(self) -> List<Call> {
   claim every _, listing in @by_name {
     if listing is :sound(figure) {
@@ -114,7 +148,7 @@ pub fn Book.calls(self) -> List<Call> {
     }
   }
 
-  claim every call in result { call.figure.timings.has(call.length) }
+  claim every call in result { call.figure.timings.has(call.length) and call.count == 1 }
   claim every call in result {
     any _, listing in @by_name { identical(listing, :sound(call.figure)) }
   }

@@ -86,10 +86,11 @@ pub fn show(edit state: App) {
   if state.mode is :finished { ui.quit() }
 }
 
-// Whether the scene has the dancers at `from`, and shows what the figure, if any, does from there.
-spec fn depicts(scene: Scene, from: Lineup, shown: Frozen<Figure>?) -> Bool {
+// Whether the scene has the dancers at `from`, and shows what the figure, if any, does from there
+// when it's danced so many times.
+spec fn depicts(scene: Scene, from: Lineup, shown: Frozen<Figure>?, times: Size) -> Bool {
   figure = shown else return scene == :standing(from)
-  to = figure.results.get(from) else return scene == :stuck(from)
+  to = figure.repeated(from, times) else return scene == :stuck(from)
   scene == :moving(from, to)
 }
 
@@ -99,13 +100,14 @@ fn floor_panel(state: App, reading: Reading, moves: Moves) {
   claim before floor_view.show(_, scene, goal) {
     goal == reading.dance.formation.goal()
       and if state.mode is :choosing_move(selected) {
-        depicts(scene, reading.lineup_at_caret(), moves.calls.get(selected)?.figure)
+        moves.calls.get(selected) is some(move)
+          and depicts(scene, reading.lineup_at_caret(), move.figure, move.count)
       } else if reading.dance.lines.get(reading.caret_row) is some(:call(call, _)) {
-        depicts(scene, reading.lineup_at_caret(), call.figure)
+        depicts(scene, reading.lineup_at_caret(), call.figure, call.count)
       } else if reading.dance.lines.get(reading.caret_row) is some(:definition(figure)) {
-        depicts(scene, reading.lineup_at_caret(), figure)
+        depicts(scene, reading.lineup_at_caret(), figure, 1)
       } else {
-        depicts(scene, reading.lineup_at_caret(), none)
+        depicts(scene, reading.lineup_at_caret(), none, 0)
       }
   }
 
