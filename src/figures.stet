@@ -54,7 +54,8 @@ pub spec fn Figure.repeated(self, start: Lineup, times: Size) -> Lineup? {
 pub spec fn Call.outcome(self, start: Lineup) -> Lineup? { @figure.repeated(start, @count) }
 
 // Returns none if the figure can't start from there, or from where an earlier time leaves everyone.
-pub fn Call.after(self, before: Lineup) -> Lineup? {
+// It's inline for the search for endings, which calls it for every figure at every beat.
+pub inline fn Call.after(self, before: Lineup) -> Lineup? {
   claim result == @outcome(before)
 
   var lineup = before
