@@ -244,6 +244,7 @@ fn Chart.walk(
   var ending = Ending { calls: [], cost: 0 }, repeats = copy earlier
   var call = first, lineup = start, left = beats
   loop {
+    // The next call never strands the dancers, so there's always one after it.
     invariant @leads_on(call, lineup, left)
     invariant finishes(ending.calls, start, beats - left, lineup)
 
