@@ -5,7 +5,7 @@ import server/scenarios {
   CommandResult, HostProcess, becomes_true, main_host, read_file, read_file_bytes, remove_file,
   run_command, start_command, write_file,
 }
-import ./keys { ctrl, escape }
+import ./keys { ctrl, end, escape }
 import ./samples { baby_rose, lines_of, spin_twice }
 
 const lakeside: Str = embed "../examples/lakeside.dance"
@@ -358,6 +358,76 @@ test "however the editor ends, the dance is rescued just if it isn't in its file
     }
 
     expect read_file("unsaved/reel.1") == expected and read_file_bytes("reel") == held
+  })
+}
+
+// Returns the names of the files in unsaved/.
+fn rescued_names() -> List<Text> {
+  main_host()
+    .edit_disk(disk => disk.files.keys().filter(name => name.contains("unsaved/")).sorted())
+}
+
+type Deed = keys(Keys) | remove_dance | replace_dance | remove_copy
+type Deeds = List<Deed> where it.size <= 10
+
+table Keys | typed: Str {
+  letter   | "n"
+  enter    | "\r"
+  paste    | "\x1b[200~left hand star\r\x1b[201~"
+  erase    | "\x7f"
+  complete | "\t\r"
+  ending   | "\x05\r"
+  undo     | "\x1a"
+  save     | "\x13"
+  card     | "\x10"
+}
+
+// Returns the editor once these have been done, and a last key has been pressed.
+fn editor_after(deeds: Deeds, name: Str, is_new: Bool) -> HostProcess {
+  if not is_new { write_file(name, "tune: A 16\n") }
+  editor = open_editor(name)
+  for deed in deeds {
+    match deed {
+      // Esc closes any box, where Ctrl-Z would suspend the editor.
+      :keys(keys) => editor.type_text(keys.typed + escape)
+      :remove_dance => if read_file(name) is not none { remove_file(name) }
+      :replace_dance => write_file(name, "# theirs")
+      :remove_copy => if read_file("unsaved/{name}.1") is not none {
+        remove_file("unsaved/{name}.1")
+      }
+    }
+
+    _ = tasks.sleep(1s)
+  }
+
+  editor.type_text(end)
+  _ = tasks.sleep(1s)
+  editor
+}
+
+// A kill stands for anything that holds the editor up, since it then gets no chance to act.
+test "an editor that's stopped dead leaves just what one with time to stop does" (
+  deeds: Deeds,
+  is_new: Bool,
+) with scenarios {
+  scenarios.run(main, autostart: false, () => {
+    Stop.terminate.end(editor_after(deeds, "idle", is_new))
+    busy = editor_after(deeds, "busy", is_new)
+    busy.signal(:kill)
+    _ = busy.wait_for_exit(1s)
+
+    rescued = read_file("unsaved/idle.1")
+    expect read_file("unsaved/busy.1") == rescued and read_file("busy") == read_file("idle")
+    expect rescued_names().size == if rescued is none { 0 } else { 2 }
+  })
+}
+
+test "quitting leaves nothing in unsaved/, whatever came before" (deeds: Deeds, is_new: Bool)
+    with scenarios {
+  scenarios.run(main, autostart: false, () => {
+    editor = editor_after(deeds, "reel", is_new)
+    editor.type_text(each(ctrl('q') + ctrl('d'), ctrl('s') + ctrl('o') + ctrl('q')))
+    expect editor.wait_for_exit(1s) == 0 and rescued_names() == []
   })
 }
 
