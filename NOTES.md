@@ -19,6 +19,7 @@
 13. A dance that defines no figure is judged by the usual figures alone, as it was before dances could define any.
 14. A call with a count takes that many times the beats of one, in the margin, in the verdict and on the card.
 15. The card shows every count that I wrote on a call that it lists.
+16. Closing the window or sending SIGTERM keeps my unsaved text, whatever the editor is busy with.
 
 ## Other rules
 - The required place is one progression in a longways set that starts improper or proper: the couples have changed ends, and everyone is on the side where they began. Becket dances and double progressions can't be written.
@@ -46,6 +47,7 @@
 - A card is saved as cards/NAME.txt under the working folder, in place of any earlier one. So dances with the same file name in different folders share a card's name. The box names the card that it replaces, and Enter is enough to replace it.
 - When quitting looks at the file again, line endings and a byte-order mark make no difference. A new dance that was neither changed nor saved quits at once, whatever has turned up under its name.
 - A save puts back a missing file, and asks before it replaces one that something else has changed. That goes for a save from the quit box too. Ctrl-D leaves the file as it is, and rescues nothing.
+- The spare copy is unsaved/NAME.N, with the first number that's free. If something else removes or changes it, the editor leaves that alone and starts another. The folder stays, even if it's empty.
 - Ctrl-D and Ctrl-O do nothing outside their boxes. Letters, Enter, Tab, pasted text and Ctrl-Q answer neither question, and don't reach the dance.
 - Ctrl-C in any dialog stops the editor without a question. A rescue then leaves the dance's own file alone.
 - In the dance's text, Ctrl-H is Backspace and Ctrl-J is Enter, as some terminals send them.

@@ -47,7 +47,7 @@ fn App.tell(edit self, take text: Text) { @notice = Notice { text } }
 
 pub fn App.has_unsaved_changes(self) -> Bool { @sheet.text() != (@file.text() else new_dance) }
 
-// This reads the file, so it's for when the editor is about to end, and not for each frame.
+// This reads the file.
 pub fn App.risk(self) -> Risk? {
   // There's only no risk if the dance was just found in its file, or is new and untouched.
   claim if result is none {
@@ -61,6 +61,22 @@ pub fn App.risk(self) -> Risk? {
 
   if not @file.is_intact() { return :file_disturbed }
   if @has_unsaved_changes() { :unsaved_changes } else { none }
+}
+
+// Keeps a spare copy for just as long as the dance is at risk. If that fails, it's tried again next
+// time, and a rescue reports it.
+pub fn App.update_spare(edit self) {
+  claim last App.risk returned none or DanceFile.keep_spare called
+  claim before DanceFile.keep_spare(_, text) { text == (old @sheet).text() }
+  claim before DanceFile.remove_spare(_) { last App.risk returned none }
+
+  {
+    if @has_unsaved_changes() or @risk() is not none {
+      _ = @file.keep_spare(@sheet.text())
+    } else {
+      @file.remove_spare()
+    }
+  } catch _ {}
 }
 
 pub fn App.save(edit self, then_quits: Bool = false, overwrites: Bool = false) {

@@ -17,7 +17,14 @@ import ./files { DanceFile }
 import ./view
 
 // These are the only ways in which a file is changed.
-claim never uses files except [files.read, DanceFile.save, DanceFile.save_card, DanceFile.rescue]
+claim never uses files except [
+  files.read,
+  DanceFile.save,
+  DanceFile.save_card,
+  DanceFile.keep_spare,
+  DanceFile.remove_spare,
+  DanceFile.rescue,
+]
 
 // Edits the barn dance in the file DANCE, and checks it against the music.
 data Options {
@@ -78,12 +85,16 @@ fn run_editor(named: cli.File, take book: Book) -> u8 {
 
   var state = App.new(file, book)
   run_on_screen(edit state) catch e {
-    rescue(state)
+    rescue(edit state)
     fail Failure { message: "can't use the terminal: {e}" }
   }
 
-  if state.mode is :finished { return 0 }
-  rescue(state)
+  if state.mode is :finished {
+    remove_spare(edit state)
+    return 0
+  }
+
+  rescue(edit state)
   130  // as a shell reports Ctrl-C
 }
 
@@ -91,6 +102,9 @@ fn run_on_screen(edit state: App) {
   options = ui.Options { uses_mouse: false }
   (_, received) = terminal.full_screen(time_to_stop, screen => with ScreenIo = screen.io() {
     ui.run(edit state, options, (edit draft, edit provider) => with ui.View = edit provider {
+      // The program is killed if it's still computing or drawing once `time_to_stop` is over. So
+      // the text is kept before it does either.
+      draft.update_spare()
       view.show(edit draft)
     })
   })
@@ -101,18 +115,23 @@ fn run_on_screen(edit state: App) {
 
 // The editor has ended without asking, as when its window is closed. The dance's own file is left
 // alone, since the user may not have wanted these changes.
-fn rescue(state: App) {
+fn rescue(edit state: App) {
   claim (not state.has_unsaved_changes() and last App.risk returned none)
     or any DanceFile.rescue(_, text) returned _ { text == state.sheet.text() }
     or any Console.print(text) returned _ { text == state.sheet.text() }
+  claim identical(state.sheet, old state.sheet)
 
-  if state.risk() is none { return }
+  if state.risk() is none { return remove_spare(edit state) }
   name = state.file.rescue(state.sheet.text()) catch e {
     Log.line("barndance: can't keep your unsaved changes, so here they are: {e}")
     return Console.print(state.sheet.text())
   }
 
   Log.line("barndance: your unsaved changes are in {name}")
+}
+
+fn remove_spare(edit state: App) {
+  state.file.remove_spare() catch e { Log.line("barndance: a spare copy is left behind: {e}") }
 }
 
 fn run(options: Options) -> u8 {

@@ -431,6 +431,37 @@ test "quitting leaves nothing in unsaved/, whatever came before" (deeds: Deeds, 
   })
 }
 
+test "an editor leaves a file in unsaved/ alone once it holds someone else's text" with scenarios {
+  scenarios.run(main, autostart: false, () => {
+    write_file("reel", "")
+    editor = open_editor("reel")
+    press(editor, "# mine", "# mine")
+    expect read_file("unsaved/reel.1") == "# mine"
+
+    write_file("unsaved/reel.1", "# theirs")
+    if each(true, false) {
+      editor.type_text(" too" + ctrl('q') + each(ctrl('s'), ctrl('d')))
+      expect editor.wait_for_exit(1s) == 0 and rescued_names().size == 1
+    } else {
+      Stop.hang_up.end(editor)
+      expect read_file("unsaved/reel.2") == "# mine"
+    }
+
+    expect read_file("unsaved/reel.1") == "# theirs"
+  })
+}
+
+test "a rescue outlasts a power cut" with scenarios {
+  scenarios.run(main, autostart: false, () => {
+    editor = open_editor("reel")
+    press(editor, "# mine", "# mine")
+    Stop.hang_up.end(editor)
+    survivors = each(0..4)
+    main_host().edit_disk(disk => disk.restart(survivors))
+    expect read_file("unsaved/reel.1")?.ends_with("\n# mine") == true
+  })
+}
+
 test "Ctrl-C in a dialog keeps the unsaved text, and leaves the dance alone" with scenarios {
   scenarios.run(main, autostart: false, () => {
     write_file("reel", "# saved")
