@@ -1,6 +1,8 @@
 import ./figure_file { standard }
 import ./floor { Formation }
-import ./samples { airpants, baby_rose, broken_sixpence, changed_swing, lines_of, spin_twice }
+import ./samples {
+  airpants, baby_rose, broken_sixpence, changed_swing, invisibles, lines_of, spin_twice,
+}
 
 fn card_of(written: Str) -> Text { text(dance.read(written, standard())) }
 
@@ -221,4 +223,24 @@ test "a figure that's called with a count is listed once, without it" {
 test "a count can take a call past 999 beats" {
   expect card_of(lines_of("figure: rest; beats: 999; like: left hand star; rest x9"))
     .contains("│ A1 (8991) rest x9 (over the phrase)")
+}
+
+test "an invisible character doesn't spoil a setting, a name or a count, or separate words" {
+  card = card_of("\u{200e}tune: A 16\u{2060}\nneigh\u{ad}bors swing x2\u{200b}")
+  expect card == card_of("tune: A 16\nneighbors swing x2") and not card.contains("DRAFT")
+  expect card.contains("A  (16) neighbors swing x2 ")
+  expect card_of("tune: A 8\nneighbors\u{200b}swing").contains("- line 2: ")
+}
+
+test "the title, the author and the notes keep their invisible characters" {
+  mark = each(invisibles)
+  card = card_of(
+    lines_of("title: a_b; by: _c_; # d_e; figure: f # g_; like: neighbors swing; f # _h; tune: A 8")
+      .replace("_", mark)
+  )
+  for kept in ["│ a_b ", "│ by _c_ ", "│ d_e ", " g_ ", " _h "] {
+    expect card.contains(kept.replace("_", mark))
+  }
+
+  expect card.lines().all(line => tui.display_width(line) == 50)
 }

@@ -6,7 +6,7 @@ import server/scenarios {
   run_command, start_command, write_file,
 }
 import ./keys { ctrl, end, escape }
-import ./samples { baby_rose, lines_of, spin_twice }
+import ./samples { baby_rose, invisibles, lines_of, spin_twice }
 
 const lakeside: Str = embed "../examples/lakeside.dance"
 
@@ -120,6 +120,19 @@ test "a dance with a faulty figure is a draft, and opens and saves as ever" with
     editor = open_editor("reel")
     press(editor, " # to do" + ctrl('s'), "Saved reel")
     expect read_file("reel") == "{written} # to do"
+  })
+}
+
+test "a figure is danced as it's defined, with an invisible character after its name"
+    with scenarios {
+  scenarios.run(main, autostart: false, () => {
+    swing =
+      "figure: neighbors swing{each(invisibles)}; beats: 8; from: anywhere; result: same places"
+    write_file("reel", lines_of("tune: A 8; {swing}; neighbors swing"))
+    printed = run_command("reel --print")
+    expect printed.exit_code == 1 and printed.stdout.contains("neighbors swing (changed)")
+    expect printed.stdout.contains("ends R1 L1 / L2 R2") and not printed.stdout.contains("line ")
+    expect screen(open_editor("reel")).contains("yet: fills the tune · ends out of place")
   })
 }
 

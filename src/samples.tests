@@ -17,6 +17,18 @@ pub const spaces: List<Text> = List
   .filter(char => char.is_space() and char is not '\n' | '\r')
   .map(char => "{char}")
 
+// The characters that make no difference to what a line means.
+pub const invisibles: [Str] = [
+  "\u{ad}",
+  "\u{200b}",
+  "\u{200c}",
+  "\u{200d}",
+  "\u{200e}",
+  "\u{200f}",
+  "\u{2060}",
+  "\u{feff}",
+]
+
 // Lets a short text be written on one line, with "; " for each line break.
 pub fn lines_of(text: Str) -> Text { text.replace("; ", "\n") }
 
