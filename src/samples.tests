@@ -89,3 +89,50 @@ pub const changed_swing = """
   left hand star
   right hand star
   """
+
+pub fn without_invisibles(text: Str) -> Text {
+  var left = Text(text)
+  for mark in invisibles { left = left.replace(mark, "") }
+  left
+}
+
+// Returns the text with the mark at each place in turn, and then at all of them, once and twice.
+pub fn markings(text: Str, mark: Str) -> List<Text> {
+  chars = text.chars.map(char => "{char}")
+  List.filled_by(chars.size + 1, at => chars[..at].join("") + mark + chars[at..].join(""))
+    + [1, 2].map(times => ([Text("")] + chars + [""]).join(mark.repeat(times)))
+}
+
+// This has every kind of line that a figure file can have.
+pub const small_figures = """
+  figure: café hop # mine
+  beats: 4, 12
+
+  # Slowly.
+  from: ones at the top, R1 L1 / ? ?
+  result: circle left 1, larks swap
+  figure: skip x2
+  like: cafe\u{301} hop
+  """
+
+// This has every kind of line that a dance can have, with a mistake of each kind in the last ones.
+pub const every_kind_of_line = """
+  title: Reel #2
+  by: Jo
+  formation: improper # as ever
+  tune: A1 16, B 8
+  #
+  {small_figures}
+  Café hop (12) # go
+  skip x2
+  half a hey X2 #
+  half a hey (8) x3
+  half a hey x10
+  half a hey (9)
+  moonwalk
+  figure: robins chain
+  beats: lots
+  robins chain
+  beats: 8
+  tune: A 8
+  """

@@ -7,7 +7,9 @@ import ./figure_file { standard }
 import ./files { DanceFile }
 import ./floor { Formation }
 import ./keys { ctrl, home, page_up, up }
-import ./samples { baby_rose, lines_of, spaces, spin_twice }
+import ./samples {
+  baby_rose, invisibles, lines_of, markings, spaces, spin_twice, without_invisibles,
+}
 
 with Fs, Disk, FileInfo, FileControl = FakeDisk.new()
 
@@ -849,4 +851,28 @@ test "an ending has no count, and leaves the one above it alone" {
   expect screen.contains("1. pass through along ") and not screen.contains("2. ")
   expect desk.press("\r").contains("✓ Passes")
   expect desk.state.sheet.text() == "tune: A 6\npass through along x2\npass through along"
+}
+
+test "Tab and Ctrl-E write the same with an invisible character at any place" {
+  (text, typed) = each(
+    ("bal spin x2", "\t"),
+    ("n sw (12)", "\t"),
+    (" # chain", "\t"),
+    ("tune: A 8\n\n", "\x05\r"),
+  )
+  var plain = Desk(text)
+  _ = plain.press(typed)
+  for marked in markings(text, each(invisibles)) {
+    var desk = Desk(marked)
+    _ = desk.press(typed)
+    expect without_invisibles(desk.state.sheet.text()) == plain.state.sheet.text()
+  }
+}
+
+test "a save keeps the invisible characters that were opened, typed or pasted" {
+  mark = each(invisibles)
+  var desk = Desk("tune: A{mark} 8\n")
+  screen = desk.press("neigh{mark}bors \x1b[200~swing{mark}\x1b[201~" + ctrl('s'))
+  expect Fs.files["reel"] == "tune: A{mark} 8\nneigh{mark}bors swing{mark}".bytes
+  expect screen.contains("✓ Passes") and not screen.contains("(not saved)")
 }
