@@ -20,6 +20,7 @@
 14. A call with a count takes that many times the beats of one, in the margin, in the verdict and on the card.
 15. The card shows every count that I wrote on a call that it lists.
 16. Closing the window or sending SIGTERM keeps my unsaved text, whatever the editor is busy with.
+17. A dance gets the same verdict in the editor and from `--print`, with or without the invisible characters that README.md lists.
 
 ## Other rules
 - The required place is one progression in a longways set that starts improper or proper: the couples have changed ends, and everyone is on the side where they began. Becket dances and double progressions can't be written.
@@ -29,6 +30,7 @@
 - A call with a count is flagged if any of its times starts from the wrong places. It then moves nobody, and uses the beats of all its times.
 - A count is one digit, so `x02` is flagged. A last word of an x and no other letter is taken for a count, and its flag comes before any other on that line.
 - Capitals and spacing in a figure's name don't matter, and any of Unicode's spaces counts as a space.
+- The names of figures and phrases are shown without their invisible characters, and Tab replaces any in what it completes. A title, an author or a note that has nothing else counts as empty.
 - A figure or a phrase has 1 to 999 beats, though a call with a count may take more. A phrase's name is one word, and can't begin with a digit.
 - In `title:` and `by:`, a # is part of the text, and doesn't begin a note.
 - A setting applies to the whole dance wherever it stands, and a second one of the same kind is flagged and has no effect.

@@ -5,6 +5,7 @@ import ./check { Review }
 import ./completion
 import ./dance { Dance }
 import ./endings { Ending }
+import ./figure_file
 import ./figures { Book, Call, Count, parse_count }
 import ./files { ChangedElsewhere, DanceFile }
 import ./floor { Lineup }
@@ -179,9 +180,9 @@ pub data TypedCall { move: Text = "", count: Count = 1, size: Size = 0 }
 // Returns the caret's line without its note, or none if the line isn't one for a call.
 pub fn App.typed_call(self, reading: Reading) -> TypedCall? {
   line = @sheet.caret_line()
-  (words, note) = line.cut('#')
-  if dance.is_setting(line) or (words.is_blank() and note is not none) { return none }
-  size = words.trim_end().size
+  words = figure_file.words_of(line)
+  if dance.is_setting(line) or (words.is_blank() and line.has('#')) { return none }
+  size = line.cut('#').0.trim_end().size
   parts = reading.dance.definitions.book.parts_of(words)
   if parts.number is some(digits) and parse_count(digits) is some(count) {
     move = parts.name + if parts.bracketed is some(length) { "({length}" } else { "" }

@@ -1,9 +1,9 @@
 // Lays out the caller's card.
-import printf
 import extra/tui { Run }
 import ./check { Review }
 import ./dance { Dance, Line }
 import ./figures { Call }
+import ./invisible
 import ./report
 
 // With its border, a card is five inches wide at ten characters to the inch.
@@ -149,18 +149,30 @@ fn wrapped(margin: Str, words: Str) -> List<Text> {
   indent = tui.display_width(margin)
   if indent > text_columns / 2 { return wrapped("", "{margin}{words}".trim()) }
 
-  lines = tui.wrap([Run { text: printable(words) }], text_columns - indent)
+  // A soft hyphen takes a column, but `wrap` leaves it none. So a control character stands in.
+  text = printable(words).replace("\u{ad}", "\x01")
+  lines = tui.wrap([Run { text }], text_columns - indent)
   var found = List<Text>()
   for index, runs in lines {
     left = if index == 0 { printable(margin) } else { padded("", indent) }
-    found.push(padded(left + runs.map(run => run.text).join("").trim_end(), text_columns))
+    right = runs.map(run => run.text).join("").replace("\x01", "\u{ad}")
+    found.push(padded(left + right.trim_end(), text_columns))
   }
 
   found
 }
 
 // A dance may come from someone else, and its text mustn't send commands to a terminal.
-fn printable(words: Str) -> Text { printf.replace_control_chars(words.replace("\t", " ")) }
+fn printable(words: Str) -> Text {
+  var safe = ""
+  for char in words.replace("\t", " ").chars {
+    safe.push_char(
+      if char.is_unsafe_to_print() and not invisible.has(char) { '\u{fffd}' } else { char }
+    )
+  }
+
+  safe
+}
 
 fn padded(words: Str, columns: Size) -> Text {
   words + " ".repeat(max(columns - tui.display_width(words), 0))

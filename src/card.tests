@@ -1,7 +1,7 @@
 import ./figure_file { standard }
 import ./floor { Formation }
 import ./samples {
-  airpants, baby_rose, broken_sixpence, changed_swing, invisibles, lines_of, spin_twice,
+  airpants, baby_rose, broken_sixpence, changed_swing, invisibles, lines_of, markings, spin_twice,
 }
 
 fn card_of(written: Str) -> Text { text(dance.read(written, standard())) }
@@ -243,4 +243,14 @@ test "the title, the author and the notes keep their invisible characters" {
   }
 
   expect card.lines().all(line => tui.display_width(line) == 50)
+}
+
+test "a note that fills its row stays inside the border, with an invisible character at any place" {
+  note = "{"x".repeat(40)} yyyyy  zz"
+  mark = each(invisibles)
+  for marked in markings(note, mark) {
+    card = card_of("# {marked}")
+    expect card.lines().all(line => tui.display_width(line) == 50)
+    expect letters_of(card).ends_with(marked.replace(" ", ""))
+  }
 }

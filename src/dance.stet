@@ -2,8 +2,10 @@
 // sense becomes a mistake.
 import unicode
 import ./definitions { Definition, Definitions }
+import ./figure_file { note_of, words_of }
 import ./figures { Book, Call, CallParts, Count, Figure, name_key, parse_beats, parse_count }
 import ./floor { Formation }
+import ./invisible
 import ./tune { Tune }
 
 pub type Line =
@@ -42,15 +44,17 @@ spec fn is_read_as(line: Str, meaning: Line) -> Bool {
   }
 }
 
-spec fn has_no_words(line: Str) -> Bool { line.cut('#').0.is_blank() }
+spec fn visible_words(line: Str) -> Str { invisible.removed_from(line.cut('#').0) }
 
-spec fn whole_name(line: Str) -> Str { line.cut('#').0.cut('(').0 }
+spec fn has_no_words(line: Str) -> Bool { visible_words(line).is_blank() }
 
-spec fn called_name(line: Str, book: Book) -> Str { book.parts_of(line.cut('#').0).name }
+spec fn whole_name(line: Str) -> Str { visible_words(line).cut('(').0 }
+
+spec fn called_name(line: Str, book: Book) -> Str { book.parts_of(visible_words(line)).name }
 
 // Whether the call has the count that's written on its line, or is danced once if there's none.
 spec fn has_written_count(call: Call, line: Str, book: Book) -> Bool {
-  number = book.parts_of(line.cut('#').0).number else return call.count == 1
+  number = book.parts_of(visible_words(line)).number else return call.count == 1
   call.count > 1 and figures.spells_count(number, call.count)
 }
 
@@ -132,14 +136,14 @@ fn line_of(definition: Definition, row: Size) -> Line {
 }
 
 // A colon in a note doesn't make a setting, and a # in a title doesn't begin a note.
-pub fn is_setting(line: Str) -> Bool { line.cut('#').0.has(':') }
+pub fn is_setting(line: Str) -> Bool { words_of(line).has(':') }
 
 fn Dance.read_setting(edit self, line: Str, edit seen: List<Setting>) -> Line {
   claim result is :setting | :mistake(_)
   claim identical(@lines, old @lines) and identical(@definitions, old @definitions)
 
   (key, some(value)) = line.cut(':') else panic("a setting has a colon")
-  name = name_key(key)
+  name = name_key(words_of(key))
   if definitions.is_body_key(name) {
     return :mistake("a {name}: line belongs to a figure, below its figure: line")
   }
@@ -149,10 +153,10 @@ fn Dance.read_setting(edit self, line: Str, edit seen: List<Setting>) -> Line {
   if seen.has(setting) { return :mistake("there's already a {setting.name}: line") }
   seen.push(setting)
 
-  words = value.cut('#').0
+  words = words_of(value)
   match setting {
-    :title => @title = unicode.trim(value)
-    :by => @author = unicode.trim(value)
+    :title => @title = invisible.trimmed(value)
+    :by => @author = invisible.trimmed(value)
     :formation => {
       @formation = Formation.from_name(name_key(words))
         else return :mistake("a formation is improper or proper")
@@ -177,8 +181,8 @@ fn read_call(line: Str, book: Book) -> Line {
     called_name(line, book) == whole_name(line)
   }
 
-  (words, comment) = line.cut('#')
-  note = unicode.trim(comment else "")
+  words = words_of(line)
+  note = note_of(line)
   if words.is_blank() {
     return if note.is_empty() { :blank } else { :note(note) }
   }

@@ -1,6 +1,5 @@
 // Finds the figures that a dance defines for itself. They're read before its calls, which may stand
 // above them.
-import unicode
 import ./figure_file { Entry, Mistake }
 import ./figures { Book, Figure, Listing, Origin, name_key }
 
@@ -69,7 +68,7 @@ pub fn read(lines: [Str], usual: Book) -> Definitions {
     name = heading.value.cut('(').0
     first_line = first_lines.get_or_insert(name_key(name), heading.line_number)
     definition: Definition = if first_line == heading.line_number {
-      note = unicode.trim(line.cut('#').1 else "")
+      note = figure_file.note_of(line)
       define(edit found.book, name, heading, body, :own(note, usual.find(name) is not none))
     } else {
       :faulty(Frozen.of(heading.mistake("that name is already taken, on line {first_line}")))

@@ -2,6 +2,7 @@
 import unicode
 import ./figures { Beats, Book, Figure, Timings, name_key, parse_beats }
 import ./floor { Lineup, lineups }
+import ./invisible
 import ./notation { Change, Condition }
 
 const standard_text: Str = embed "../figures.txt"
@@ -11,13 +12,20 @@ pub data Mistake { line_number: Int, message: Text }
 // A line such as "beats: 8". Its key is in lower case.
 pub data Entry { line_number: Int, key: Text, value: Text }
 
+// Returns the part of a line that has a meaning, in a dance or a figure file.
+pub fn words_of(line: Str) -> Text { invisible.removed_from(line.cut('#').0) }
+
+// Returns "" if the line has no note.
+pub fn note_of(line: Str) -> Text { invisible.trimmed(line.cut('#').1 else "") }
+
 // Returns none unless the line has a colon before any note. Rows are counted from 0.
 pub fn Entry.parse(row: Size, line: Str) -> Entry? {
-  (key, some(value)) = line.cut('#').0.cut(':') else return none
+  words = words_of(line)
+  (key, some(value)) = words.cut(':') else return none
   Entry { line_number: row + 1, key: name_key(key), value: unicode.trim(value) }
 }
 
-pub fn has_no_words(line: Str) -> Bool { line.cut('#').0.is_blank() }
+pub fn has_no_words(line: Str) -> Bool { words_of(line).is_blank() }
 
 pub fn Entry.mistake(self, message: Str) -> Mistake {
   Mistake { line_number: @line_number, message }

@@ -2,6 +2,7 @@
 // steps, and this adds moving by lines.
 import unicode
 import extra/tui { Editor, Event }
+import ./invisible
 
 const page_lines = 10
 
@@ -88,7 +89,7 @@ pub fn Sheet.replace_line_start(edit self, size: Size, replacement: Str) {
 // Adds these lines below the last one that isn't blank, and leaves the caret on the last of them.
 pub fn Sheet.append(edit self, lines: [Text]) {
   text = @text()
-  written = text.trim_end().size
+  written = unicode.split_suffix_where(text, invisible.is_unseen).0.size
   end = written + text[written..].cut('\n').0.size
   @replace(end, end, (if written > 0 { "\n" } else { "" }) + lines.join("\n"))
 }
