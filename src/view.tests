@@ -823,10 +823,34 @@ test "a count is kept when nothing before it matches, or nothing is there" {
   expect desk.state.sheet.text() == "neighbors swing x2"
 }
 
-test "a move that can begin is completed, and flagged if it can't be repeated" {
-  var desk = Desk("ones lead x2")
-  screen = desk.press("\t")
-  expect desk.state.sheet.text() == "ones lead down and cast off x2"
+test "with a count, a move is only listed or completed if it can be repeated" {
+  var desk = Desk("")
+  expect moves_of(desk.press("ones x2")).sorted()
+    == ["16 ones swing and face down", "8 ones half figure eight", "8 ones swing and face down"]
+
+  screen = desk.press(ctrl('k') + "ones lead x2")
+  expect screen.contains("No match") and not screen.contains("16 ones lead")
+  _ = desk.press("\t")
+  expect desk.state.sheet.text() == "ones lead x2" and desk.state.mode is :choosing_move(_)
+
+  _ = desk.press(ctrl('k') + "ones lead\t")
+  expect desk.state.sheet.text() == "ones lead down and cast off"
+}
+
+test "a move that can be danced twice is completed with x2, but not with x3" {
+  wheel = "figure: wheel; beats: 4; from: R1 L1 / ? ?; from: L2 R1 / ? ?; result: circle left 1; "
+  var desk = Desk(lines_of(wheel))
+  screen = desk.press("whe x2\t")
+  expect desk.state.sheet.caret_line() == "wheel x2" and not screen.contains("✗")
+  expect floor_of(screen) == "R1 L1 R2 L2 / L2 R2 L1 R1"
+
+  expect not desk.press(ctrl('k') + "whe x3").contains(" 4 wheel")
+  expect desk.press(ctrl('k') + "wheel x3").contains("fix line 6 · 52 beats short")
+}
+
+test "a call that can begin is flagged if it can't be repeated" {
+  var desk = Desk("ones lead down and cast off x2")
+  screen = desk.press("")
   expect screen.contains("times running") and screen.contains("fix line 1 · 32 beats short")
   expect floor_of(screen) == "R1 L1 / L2 R2" and screen.contains("can't start")
 }
