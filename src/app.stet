@@ -153,15 +153,15 @@ pub data Moves { calls: List<Call>, are_matches: Bool }
 
 pub fn App.moves(self, reading: Reading) -> Moves {
   spec lineup = reading.lineup_at_caret()
-  claim every call in result.calls { call.figure.results.has(lineup) }
+  claim every call in result.calls { call.outcome(lineup) is not none }
 
-  // A move that can begin there is only left out in favor of some that match what's typed.
+  // A move that can be danced there is only left out in favor of some that match what's typed.
   spec words = if result.are_matches { @typed_call(reading)?.move else "" } else { "" }
   spec times = @typed_call(reading)?.count else 1
   claim if result.are_matches { result.calls.size > 0 }
   claim every call in result.calls { call.count == times }
   claim every call in reading.dance.repertoire() {
-    if call.figure.results.has(lineup) and completion.matches(call, words) {
+    if call.figure.repeated(lineup, times) is not none and completion.matches(call, words) {
       result.calls.has(Call { ..call, count: times })
     }
   }

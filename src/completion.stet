@@ -7,9 +7,9 @@ import ./tune { Tune }
 // first, and those that would run over the phrase come last. `typed` has no count, and only a
 // call's first time has to be able to start.
 pub fn complete(calls: [Call], tune: Tune, from: Position, typed: Str) -> List<Call> {
-  claim every call in result { call.figure.results.has(from.lineup) }
+  claim every call in result { call.outcome(from.lineup) is not none }
   claim every call in calls {
-    if call.figure.results.has(from.lineup) and matches(call, typed) { result.has(call) }
+    if call.outcome(from.lineup) is not none and matches(call, typed) { result.has(call) }
   }
 
   calls

@@ -16,9 +16,9 @@ import ./tune_view
 const side_columns = 32
 
 pub fn show(edit state: App) {
-  // Whichever key asks for it, a move is only written on a line where it can begin.
+  // Whichever key asks for it, a move is only written where all its times can be danced.
   claim before App.use_move(_, _, call) {
-    last App.reading returned reading and call.figure.results.has(reading.lineup_at_caret())
+    last App.reading returned reading and call.outcome(reading.lineup_at_caret()) is not none
   }
 
   // The card that's saved is that of the text as it stands.

@@ -3,7 +3,10 @@ import file_details
 import io
 import system { FakeDisk }
 import unicode
+import ./check
+import ./dance
 import ./figure_file { standard }
+import ./figures
 import ./files { DanceFile }
 import ./floor { Formation }
 import ./keys { ctrl, home, page_up, up }
@@ -899,4 +902,27 @@ test "a save keeps the invisible characters that were opened, typed or pasted" {
   screen = desk.press("neigh{mark}bors \x1b[200~swing{mark}\x1b[201~" + ctrl('s'))
   expect Fs.files["reel"] == "tune: A{mark} 8\nneigh{mark}bors swing{mark}".bytes
   expect screen.contains("✓ Passes") and not screen.contains("(not saved)")
+}
+
+type Opening = List<u8> where it.size <= 3
+
+test "with any count, the moves are those that aren't flagged when typed, and so is what Tab writes" (
+  opening: Opening,
+  count: figures.Count,
+  choice: u8,
+) {
+  calls = standard().calls()
+  above = opening.map(pick => calls[pick % calls.size].line() + "\n").join("")
+  suffix = if count > 1 { " x{count}" } else { Text("") }
+  danceable = calls.map(call => call.line() + suffix).filter(line => {
+    steps = check.review(dance.read(above + line, standard())).steps
+    not steps[opening.size].is_flagged
+  })
+
+  var desk = Desk("{above}moonwalk{suffix}")
+  listed = desk.state.moves(desk.state.reading()).calls.map(call => call.line())
+  expect listed.sorted() == danceable.sorted()
+
+  _ = desk.press("\t" + keys.down.repeat(choice % listed.size) + "\r")
+  expect danceable.has(desk.state.sheet.caret_line())
 }
