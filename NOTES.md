@@ -8,7 +8,7 @@
 2. A figure that starts from the wrong positions is flagged at that line, and one that starts from the right ones isn't.
 3. The floor shows each of the four dancers once, where the calls so far have put them.
 4. A suggested ending uses exactly the beats that are left, can be danced from where everyone stands, and leaves them in the required place.
-5. A completion is always a move that can begin from there.
+5. A move that's listed or completed can be danced from there, as many times as its count says.
 6. A card never passes off a broken dance as a good one.
 7. My writing isn't lost or overwritten unless I say so.
 8. No key that I use in writing a dance can answer a question that discards or overwrites a dance.
@@ -42,8 +42,8 @@
 - A note on a line of its own goes at the foot of the card, even from inside a definition. One on a `beats:`, `from:`, `result:` or `like:` line isn't on the card.
 - A call in a length that its figure doesn't have isn't among the card's calls, and doesn't put the figure in "Figures of this dance". One that starts from the wrong places does.
 - Tab writes no move on a blank line in the middle of a definition, since that would cut the figure in two.
-- Completions that would run past the phrase are dimmed, and listed last unless typed in full. If none match what's typed, every move that can start there is listed.
-- With a count typed, a move is offered if its first time can start. It's dimmed, and tried on the floor, with the count. Tab writes the x small, and leaves the caret after the count. One that isn't allowed, such as `x10`, is matched like any other word.
+- Completions that would run past the phrase are dimmed, and listed last unless typed in full. If none match what's typed, every move that can be danced there is listed.
+- With a count typed, a move is dimmed, and tried on the floor, with the count. Tab writes the x small, and leaves the caret after the count. One that isn't allowed, such as `x10`, is matched like any other word.
 - An ending goes below the last line, wherever the caret is. None is offered while a line is flagged. At most eight are shown, and those that keep to the phrases and repeat little come first. A call with a count weighs as that many repeats.
 - A dance that doesn't pass still gets a card, headed DRAFT, with its problems.
 - A card is saved as cards/NAME.txt under the working folder, in place of any earlier one. So dances with the same file name in different folders share a card's name. The box names the card that it replaces, and Enter is enough to replace it.

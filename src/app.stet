@@ -147,8 +147,8 @@ pub fn Reading.caret_step(self) -> check.Step {
   @review.steps[@caret_row]
 }
 
-// The moves that can begin at the caret's line. If none match what's typed there, it has them all.
-// Each has the count that's typed there.
+// The moves that can be danced at the caret's line, each with the count that's typed there. If none
+// match what's typed, it has them all.
 pub data Moves { calls: List<Call>, are_matches: Bool }
 
 pub fn App.moves(self, reading: Reading) -> Moves {

@@ -3,9 +3,9 @@ import ./check { Position }
 import ./figures { Call, name_key }
 import ./tune { Tune }
 
-// Returns the calls that can start at `from` and match what's typed. One that's typed in full comes
-// first, and those that would run over the phrase come last. `typed` has no count, and only a
-// call's first time has to be able to start.
+// Returns the calls that can be danced at `from`, with all their times, and match what's typed,
+// which has no count. One that's typed in full comes first, and those that would run over the
+// phrase come last.
 pub fn complete(calls: [Call], tune: Tune, from: Position, typed: Str) -> List<Call> {
   claim every call in result { call.outcome(from.lineup) is not none }
   claim every call in calls {
@@ -13,7 +13,7 @@ pub fn complete(calls: [Call], tune: Tune, from: Position, typed: Str) -> List<C
   }
 
   calls
-    .filter(call => call.figure.results.has(from.lineup) and matches(call, typed))
+    .filter(call => call.after(from.lineup) is not none and matches(call, typed))
     .sorted_by(call => (name_key(call.move()) != name_key(typed), not fits(call, tune, from)))
 }
 

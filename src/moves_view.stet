@@ -8,7 +8,12 @@ import ./figures { Call }
 pub fn show(edit state: App, reading: Reading, moves: Moves) {
   title = if moves.are_matches { "Can start here" } else { "No match. These can start" }
   ui.panel(title, height: :fill, () => {
-    if moves.calls.is_empty() { return ui.text("No figure starts from these places.") }
+    if moves.calls.is_empty() {
+      count = state.typed_call(reading)?.count else 1
+      times = if count > 1 { " and can be danced {count} times" } else { "" }
+      return ui.text("No figure starts from these places{times}.")
+    }
+
     if state.mode is :choosing_move(selected) {
       chosen = ui.list("moves", moves.calls.size, selected, takes_focus: false, index => {
         move_row(moves.calls[index], reading)

@@ -151,6 +151,14 @@ test "the list says so if no figure can start" {
   expect desk.press("\t\t").contains("No figure starts") and desk.state.mode is :writing
 }
 
+test "the list says so if no figure can be repeated" {
+  var desk = Desk("f x2")
+  desk.use_figures("figure: f\nbeats: 8\nfrom: ones at the top\nresult: swap along")
+  expect moves_of(desk.press("\t")).join(" ")
+    == "No figure starts from these places and can be danced 2 times."
+  expect desk.state.mode is :writing and desk.state.sheet.text() == "f x2"
+}
+
 test "the sheet scrolls to the caret, down and sideways" {
   var desk = Desk("# first\n" + "\n".repeat(40) + "# " + "x".repeat(100) + " last")
   expect desk.press("").contains("x last") and not desk.press("").contains("first")
