@@ -443,6 +443,24 @@ test "the margin brackets each phrase, and counts its beats" {
   expect screen.contains("Line 8: the tune ends before this call does")
 }
 
+test "a long call scrolls beside its margin" {
+  var desk = Desk("")
+  _ = desk.press("robins allemande 1 1/2 ")
+  for key in "# by the right hand, and look for your partner".chars {
+    expect sheet_of(desk.press("{key}"), 1)[0].starts_with("  1 A1┌ 1-8  ")
+  }
+
+  expect sheet_of(desk.press(""), 1)[0].ends_with("your partner")
+  expect sheet_of(desk.press(home), 1)[0].starts_with("  1 A1┌ 1-8  robins")
+}
+
+test "a long title scrolls beside its blank margin" {
+  var short = Desk("title: Rose")
+  expect sheet_of(short.press(""), 1) == ["  1          title: Rose"]
+  var desk = Desk("title: The Baby Rose of Pinewoods Camp, second version")
+  expect sheet_of(desk.press(""), 1) == ["  1          f Pinewoods Camp, second version"]
+}
+
 test "a call that runs over its phrase is marked, and the dance can still pass" {
   var desk = Desk("tune: A 16, B 16\nleft hand star\nneighbors swing (16)\nleft hand star")
   screen = desk.press(up)
