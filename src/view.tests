@@ -461,6 +461,58 @@ test "a long title scrolls beside its blank margin" {
   expect sheet_of(desk.press(""), 1) == ["  1          f Pinewoods Camp, second version"]
 }
 
+table Opener | words: Str {
+  call       | "left hand star # "
+  flagged    | "robins chain # "
+  setting    | "title: "
+  note       | "# "
+}
+
+table Filler | letters: Str {
+  narrow     | "abcdefg"
+  spaced     | "a b\t"
+  wide       | "踊り"
+  accented   | "e\u{301}"
+  invisible  | "a\u{200b}\u{ad}\u{200d}"
+}
+
+type Fillers = List<Filler> where it.size <= 20
+type Columns = Int where 60 <= it <= 100
+
+test "wherever the caret is in a line, the margin is the same and the caret is on its letter" (
+  opener: Opener,
+  fillers: Fillers,
+  columns: Columns,
+  has_long_tune: Bool,
+) {
+  line = opener.words + fillers.map(filler => filler.letters).join("") + "z".repeat(columns - 45)
+  var desk =
+    Desk((if has_long_tune { "tune: Liberty 999" } else { "" }) + "\n" + line, (columns, 24))
+  start = desk.press(home).lines()[3]
+  (indent, _) = desk.frame().cursor else panic("there's no caret")
+  margin = unicode.first_graphemes(start, indent)
+  for letter in unicode.graphemes(line) {
+    frame = desk.frame()
+    (column, row) = frame.cursor else panic("there's no caret")
+    expect frame.text().lines()[row].starts_with(margin) and column >= indent
+    if letter.is_ascii() {
+      expect letter_at(frame.text().lines()[row], column) == letter.replace("\t", " ")
+    }
+
+    desk.session.send_keys(keys.right)
+  }
+}
+
+fn letter_at(row: Str, column: Int) -> Text? {
+  var passed = 0
+  for letter in unicode.graphemes(row) {
+    if passed == column { return letter }
+    passed += tui.display_width(letter)
+  }
+
+  none
+}
+
 test "a call that runs over its phrase is marked, and the dance can still pass" {
   var desk = Desk("tune: A 16, B 16\nleft hand star\nneighbors swing (16)\nleft hand star")
   screen = desk.press(up)
