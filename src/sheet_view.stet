@@ -24,7 +24,7 @@ fn draw(edit frame: Frame, state: App, reading: Reading) {
     marks = margin(reading, row)
     indent = tui.row_width(marks)
 
-    // Only the caret's line scrolls sideways. The margin then covers what has gone off its left.
+    // Only the caret's line scrolls sideways.
     var start: Int = indent
     if row == reading.caret_row {
       column = state.sheet.caret_column()
@@ -34,7 +34,11 @@ fn draw(edit frame: Frame, state: App, reading: Reading) {
 
     step = reading.review.steps[row]
     style = line_style(reading.dance.lines[row], step.is_flagged)
-    frame.put(start, screen_row, sheet.drawn(lines[row]), style)
+
+    // The text has a frame of its own, so that none of it can reach the margin.
+    var beside = Frame.new((frame.columns - indent, 1))
+    beside.put(start - indent, 0, sheet.drawn(lines[row]), style)
+    frame.put_frame(indent, screen_row, beside)
     frame.put_row(0, screen_row, marks)
 
     text_end = start + sheet.width(lines[row])
