@@ -305,6 +305,24 @@ test "Ctrl-Q quits at once, and writes nothing, if nothing would be lost" with s
   })
 }
 
+test "a dance that's pasted with a byte-order mark passes, and counts as saved" with scenarios {
+  scenarios.run(main, autostart: false, () => {
+    write_file("reel", "")
+    editor = open_editor("reel")
+    marks = "\u{feff}".repeat(each(1, 2))
+    press(editor, "\x1b[200~{marks}tune: A 8\rneighbors swing\x1b[201~", "✓ Passes")
+    press(editor, ctrl('p'), "Untitled")
+    expect not screen(editor).contains("DRAFT")
+
+    press(editor, escape, "ctrl+s save")
+    press(editor, ctrl('s'), "Saved reel")
+    expect not screen(editor).contains("(not saved)")
+    editor.type_text(ctrl('q'))
+    expect editor.wait_for_exit(1s) == 0 and run_command("reel --print").exit_code == 0
+    expect rescued_names() == []
+  })
+}
+
 test "closing the window rescues a dance whose file has been removed" with scenarios {
   scenarios.run(main, autostart: false, () => {
     editor = editor_of_removed_dance()
