@@ -87,6 +87,7 @@ pub fn App.save(edit self, then_quits: Bool = false, overwrites: Bool = false) {
 
   claim (@mode is :finished) == (then_quits and DanceFile.save returned _)
   claim identical(@sheet, old @sheet)
+  claim if DanceFile.save returned _ { not @has_unsaved_changes() }
 
   @mode = :writing
   @file.save(@sheet.text(), overwrites) catch e {

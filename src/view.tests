@@ -736,6 +736,31 @@ test "a file with other line endings is unchanged when it's opened, and once it'
   expect desk.press(" " + ctrl('s')).contains("Saved reel") and not desk.state.has_unsaved_changes()
 }
 
+table Scrap | text: Str {
+  mark      | "\u{feff}"
+  gap       | "\u{200b}"
+  cr        | "\r"
+  lf        | "\n"
+  tune      | "tune: A 8"
+  call      | "neighbors swing"
+}
+
+type Scraps = List<Scrap> where it.size <= 6
+
+test "any text counts as saved once it's opened or saved, and reads the same from its file" (
+  opened: Scraps,
+  pasted: Scraps,
+) {
+  var desk = Desk(opened.map(scrap => scrap.text).join(""))
+  expect not desk.press(page_up + home).contains("(not saved)")
+
+  paste = "\x1b[200~{pasted.map(scrap => scrap.text).join("")}\x1b[201~"
+  expect not desk.press(paste + ctrl('s')).contains("(not saved)")
+  expect dance.read(files.read_plain("reel"), standard()) == desk.state.reading().dance
+  _ = desk.press(ctrl('q'))
+  expect desk.session.has_quit()
+}
+
 const cross_and_swing = "figure: cross and swing; like: larks allemande 1 1/2; like: partners swing"
 
 test "a dance's own figure is offered just where it can start" {
