@@ -47,7 +47,7 @@
 - An ending goes below the last line, wherever the caret is. None is offered while a line is flagged. At most eight are shown, and those that keep to the phrases and repeat little come first. A call with a count weighs as that many repeats.
 - A dance that doesn't pass still gets a card, headed DRAFT, with its problems.
 - A card is saved as cards/NAME.txt under the working folder, in place of any earlier one. So dances with the same file name in different folders share a card's name. The box names the card that it replaces, and Enter is enough to replace it.
-- When quitting looks at the file again, line endings and a byte-order mark make no difference. A new dance that was neither changed nor saved quits at once, whatever has turned up under its name.
+- Line endings, and byte-order marks at the start, make no difference to whether a dance counts as saved, or when quitting looks at the file again. Opening a dance drops those marks. A new dance that was neither changed nor saved quits at once, whatever has turned up under its name.
 - A save puts back a missing file, and asks before it replaces one that something else has changed. That goes for a save from the quit box too. Ctrl-D leaves the file as it is, and rescues nothing.
 - The spare copy is unsaved/NAME.N, with the first number that's free. If something else removes or changes it, the editor leaves that alone and starts another. The folder stays, even if it's empty.
 - Ctrl-D and Ctrl-O do nothing outside their boxes. Letters, Enter, Tab, pasted text and Ctrl-Q answer neither question, and don't reach the dance.

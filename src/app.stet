@@ -46,17 +46,20 @@ pub fn App.new(take file: DanceFile, take book: Book) -> App {
 
 fn App.tell(edit self, take text: Text) { @notice = Notice { text } }
 
-pub fn App.has_unsaved_changes(self) -> Bool { @sheet.text() != (@file.text() else new_dance) }
+pub fn App.has_unsaved_changes(self) -> Bool {
+  files.plain_text(@sheet.text()) != (@file.text() else new_dance)
+}
 
 // This reads the file.
 pub fn App.risk(self) -> Risk? {
   // There's only no risk if the dance was just found in its file, or is new and untouched.
+  spec text = files.plain_text(@sheet.text())
   claim if result is none {
     not @has_unsaved_changes()
       and if @file.text() is none {
-        @sheet.text() == new_dance
+        text == new_dance
       } else {
-        last files.read_plain returned held and held == @sheet.text()
+        last files.read_plain returned held and held == text
       }
   }
 

@@ -1,9 +1,12 @@
 // Reads and writes the user's files.
 import io
+import unicode
 
-// Some editors begin a file with a byte-order mark, or end its lines in CR LF or CR.
-fn plain_text(contents: Str) -> Text {
-  contents.trim_prefix("\u{feff}").replace("\r\n", "\n").replace("\r", "\n")
+// Some editors begin a file with a byte-order mark, or end its lines in CR LF or CR. A paste can
+// bring more marks, and they all go, so that a text that's plain already stays as it is.
+pub fn plain_text(contents: Str) -> Text {
+  (_, unmarked) = unicode.split_prefix_where(contents, char => char == '\u{feff}')
+  unmarked.replace("\r\n", "\n").replace("\r", "\n")
 }
 
 pub fn read_plain(path: Path) -> Text { plain_text(io.read_text(path)) }
