@@ -1,7 +1,7 @@
 # Notes
 
 ## Open questions about the spec
-- What should `spin x2` mean if a figure is named `spin x2`? The ticket on counts makes it `spin` twice, but that would break rule 11, and rules 4 and 5 for a figure file's names. So for now it's the figure of that name, once. `spin (4) x2` is still `spin` twice, and Tab writes it so.
+- Should a saved dance have a spare copy too? If something else removes or changes its file after my last key, and the editor is then stopped while it's held up, nothing is rescued, though rule 9 asks for it. A copy of every open dance would cover that, but would sometimes leave one in unsaved/ that isn't needed. For now there's only a copy while the last key found the dance at risk.
 
 ## Rules that must always hold
 1. A dance passes only if its beats exactly fill the tune, everyone ends in the required place and no line is flagged. A dance that does all that passes.
@@ -29,6 +29,7 @@
 - A flagged line moves nobody, so that the lines below it can still be checked. A call that starts from the wrong places still uses its beats.
 - A call with a count is flagged if any of its times starts from the wrong places. It then moves nobody, and uses the beats of all its times.
 - A count is one digit, so `x02` is flagged. A last word of an x and no other letter is taken for a count, and its flag comes before any other on that line.
+- A figure named `spin x2` is that figure, danced once. `spin (4) x2` is `spin` twice, and Tab writes it so.
 - Capitals and spacing in a figure's name don't matter, and any of Unicode's spaces counts as a space.
 - The names of figures and phrases are shown without their invisible characters, and Tab replaces any in what it completes. A title, an author or a note that has nothing else counts as empty.
 - A figure or a phrase has 1 to 999 beats, though a call with a count may take more. A phrase's name is one word, and can't begin with a digit.
