@@ -93,7 +93,7 @@ pub fn DanceFile.save_card(self, card: Str) {
 pub fn DanceFile.keep_spare(edit self, text: Str) -> Text {
   claim never uses files except [files.read, io.save, save_in_new_file]
   claim before io.save(_, _, _) { old @spare is some(spare) and was_found(spare.text) }
-  claim if succeeds { is_kept(text) }
+  claim if succeeds { is_kept(text) and @spare?.text == text }
 
   name = if @spare is some(spare) and spare.is_intact() {
     if spare.text != text { io.save("unsaved/{spare.name}", text, durable: false) }
