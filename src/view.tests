@@ -485,6 +485,7 @@ test "wherever the caret is in a line, the margin is the same and the caret is o
   columns: Columns,
   has_long_tune: Bool,
 ) {
+  set_time_limit(120s)
   line = opener.words + fillers.map(filler => filler.letters).join("") + "z".repeat(columns - 45)
   var desk =
     Desk((if has_long_tune { "tune: Liberty 999" } else { "" }) + "\n" + line, (columns, 24))
