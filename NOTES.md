@@ -1,8 +1,5 @@
 # Notes
 
-## Open questions about the spec
-- Should a saved dance have a spare copy too? If something else removes or changes its file after my last key, and the editor is then stopped while it's held up, nothing is rescued, though rule 9 asks for it. A copy of every open dance would cover that, but would sometimes leave one in unsaved/ that isn't needed. For now there's only a copy while the last key found the dance at risk.
-
 ## Rules that must always hold
 1. A dance passes only if its beats exactly fill the tune, everyone ends in the required place and no line is flagged. A dance that does all that passes.
 2. A figure that starts from the wrong positions is flagged at that line, and one that starts from the right ones isn't.
@@ -10,17 +7,13 @@
 4. A suggested ending uses exactly the beats that are left, can be danced from where everyone stands, and leaves them in the required place.
 5. A move that's listed or completed can be danced from there, as many times as its count says.
 6. A card never passes off a broken dance as a good one.
-7. My writing isn't lost or overwritten unless I say so.
+7. My writing isn't lost or overwritten unless I say so. When the editor ends, the dance on the screen is in its file or is rescued, unless I chose to discard it. That goes for a closed window or SIGTERM too, whatever the editor is busy with. README.md's list of what can still lose text is the limit of this rule.
 8. No key that I use in writing a dance can answer a question that discards or overwrites a dance.
-9. Unless I choose to discard it, the dance on the screen is in its file, or is rescued, when the editor ends.
-10. A phrase in a `tune:` line has the count that I wrote, or the line is flagged.
-11. A call of a name that my dance defines is danced as I defined it, or is flagged. It never falls back on another figure of that name.
-12. A figure made with `like:` starts and ends exactly as its figures would, danced in turn.
-13. A dance that defines no figure is judged by the usual figures alone, as it was before dances could define any.
-14. A call with a count takes that many times the beats of one, in the margin, in the verdict and on the card.
-15. The card shows every count that I wrote on a call that it lists.
-16. Closing the window or sending SIGTERM keeps my unsaved text, whatever the editor is busy with.
-17. A dance gets the same verdict in the editor and from `--print`, with or without the invisible characters that README.md lists.
+9. A phrase in a `tune:` line has the count that I wrote, or the line is flagged.
+10. A call of a name that my dance defines is danced as I defined it, or is flagged. It never falls back on another figure of that name. A dance that defines no figure is judged by the usual figures alone.
+11. A figure made with `like:` starts and ends exactly as its figures would, danced in turn.
+12. A call with a count takes that many times the beats of one, in the margin, in the verdict and on the card. The card shows that count on every call that it lists.
+13. A dance gets the same verdict in the editor and from `--print`, with or without the invisible characters that README.md lists.
 
 ## Other rules
 - The required place is one progression in a longways set that starts improper or proper: the couples have changed ends, and everyone is on the side where they began. Becket dances and double progressions can't be written.
@@ -50,6 +43,7 @@
 - A card is saved as cards/NAME.txt under the working folder, in place of any earlier one. So dances with the same file name in different folders share a card's name. The box names the card that it replaces, and Enter is enough to replace it.
 - Line endings, and byte-order marks at the start, make no difference to whether a dance counts as saved, or when quitting looks at the file again. Opening a dance drops those marks. A new dance that was neither changed nor saved quits at once, whatever has turned up under its name.
 - A save puts back a missing file, and asks before it replaces one that something else has changed. That goes for a save from the quit box too. Ctrl-D leaves the file as it is, and rescues nothing.
+- A dance that's safe in its file has no spare copy.
 - The spare copy is unsaved/NAME.N, with the first number that's free. If something else removes or changes it, the editor leaves that alone and starts another. The folder stays, even if it's empty.
 - Ctrl-D and Ctrl-O do nothing outside their boxes. Letters, Enter, Tab, pasted text and Ctrl-Q answer neither question, and don't reach the dance.
 - Ctrl-C in any dialog stops the editor without a question. A rescue then leaves the dance's own file alone.
