@@ -1,7 +1,8 @@
 import ./figure_file { standard }
 import ./floor { Formation }
 import ./samples {
-  airpants, baby_rose, broken_sixpence, changed_swing, invisibles, lines_of, markings, spin_twice,
+  airpants, baby_rose, broken_sixpence, changed_swing, invisibles, lakeside, lines_of, markings,
+  spin_twice,
 }
 
 fn card_of(written: Str) -> Text { text(dance.read(written, standard())) }
@@ -121,9 +122,9 @@ test "the printed card has every call once, in order, under its phrase" (
     == "{warning} Untitled Longways, improper, {total} beats {body}".replace(" ", "")
 }
 
-const example: Str = embed "../examples/lakeside.dance"
-
-test "the example dance passes" { expect card_of(example).lines()[1].contains("Lakeside Reel") }
+test "the example dance passes" {
+  expect card_of(lakeside).lines()[1].contains("Lakeside Reel")
+}
 
 const example_with_figure: Str = embed "../examples/airpants.dance"
 

@@ -13,3 +13,5 @@ pub const backspace = "\x7f"
 pub const escape = "\x1b"
 
 pub fn ctrl(letter: u8) -> Text { "{Char(letter & 0x1f)}" }
+
+pub fn paste(text: Str) -> Text { "\x1b[200~{text}\x1b[201~" }

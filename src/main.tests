@@ -5,10 +5,8 @@ import server/scenarios {
   CommandResult, HostProcess, becomes_true, main_host, read_file, read_file_bytes, remove_file,
   run_command, start_command, write_file,
 }
-import ./keys { ctrl, end, escape }
-import ./samples { baby_rose, invisibles, lines_of, spin_twice }
-
-const lakeside: Str = embed "../examples/lakeside.dance"
+import ./keys { backspace, ctrl, end, escape, paste }
+import ./samples { baby_rose, invisibles, lakeside, lines_of, spin_twice }
 
 fn screen(app: HostProcess) -> Text {
   var pane = tui.Pane.new(80, 24, 0)
@@ -310,7 +308,7 @@ test "a dance that's pasted with a byte-order mark passes, and counts as saved" 
     write_file("reel", "")
     editor = open_editor("reel")
     marks = "\u{feff}".repeat(each(1, 2))
-    press(editor, "\x1b[200~{marks}tune: A 8\rneighbors swing\x1b[201~", "✓ Passes")
+    press(editor, paste("{marks}tune: A 8\rneighbors swing"), "✓ Passes")
     press(editor, ctrl('p'), "Untitled")
     expect not screen(editor).contains("DRAFT")
 
@@ -401,16 +399,20 @@ fn rescued_names() -> List<Text> {
 type Deed = keys(Keys) | remove_dance | replace_dance | remove_copy
 type Deeds = List<Deed> where it.size <= 10
 
-table Keys | typed: Str {
-  letter   | "n"
-  enter    | "\r"
-  paste    | "\x1b[200~left hand star\r\x1b[201~"
-  erase    | "\x7f"
-  complete | "\t\r"
-  ending   | "\x05\r"
-  undo     | "\x1a"
-  save     | "\x13"
-  card     | "\x10"
+type Keys = letter | enter | paste | erase | complete | ending | undo | save | card
+
+fn Keys.typed(self) -> Text {
+  match self {
+    :letter => "n"
+    :enter => "\r"
+    :paste => paste("left hand star\r")
+    :erase => backspace
+    :complete => "\t\r"
+    :ending => ctrl('e') + "\r"
+    :undo => ctrl('z')
+    :save => ctrl('s')
+    :card => ctrl('p')
+  }
 }
 
 // Returns the editor once these have been done, and a last key has been pressed.
@@ -420,7 +422,7 @@ fn editor_after(deeds: Deeds, name: Str, is_new: Bool) -> HostProcess {
   for deed in deeds {
     match deed {
       // Esc closes any box, where Ctrl-Z would suspend the editor.
-      :keys(keys) => editor.type_text(keys.typed + escape)
+      :keys(keys) => editor.type_text(keys.typed() + escape)
       :remove_dance => if read_file(name) is not none { remove_file(name) }
       :replace_dance => write_file(name, "# theirs")
       :remove_copy => if read_file("unsaved/{name}.1") is not none {

@@ -10,6 +10,8 @@ pub const baby_rose = """
   left hand star
   """
 
+pub const lakeside: Str = embed "../examples/lakeside.dance"
+
 // Every character that Unicode calls a space, apart from those that end a line of a file.
 pub const spaces: List<Text> = List
   .filled_by(0x3001, code => u32(code))

@@ -1,4 +1,6 @@
-import ./keys { backspace, ctrl, delete, down, end, home, left, page_down, page_up, right, up }
+import ./keys {
+  backspace, ctrl, delete, down, end, home, left, page_down, page_up, paste, right, up,
+}
 
 fn Sheet.type_keys(edit self, typed: Str) {
   var parser = tui.InputParser.new(1000)
@@ -20,10 +22,10 @@ expect after("ab\ncd", home + up + end + delete) == "ab|cd"
 expect after("ab\ncd", home + left + left + right) == "ab|\ncd"
 expect after("ab\ncd\nef", up + ctrl('k')) == "ab\n|ef"
 expect after("ab\ncd", ctrl('k')) == "ab\n|"
-expect after("", "\x1b[200~a\r\nb\x1b[201~") == "a\nb|"
+expect after("", paste("a\r\nb")) == "a\nb|"
 
 test "Backspace may arrive as Ctrl-H, and Enter as a line feed" {
-  expect after("", "ab\x08\nc") == "a\nc|"
+  expect after("", "ab" + ctrl('h') + "\nc") == "a\nc|"
 }
 
 test "Up and Down keep their column across a short line, and stop at the ends" {
@@ -36,12 +38,12 @@ test "Up and Down keep their column across a short line, and stop at the ends" {
 
 type Typed = letter | wide | enter | erase | erase_line | go_up | go_down | go_left | go_home
 
-table bytes_of(typed: Typed) -> Str {
+table bytes_of(typed: Typed) -> Text {
   :letter     => "a"
   :wide       => "踊"
   :enter      => "\r"
   :erase      => backspace
-  :erase_line => "\x0b"
+  :erase_line => ctrl('k')
   :go_up      => up
   :go_down    => down
   :go_left    => left
@@ -61,7 +63,7 @@ test "any editing can be undone and redone" (steps: List<Typed>) {
 test "editing is the same, whichever way a terminal sends each key" (steps: List<Typed>) {
   typed = steps.map(step => bytes_of(step)).join("")
   for (usual, other) in [
-    (backspace, "\x08"),
+    (backspace, ctrl('h')[..]),
     ("\r", "\n"),
     ("\r", "\x1bOM"),
     ("\x1b[", "\x1bO"),

@@ -9,9 +9,9 @@ import ./figure_file { standard }
 import ./figures
 import ./files { DanceFile }
 import ./floor { Formation }
-import ./keys { ctrl, home, page_up, up }
+import ./keys { ctrl, home, page_up, paste, up }
 import ./samples {
-  baby_rose, invisibles, lines_of, markings, spaces, spin_twice, without_invisibles,
+  baby_rose, invisibles, lakeside, lines_of, markings, spaces, spin_twice, without_invisibles,
 }
 
 with Fs, Disk, FileInfo, FileControl = FakeDisk.new()
@@ -257,7 +257,7 @@ test "typing on after a save doesn't overwrite someone else's changes" {
 fn every_key() -> List<Text> {
   characters = List.filled_by(128, code => "{Char(u8(code))}")
   others = [up, keys.down, keys.left, keys.right, home, keys.end, keys.delete]
-  pastes = characters.map(character => "\x1b[200~{character}\x1b[201~")
+  pastes = characters.map(character => paste(character))
   characters + others.map(key => Text(key)) + pastes
 }
 
@@ -322,7 +322,7 @@ test "quitting asks if the file can't be read, and a save that then fails doesn'
   expect desk.press(ctrl('s')).contains("Not saved: ") and not desk.session.has_quit()
 }
 
-type Deed =
+type Action =
   | write
   | undo
   | save
@@ -337,7 +337,7 @@ type Deed =
   | restore_elsewhere
   | toggle_full_disk
 
-type Deeds = List<Deed> where it.size <= 16
+type Actions = List<Action> where it.size <= 16
 type Question = nothing | quitting(is_file_disturbed: Bool) | overwriting(then_quits: Bool)
 
 // What the user expects of saving and quitting.
@@ -361,8 +361,8 @@ fn Keeper.save(edit self, text: Str, then_quits: Bool) {
   (@saved, @on_disk, @has_quit) = (Text(text), Text(text), then_quits)
 }
 
-fn Keeper.follow(edit self, deed: Deed, text: Str) {
-  match (@question, deed) {
+fn Keeper.follow(edit self, action: Action, text: Str) {
+  match (@question, action) {
     (:nothing, :save) => @save(text, false)
     (:nothing, :quit) => if text == @saved and @on_disk == text {
       @has_quit = true
@@ -378,16 +378,16 @@ fn Keeper.follow(edit self, deed: Deed, text: Str) {
 }
 
 test "saving and quitting agree with a plain model, while the file changes and the disk fills" (
-  deeds: Deeds,
+  actions: Actions,
 ) {
   var desk = Desk("old"), keeper = Keeper { saved: "old", on_disk: "old" }
-  for at, deed in deeds {
+  for at, action in actions {
     // In a dialog Ctrl-Z suspends the program, and a Session can't be resumed. main.tests covers
     // it.
-    if deed is :undo and keeper.question is not :nothing { continue }
-    keeper.follow(deed, desk.state.sheet.text())
+    if action is :undo and keeper.question is not :nothing { continue }
+    keeper.follow(action, desk.state.sheet.text())
     var typed = ""
-    match deed {
+    match action {
       :write => typed = "x"
       :undo => typed = ctrl('z')
       :save => typed = ctrl('s')
@@ -398,7 +398,7 @@ test "saving and quitting agree with a plain model, while the file changes and t
       :overwrite => typed = ctrl('o')
       :go_back => typed = keys.escape
       :change_elsewhere | :restore_elsewhere => {
-        written = if deed is :restore_elsewhere { keeper.saved } else { "theirs {at}" }
+        written = if action is :restore_elsewhere { keeper.saved } else { "theirs {at}" }
         keeper.on_disk = written
         Fs.files["reel"] = copy written.bytes
       }
@@ -635,7 +635,7 @@ test "a figure's name may end like a count" {
 fn check_reads_back(name: Str) {
   var desk = Desk("tune: A 3\n")
   desk.use_figures(passing(name, "2, 3"))
-  expect desk.press(each("\t\t\r", "\x05\r") + ctrl('s')).contains("✓ Passes")
+  expect desk.press(each(Text("\t\t\r"), ctrl('e') + "\r") + ctrl('s')).contains("✓ Passes")
 
   var reopened = Desk(io.read_text("reel"))
   reopened.state.book = desk.state.book
@@ -672,7 +672,7 @@ test "a card that can't be saved says so" {
 
 test "no keys crash the editor, or change the file unless it's saved" (choices: List<u8>) {
   var desk = Desk(baby_rose.lines()[..3].join("\n"))
-  others = [
+  others: List<Text> = [
     "s",
     "#",
     ":",
@@ -683,8 +683,8 @@ test "no keys crash the editor, or change the file unless it's saved" (choices: 
     keys.down,
     home,
     keys.backspace,
-    "\x0b",
-    "\x1b[200~\t\x01\x1b[201~",
+    ctrl('k'),
+    paste("\t" + ctrl('a')),
   ]
   for choice in choices.first_items(40) {
     if desk.session.has_quit() { break }
@@ -755,8 +755,8 @@ test "any text counts as saved once it's opened or saved, and reads the same fro
   var desk = Desk(opened.map(scrap => scrap.text).join(""))
   expect not desk.press(page_up + home).contains("(not saved)")
 
-  paste = "\x1b[200~{pasted.map(scrap => scrap.text).join("")}\x1b[201~"
-  expect not desk.press(paste + ctrl('s')).contains("(not saved)")
+  scraps = pasted.map(scrap => scrap.text).join("")
+  expect not desk.press(paste(scraps) + ctrl('s')).contains("(not saved)")
   expect dance.read(files.read_plain("reel"), standard()) == desk.state.reading().dance
   _ = desk.press(ctrl('q'))
   expect desk.session.has_quit()
@@ -805,8 +805,6 @@ test "the floor tries no figure on a faulty or repeated one's lines, or on a not
   screen = desk.press(up)
   expect floor_of(screen) == "R1 L1 / L2 R2" and not screen.contains("can't start")
 }
-
-const lakeside: Str = embed "../examples/lakeside.dance"
 
 test "mending a figure mends its calls at once, and undoing that flags both again" {
   chain = "figure: robins chain; beats: 8; from: robins on the right; result: robins fly"
@@ -986,10 +984,10 @@ test "an ending has no count, and leaves the one above it alone" {
 
 test "Tab and Ctrl-E write the same with an invisible character at any place" {
   (text, typed) = each(
-    ("bal spin x2", "\t"),
-    ("n sw (12)", "\t"),
-    (" # chain", "\t"),
-    ("tune: A 8\n\n", "\x05\r"),
+    ("bal spin x2", Text("\t")),
+    ("n sw (12)", Text("\t")),
+    (" # chain", Text("\t")),
+    ("tune: A 8\n\n", ctrl('e') + "\r"),
   )
   var plain = Desk(text)
   _ = plain.press(typed)
@@ -1003,7 +1001,7 @@ test "Tab and Ctrl-E write the same with an invisible character at any place" {
 test "a save keeps the invisible characters that were opened, typed or pasted" {
   mark = each(invisibles)
   var desk = Desk("tune: A{mark} 8\n")
-  screen = desk.press("neigh{mark}bors \x1b[200~swing{mark}\x1b[201~" + ctrl('s'))
+  screen = desk.press("neigh{mark}bors " + paste("swing{mark}") + ctrl('s'))
   expect Fs.files["reel"] == "tune: A{mark} 8\nneigh{mark}bors swing{mark}".bytes
   expect screen.contains("✓ Passes") and not screen.contains("(not saved)")
 }

@@ -3,6 +3,7 @@
 import fcntl, os, pty, select, signal, struct, termios, time
 from pathlib import Path
 
+CTRL_E = b"\x05"
 NEW_DANCE = "title: A new dance\nformation: improper\ntune: A1 16, A2 16, B1 16, B2 16\n\n"
 
 
@@ -58,8 +59,8 @@ frozen = Editor("terminated with a frozen terminal")
 
 # No terminal is read from here on.
 frozen.type(b"\r# a note" * 60)
-closed.type(b"\x05")
-terminated.type(b"\x05")
+closed.type(CTRL_E)
+terminated.type(CTRL_E)
 time.sleep(0.5)
 os.close(closed.terminal)
 os.kill(terminated.pid, signal.SIGTERM)

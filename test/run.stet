@@ -7,6 +7,11 @@ import settings
 import tasks
 import extra/tui
 
+const ctrl_e = "\x05"
+const ctrl_p = "\x10"
+const ctrl_q = "\x11"
+const ctrl_s = "\x13"
+
 // Plays the program's output on `screen`, which is a terminal emulator, until that shows `text`.
 fn wait_for(terminal: net.Conn, edit screen: tui.Pane, text: Str) {
   while not screen.frame(0).text().contains(text) {
@@ -31,17 +36,17 @@ fn main() {
   wait_for(terminal, edit screen, "band")
   for (keys, shown) in [
     ("n bal\t", "48 beats short"),
-    ("\x05", "Endings for the last 48 beats"),
+    (ctrl_e, "Endings for the last 48 beats"),
     ("\r", "Passes"),
-    ("\x10", "Caller's card"),
+    (ctrl_p, "Caller's card"),
     ("\r", "ready to print"),
-    ("\x11", "Save your changes?"),
+    (ctrl_q, "Save your changes?"),
   ] {
     terminal.add(keys.bytes)
     wait_for(terminal, edit screen, shown)
   }
 
-  terminal.add("\x13".bytes)
+  terminal.add(ctrl_s.bytes)
 
   // Read to the end, since it can't end while the terminal's buffer is full.
   while tasks.limit_waits(10s, () => terminal.next()) is not none {}
