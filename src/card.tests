@@ -1,11 +1,10 @@
 import ./figure_file { standard }
 import ./floor { Formation }
+import ./outcomes { card_of }
 import ./samples {
   airpants, baby_rose, broken_sixpence, changed_swing, invisibles, lakeside, lines_of, markings,
   spin_twice,
 }
-
-fn card_of(written: Str) -> Text { text(dance.read(written, standard())) }
 
 test "a card has the title, the calls by phrase, and the notes" {
   calls = baby_rose.replace("star", "star # look for new neighbors")
@@ -151,7 +150,7 @@ test "a dance's own figures come between the calls and the notes, wherever they'
 
 // Returns the rows below the heading of the dance's own figures, or none if there's no such part.
 fn figures_on(written: Str) -> List<Text>? {
-  below = try card_of(lines_of(written)).cut_text("│ Figures of this dance").1
+  below = try card_of(written).cut_text("│ Figures of this dance").1
   below.lines()[1..]
     .filter_map(line => Text((try line.strip_prefix("│")?.strip_suffix("│")).trim()))
 }
@@ -207,7 +206,7 @@ test "a call with a count has one row, with all its beats and a small x" {
 }
 
 test "calls on separate lines stay on separate rows" {
-  expect card_of(lines_of("left hand star; left hand star; partners swing x2")).contains("""
+  expect card_of("left hand star; left hand star; partners swing x2").contains("""
     │ A1   (8) left hand star                        │
     │      (8) left hand star                        │
     │                                                │
@@ -217,12 +216,12 @@ test "calls on separate lines stay on separate rows" {
 
 test "a figure that's called with a count is listed once, without it" {
   slide = "figure: slide; beats: 4; like: balance and spin right; slide x3"
-  expect card_of(lines_of(slide)).contains("(12) slide x3")
+  expect card_of(slide).contains("(12) slide x3")
   expect figures_on(slide + each("", "; slide", "; slide x2")) == ["slide"]
 }
 
 test "a count can take a call past 999 beats" {
-  expect card_of(lines_of("figure: rest; beats: 999; like: left hand star; rest x9"))
+  expect card_of("figure: rest; beats: 999; like: left hand star; rest x9")
     .contains("│ A1 (8991) rest x9 (over the phrase)")
 }
 

@@ -1,17 +1,7 @@
 import ./figure_file { standard }
-import ./report
-import ./samples { baby_rose, lines_of, spin_twice }
+import ./outcomes { problems_of, review_of }
+import ./samples { baby_rose, spin_twice }
 import ./figures
-
-fn review_of(text: Str) -> Review { review(dance.read(text, standard())) }
-
-// Also checks that a dance passes just when there's nothing to report.
-fn problems_of(text: Str) -> List<Text> {
-  written = dance.read(text, standard())
-  found = report.problems(written, review(written))
-  expect review(written).passes == found.is_empty()
-  found
-}
 
 test "a real dance passes, by the places that its dancers know" {
   expect problems_of(baby_rose).is_empty()
@@ -85,8 +75,8 @@ test "a dance doesn't pass for a tune whose counts were taken for names" {
 
 test "a call with a count is danced that many times" {
   expect problems_of(spin_twice).is_empty()
-  expect problems_of(lines_of("tune: A 12; pass through along (4) X3 # keep going")).is_empty()
-  expect problems_of(lines_of("tune: A 8; pass through along x4"))
+  expect problems_of("tune: A 12; pass through along (4) X3 # keep going").is_empty()
+  expect problems_of("tune: A 8; pass through along x4")
     == ["ends R1 L1 / L2 R2, but new neighbors need L2 R2 / R1 L1"]
 }
 
@@ -99,7 +89,7 @@ test "a call with a count that can't start moves nobody, and uses all its beats"
 }
 
 test "so does one whose first time leaves everyone wrong for the second" {
-  expect problems_of(lines_of("tune: A 48; ones lead down and cast off x3")) == [
+  expect problems_of("tune: A 48; ones lead down and cast off x3") == [
     "line 2: ones lead down and cast off needs ones at the top, so it can't be danced 3 times running",
     "ends R1 L1 / L2 R2, but new neighbors need L2 R2 / R1 L1",
   ]

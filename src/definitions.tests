@@ -2,25 +2,9 @@ import ./check
 import ./dance
 import ./figure_file { standard }
 import ./floor { Formation }
+import ./outcomes { flagged_lines, problems_of, review_of }
 import ./pictures
-import ./report
-import ./samples { airpants, baby_rose, broken_sixpence, changed_swing, lines_of, spaces }
-
-fn problems_of(text: Str) -> List<Text> {
-  written = dance.read(lines_of(text), standard())
-  report.problems(written, check.review(written))
-}
-
-fn review_of(text: Str) -> check.Review { check.review(dance.read(lines_of(text), standard())) }
-
-fn flagged_lines(text: Str) -> List<Int> {
-  var numbers = List<Int>()
-  for row, step in review_of(text).steps {
-    if step.is_flagged { numbers.push(row + 1) }
-  }
-
-  numbers
-}
+import ./samples { airpants, baby_rose, broken_sixpence, changed_swing, spaces }
 
 test "real dances pass with figures of their own, defined above or below" {
   expect review_of(each(airpants, broken_sixpence, changed_swing)).passes
