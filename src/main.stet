@@ -139,7 +139,7 @@ fn run(options: Options) -> u8 {
   if options.print { print_card(options.dance, book) } else { run_editor(options.dance, book) }
 }
 
-fn main() -> u8 {
+pub fn main() -> u8 {
   options = cli.read<Options>("barndance") catch e { return cli.report(e) }
   run(options) catch failure { io.report(2, "barndance: {failure.message}") }
 }

@@ -1,33 +1,15 @@
 // These tests run the real main on a simulated machine.
 import tasks
-import extra/tui
 import server/scenarios {
   CommandResult, HostProcess, becomes_true, main_host, read_file, read_file_bytes, remove_file,
   run_command, start_command, write_file,
 }
 import ./keys { backspace, ctrl, end, escape, paste }
+import ./machine { on_machine, open_editor, press, rescued_names, screen }
 import ./samples { baby_rose, invisibles, lakeside, lines_of, spin_twice }
 
-fn screen(app: HostProcess) -> Text {
-  var pane = tui.Pane.new(80, 24, 0)
-  _ = pane.push(app.terminal_output().bytes)
-  pane.frame(0).text()
-}
-
-// Types the keys, and waits for the screen to show the text.
-fn press(app: HostProcess, keys: Str, expected: Str) {
-  app.type_text(keys)
-  expect becomes_true(1s, () => screen(app).contains(expected))
-}
-
-fn open_editor(arguments: Str) -> HostProcess {
-  app = start_command(arguments, has_terminal: true)
-  press(app, "", "band")
-  app
-}
-
 test "--print prints the card, and its exit code is the verdict" with scenarios {
-  scenarios.run(main, autostart: false, () => {
+  on_machine(() => {
     write_file("good", "\u{feff}title: Rose\r\n{baby_rose.replace("\n", "\r\n")}")
     good = run_command("good --print")
     expect good.exit_code == 0
@@ -41,7 +23,7 @@ test "--print prints the card, and its exit code is the verdict" with scenarios 
 }
 
 test "a dance with a count passes, and one with a wrong count is a draft" with scenarios {
-  scenarios.run(main, autostart: false, () => {
+  on_machine(() => {
     write_file("good", spin_twice)
     good = run_command("good --print")
     expect good.exit_code == 0 and good.stdout.contains("A1  (16) balance and spin right x2 ")
@@ -53,7 +35,7 @@ test "a dance with a count passes, and one with a wrong count is a draft" with s
 }
 
 test "a tune with a phrase that has no count is flagged, and the usual one applies" with scenarios {
-  scenarios.run(main, autostart: false, () => {
+  on_machine(() => {
     phrases = each("Liberty", "AABB", "A8, B8", "A, B", "A 8, B")
     write_file("reel", "tune: {phrases}\nneighbors balance and swing")
     printed = run_command("reel --print")
@@ -63,7 +45,7 @@ test "a tune with a phrase that has no count is flagged, and the usual one appli
 }
 
 test "a dance passes if each phrase has its count, or there's no tune: line" with scenarios {
-  scenarios.run(main, autostart: false, () => {
+  on_machine(() => {
     write_file(
       "reel",
       each(
@@ -77,7 +59,7 @@ test "a dance passes if each phrase has its count, or there's no tune: line" wit
 }
 
 test "--figures takes the place of the standard figures" with scenarios {
-  scenarios.run(main, autostart: false, () => {
+  on_machine(() => {
     write_file("own", "figure: gallop\nbeats: 64\nfrom: anywhere\nresult: swap along")
     write_file("gallop", "gallop")
     write_file("rose", baby_rose)
@@ -88,7 +70,7 @@ test "--figures takes the place of the standard figures" with scenarios {
 
 test "a dance's figures can be like those of --figures, and only its own are listed"
     with scenarios {
-  scenarios.run(main, autostart: false, () => {
+  on_machine(() => {
     cross = "figure: cross; beats: 4; from: anywhere; result: swap along"
     write_file("own", lines_of("{cross}; figure: there and back; like: cross; like: cross"))
     three = "figure: three crossings; like: there and back; like: cross"
@@ -107,7 +89,7 @@ test "a dance's figures can be like those of --figures, and only its own are lis
 }
 
 test "a dance with a faulty figure is a draft, and opens and saves as ever" with scenarios {
-  scenarios.run(main, autostart: false, () => {
+  on_machine(() => {
     chain = "figure: robins chain; beats: 8; from: robins on the right; result: robins fly"
     written = lakeside + lines_of(chain)
     write_file("reel", written)
@@ -123,7 +105,7 @@ test "a dance with a faulty figure is a draft, and opens and saves as ever" with
 
 test "a figure is danced as it's defined, with an invisible character after its name"
     with scenarios {
-  scenarios.run(main, autostart: false, () => {
+  on_machine(() => {
     swing =
       "figure: neighbors swing{each(invisibles)}; beats: 8; from: anywhere; result: same places"
     write_file("reel", lines_of("tune: A 8; {swing}; neighbors swing"))
@@ -135,7 +117,7 @@ test "a figure is danced as it's defined, with an invisible character after its 
 }
 
 test "a file that can't be used is named" with scenarios {
-  scenarios.run(main, autostart: false, () => {
+  on_machine(() => {
     write_file("own", "figure: gallop\nbeats: lots")
     expect run_command("reel --figures own") == CommandResult {
       exit_code: 2,
@@ -155,7 +137,7 @@ test "a file that can't be used is named" with scenarios {
 }
 
 test "a new dance makes no file until it's saved" with scenarios {
-  scenarios.run(main, autostart: false, () => {
+  on_machine(() => {
     looker = open_editor("reel")
     looker.type_text(ctrl('q'))
     expect looker.wait_for_exit(1s) == 0 and read_file("reel") is none
@@ -169,7 +151,7 @@ test "a new dance makes no file until it's saved" with scenarios {
 }
 
 test "typing on after a stray Ctrl-Q or Ctrl-C answers nothing" with scenarios {
-  scenarios.run(main, autostart: false, () => {
+  on_machine(() => {
     editor = open_editor("reel.dance")
     press(editor, "long lines forward and back\r", "Line 6")
     before = screen(editor)
@@ -184,7 +166,7 @@ test "typing on after a stray Ctrl-Q or Ctrl-C answers nothing" with scenarios {
 }
 
 test "in the quit box, Ctrl-S saves and Ctrl-D doesn't" with scenarios {
-  scenarios.run(main, autostart: false, () => {
+  on_machine(() => {
     (answer, kept) = each(('s', "neighbors swing\nleft hand star"), ('d', "neighbors swing"))
     write_file("reel.dance", "neighbors swing")
     editor = open_editor("reel.dance")
@@ -196,7 +178,7 @@ test "in the quit box, Ctrl-S saves and Ctrl-D doesn't" with scenarios {
 }
 
 test "one editor doesn't overwrite another's save without asking" with scenarios {
-  scenarios.run(main, autostart: false, () => {
+  on_machine(() => {
     if each(true, false) { write_file("reel", "") }
     first = open_editor("reel")
     second = open_editor("reel")
@@ -211,7 +193,7 @@ test "one editor doesn't overwrite another's save without asking" with scenarios
 }
 
 test "of two editors that save at the same time, one is asked" with scenarios {
-  scenarios.run(main, autostart: false, () => {
+  on_machine(() => {
     write_file("reel", "")
     editors = [open_editor("reel"), open_editor("reel")]
     for index, editor in editors { editor.type_text("# {index}" + ctrl('s')) }
@@ -225,7 +207,7 @@ test "of two editors that save at the same time, one is asked" with scenarios {
 }
 
 test "unsaved changes outlive a signal, each in a file of their own" with scenarios {
-  scenarios.run(main, autostart: false, () => {
+  on_machine(() => {
     write_file("dances/reel", "# saved")
     for number in 1..=2 {
       editor = open_editor("dances/reel")
@@ -248,7 +230,7 @@ fn editor_of_removed_dance() -> HostProcess {
 }
 
 test "quitting asks if the file has been removed, and Ctrl-S puts it back" with scenarios {
-  scenarios.run(main, autostart: false, () => {
+  on_machine(() => {
     editor = editor_of_removed_dance()
     press(editor, ctrl('q'), "Something happened to the file")
     editor.type_text(ctrl('s'))
@@ -258,7 +240,7 @@ test "quitting asks if the file has been removed, and Ctrl-S puts it back" with 
 }
 
 test "quitting asks if the file has been replaced, though nothing was typed" with scenarios {
-  scenarios.run(main, autostart: false, () => {
+  on_machine(() => {
     write_file("reel.dance", "neighbors swing")
     editor = open_editor("reel.dance")
     write_file("reel.dance", "partners swing")
@@ -278,7 +260,7 @@ test "quitting asks if the file has been replaced, though nothing was typed" wit
 }
 
 test "Ctrl-Q quits at once, and writes nothing, if nothing would be lost" with scenarios {
-  scenarios.run(main, autostart: false, () => {
+  on_machine(() => {
     marked = "\u{feff}neighbors swing\r\nleft hand star\r\n"
     write_file("marked", marked)
     looker = open_editor("marked")
@@ -304,7 +286,7 @@ test "Ctrl-Q quits at once, and writes nothing, if nothing would be lost" with s
 }
 
 test "a dance that's pasted with a byte-order mark passes, and counts as saved" with scenarios {
-  scenarios.run(main, autostart: false, () => {
+  on_machine(() => {
     write_file("reel", "")
     editor = open_editor("reel")
     marks = "\u{feff}".repeat(each(1, 2))
@@ -322,7 +304,7 @@ test "a dance that's pasted with a byte-order mark passes, and counts as saved" 
 }
 
 test "closing the window rescues a dance whose file has been removed" with scenarios {
-  scenarios.run(main, autostart: false, () => {
+  on_machine(() => {
     editor = editor_of_removed_dance()
     editor.signal(:hup)
     _ = editor.wait_for_exit(10s)
@@ -362,7 +344,7 @@ fn Stop.end(self, editor: HostProcess) {
 }
 
 test "however the editor ends, the dance is rescued just if it isn't in its file" with scenarios {
-  scenarios.run(main, autostart: false, () => {
+  on_machine(() => {
     (opened, typed, is_changed) = each(
       ("# one\n# two", Text(""), false),
       ("# one", "\r# two" + ctrl('s'), false),
@@ -388,12 +370,6 @@ test "however the editor ends, the dance is rescued just if it isn't in its file
 
     expect read_file("unsaved/reel.1") == expected and read_file_bytes("reel") == held
   })
-}
-
-// Returns the names of the files in unsaved/.
-fn rescued_names() -> List<Text> {
-  main_host()
-    .edit_disk(disk => disk.files.keys().filter(name => name.contains("unsaved/")).sorted())
 }
 
 type Deed = keys(Keys) | remove_dance | replace_dance | remove_copy
@@ -443,7 +419,7 @@ test "an editor that's stopped dead leaves just what one with time to stop does"
   deeds: Deeds,
   is_new: Bool,
 ) with scenarios {
-  scenarios.run(main, autostart: false, () => {
+  on_machine(() => {
     Stop.terminate.end(editor_after(deeds, "idle", is_new))
     busy = editor_after(deeds, "busy", is_new)
     busy.signal(:kill)
@@ -457,7 +433,7 @@ test "an editor that's stopped dead leaves just what one with time to stop does"
 
 test "quitting leaves nothing in unsaved/, whatever came before" (deeds: Deeds, is_new: Bool)
     with scenarios {
-  scenarios.run(main, autostart: false, () => {
+  on_machine(() => {
     editor = editor_after(deeds, "reel", is_new)
     editor.type_text(each(ctrl('q') + ctrl('d'), ctrl('s') + ctrl('o') + ctrl('q')))
     expect editor.wait_for_exit(1s) == 0 and rescued_names() == []
@@ -465,7 +441,7 @@ test "quitting leaves nothing in unsaved/, whatever came before" (deeds: Deeds, 
 }
 
 test "an editor leaves a file in unsaved/ alone once it holds someone else's text" with scenarios {
-  scenarios.run(main, autostart: false, () => {
+  on_machine(() => {
     write_file("reel", "")
     editor = open_editor("reel")
     press(editor, "# mine", "# mine")
@@ -485,7 +461,7 @@ test "an editor leaves a file in unsaved/ alone once it holds someone else's tex
 }
 
 test "a rescue outlasts a power cut" with scenarios {
-  scenarios.run(main, autostart: false, () => {
+  on_machine(() => {
     editor = open_editor("reel")
     press(editor, "# mine", "# mine")
     Stop.hang_up.end(editor)
@@ -496,7 +472,7 @@ test "a rescue outlasts a power cut" with scenarios {
 }
 
 test "Ctrl-C in a dialog keeps the unsaved text, and leaves the dance alone" with scenarios {
-  scenarios.run(main, autostart: false, () => {
+  on_machine(() => {
     write_file("reel", "# saved")
     editor = open_editor("reel")
     press(editor, " more" + ctrl(each('q', 'p', 'e')), "go back")
@@ -507,7 +483,7 @@ test "Ctrl-C in a dialog keeps the unsaved text, and leaves the dance alone" wit
 }
 
 test "Ctrl-Z in a dialog only suspends the editor, and its question still stands" with scenarios {
-  scenarios.run(main, autostart: false, () => {
+  on_machine(() => {
     editor = open_editor("reel")
     write_file("reel", "# theirs")
     press(editor, "# mine" + ctrl('s'), "Overwrite the file?")
@@ -522,7 +498,7 @@ test "Ctrl-Z in a dialog only suspends the editor, and its question still stands
 }
 
 test "unsaved text that can't be kept in a file is printed" with scenarios {
-  scenarios.run(main, autostart: false, () => {
+  on_machine(() => {
     write_file("reel", "# saved")
     write_file("unsaved", "a file, where the folder should be")
     editor = open_editor("reel")
@@ -535,7 +511,7 @@ test "unsaved text that can't be kept in a file is printed" with scenarios {
 }
 
 test "when a save keeps failing, Ctrl-Q and Ctrl-C leave a copy in unsaved/" with scenarios {
-  scenarios.run(main, autostart: false, () => {
+  on_machine(() => {
     write_file("reel", "# saved")
     editor = open_editor("reel")
     main_host().edit_disk(disk => { disk.denied = ["reel"] })
@@ -546,7 +522,7 @@ test "when a save keeps failing, Ctrl-Q and Ctrl-C leave a copy in unsaved/" wit
 }
 
 test "nothing is rescued if it was saved or discarded" with scenarios {
-  scenarios.run(main, autostart: false, () => {
+  on_machine(() => {
     editor = open_editor("reel")
     if each(true, false) {
       press(editor, "# mine" + ctrl('s'), "Saved reel")
@@ -561,7 +537,7 @@ test "nothing is rescued if it was saved or discarded" with scenarios {
 }
 
 test "two editors that are stopped at the same time both keep their text" with scenarios {
-  scenarios.run(main, autostart: false, () => {
+  on_machine(() => {
     write_file("reel", "")
     editors = [open_editor("reel"), open_editor("reel")]
     for index, editor in editors { press(editor, "# {index}", "(not saved)") }
@@ -576,14 +552,14 @@ test "two editors that are stopped at the same time both keep their text" with s
 }
 
 test "a file that isn't text isn't opened" with scenarios {
-  scenarios.run(main, autostart: false, () => {
+  on_machine(() => {
     write_file("photo", [0xff, 0xd8])
     expect start_command("photo", has_terminal: true).wait_for_exit(1s) == 2
   })
 }
 
 test "it says so if there's no terminal" with scenarios {
-  scenarios.run(main, autostart: false, () => {
+  on_machine(() => {
     result = run_command("reel")
     expect result.exit_code == 2 and result.stderr.contains("can't use the terminal")
   })

@@ -1,13 +1,11 @@
-// A Session runs the view with no terminal.
 import file_details
 import io
 import system { FakeDisk }
 import unicode
 import ./check
 import ./dance
+import ./desk { Desk, floor_of, moves_of, sheet_of }
 import ./figure_file { standard }
-import ./figures
-import ./files { DanceFile }
 import ./floor { Formation }
 import ./keys { ctrl, home, page_up, paste, up }
 import ./samples {
@@ -15,38 +13,6 @@ import ./samples {
 }
 
 with Fs, Disk, FileInfo, FileControl = FakeDisk.new()
-
-type Desk { state: App, session: ui.Session }
-
-fn Desk.new(text: Str, size: (Int, Int) = (80, 24)) -> Desk {
-  Fs.files["reel"] = copy text.bytes
-  file = DanceFile.open("reel", "reel")
-  var desk = Desk { state: App.new(file, standard()), session: ui.Session.new(size) }
-  _ = desk.frame()
-  desk
-}
-
-fn Desk.frame(edit self) -> tui.Frame {
-  @session.render((edit provider) => with ui.View = edit provider { show(edit @state) })
-}
-
-// Reads the text as --figures would.
-fn Desk.use_figures(edit self, text: Str) {
-  Fs.files["figures"] = copy text.bytes
-  @state.book = Frozen.of(figure_file.parse(files.read_plain("figures")))
-}
-
-// Returns the text on the screen after these keys are typed.
-fn Desk.press(edit self, typed: Str) -> Text {
-  @session.send_keys(typed)
-  @frame().text()
-}
-
-// Returns the dancers who are drawn on the floor, a row at a time.
-fn floor_of(screen: Str) -> Text {
-  rows = screen.lines().filter(row => row.has('\\'))
-  rows.map(row => row.split('\\').filter_map(part => part.cut_last('/').1).join(" ")).join(" / ")
-}
 
 test "the floor shows the dancers before and after the call at the caret" {
   var desk = Desk("\n{baby_rose}")
@@ -72,16 +38,6 @@ test "a wrong start is flagged at its line, and explained when the caret is ther
   expect screen.contains("Line 2: partners swing needs partners on the same side")
   expect screen.contains("can't start") and screen.contains("fix line 2 ·")
   expect desk.press("\r").contains("Line 3, skipping ✗ lines")
-}
-
-// Returns the rows of the panel that lists the moves, without its border.
-fn moves_of(screen: Str) -> List<Text> {
-  rows = screen.lines().map(row => Text(row.trim_prefix(unicode.first_graphemes(row, 48))))
-  title = rows.find_where(row => row.contains("an start")) else panic("there's no list of moves")
-  rows[title + 1..]
-    .filter(row => row.starts_with("│"))
-    .map(row => Text(row.replace("│", "").trim()))
-    .filter(row => not row.is_empty())
 }
 
 // Each `line` picks a call, or a line of another kind. Only a call is repeated.
@@ -419,12 +375,6 @@ test "saving and quitting agree with a plain model, while the file changes and t
     expect screen.contains("Overwrite the file?") == (keeper.question is :overwriting(_))
     expect screen.contains("(not saved)") == (desk.state.sheet.text() != keeper.saved)
   }
-}
-
-// Returns the first rows of the sheet, without its border.
-fn sheet_of(screen: Str, rows: Size) -> List<Text> {
-  screen.lines()[2..2 + rows]
-    .map(row => Text(unicode.first_graphemes(row, 47).trim_prefix("│").trim_end()))
 }
 
 test "the margin brackets each phrase, and counts its beats" {
