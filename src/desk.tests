@@ -1,5 +1,5 @@
-// Runs the editor's view with no terminal, and reads back what it draws. A file that uses it needs
-// a fake disk, as this one has.
+// Runs the editor's view with no terminal, and reads back what it draws. A test that uses it needs
+// a fake disk. In a file that also has scenarios, each such test has to provide its own.
 import system { FakeDisk }
 import unicode
 import extra/term_ui as ui

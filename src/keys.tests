@@ -15,3 +15,11 @@ pub const escape = "\x1b"
 pub fn ctrl(letter: u8) -> Text { "{Char(letter & 0x1f)}" }
 
 pub fn paste(text: Str) -> Text { "\x1b[200~{text}\x1b[201~" }
+
+// Every key of one byte, the editing keys, and a paste of each of those bytes.
+pub fn every_key() -> List<Text> {
+  characters = List.filled_by(128, code => "{Char(u8(code))}")
+  others = [up, down, left, right, home, end, delete]
+  pastes = characters.map(character => paste(character))
+  characters + others.map(key => Text(key)) + pastes
+}

@@ -1,6 +1,7 @@
 // Runs the real main on a simulated machine. A test that uses it needs `with scenarios`.
 import extra/tui
-import server/scenarios { HostProcess, becomes_true, main_host, start_command }
+import server/scenarios { HostProcess, becomes_true, main_host, remove_file, start_command }
+import ./keys { ctrl }
 import ./main
 
 pub fn on_machine(scene: fn()) { scenarios.run(main.main, autostart: false, scene) }
@@ -27,4 +28,12 @@ pub fn open_editor(arguments: Str) -> HostProcess {
 pub fn rescued_names() -> List<Text> {
   main_host()
     .edit_disk(disk => disk.files.keys().filter(name => name.contains("unsaved/")).sorted())
+}
+
+// Saves a new dance of one call, which something else then removes.
+pub fn editor_of_removed_dance() -> HostProcess {
+  editor = open_editor("reel.dance")
+  press(editor, "neighbors swing" + ctrl('s'), "Saved reel.dance")
+  remove_file("reel.dance")
+  editor
 }

@@ -5,7 +5,7 @@ import server/scenarios {
   run_command, start_command, write_file,
 }
 import ./keys { backspace, ctrl, end, escape, paste }
-import ./machine { on_machine, open_editor, press, rescued_names, screen }
+import ./machine { editor_of_removed_dance, on_machine, open_editor, press, rescued_names, screen }
 import ./samples { baby_rose, invisibles, lakeside, lines_of, spin_twice }
 
 test "--print prints the card, and its exit code is the verdict" with scenarios {
@@ -136,76 +136,6 @@ test "a file that can't be used is named" with scenarios {
   })
 }
 
-test "a new dance makes no file until it's saved" with scenarios {
-  on_machine(() => {
-    looker = open_editor("reel")
-    looker.type_text(ctrl('q'))
-    expect looker.wait_for_exit(1s) == 0 and read_file("reel") is none
-
-    writer = open_editor("reel")
-    press(writer, baby_rose.replace("\n", "\r"), "Passes")
-    press(writer, ctrl('s'), "Saved reel")
-    writer.type_text(ctrl('q'))
-    expect writer.wait_for_exit(1s) == 0 and run_command("reel --print").exit_code == 0
-  })
-}
-
-test "typing on after a stray Ctrl-Q or Ctrl-C answers nothing" with scenarios {
-  on_machine(() => {
-    editor = open_editor("reel.dance")
-    press(editor, "long lines forward and back\r", "Line 6")
-    before = screen(editor)
-    press(editor, ctrl(each('q', 'c')), "Save your changes?")
-    editor.type_text("neighbors swing\rhalf a hey\t" + ctrl('q'))
-    _ = tasks.sleep(1s)
-    expect screen(editor).contains("Save your changes?") and read_file("reel.dance") is none
-
-    editor.type_text(escape)
-    expect becomes_true(1s, () => screen(editor) == before)
-  })
-}
-
-test "in the quit box, Ctrl-S saves and Ctrl-D doesn't" with scenarios {
-  on_machine(() => {
-    (answer, kept) = each(('s', "neighbors swing\nleft hand star"), ('d', "neighbors swing"))
-    write_file("reel.dance", "neighbors swing")
-    editor = open_editor("reel.dance")
-    press(editor, "\r" + ctrl('d') + "left hand star", "48 beats short")
-    editor.type_text(ctrl('q') + ctrl(u8(answer)))
-    expect editor.wait_for_exit(1s) == 0 and read_file("reel.dance") == kept
-    expect read_file("unsaved/reel.dance.1") is none
-  })
-}
-
-test "one editor doesn't overwrite another's save without asking" with scenarios {
-  on_machine(() => {
-    if each(true, false) { write_file("reel", "") }
-    first = open_editor("reel")
-    second = open_editor("reel")
-    press(first, "# first" + ctrl('s'), "Saved reel")
-    press(second, "# second" + ctrl('s'), "has been changed")
-    press(second, escape, "reel (not saved)")
-    expect read_file("reel")?.ends_with("# first") == true
-
-    press(second, ctrl('s') + ctrl('o'), "Saved reel")
-    expect read_file("reel")?.ends_with("# second") == true
-  })
-}
-
-test "of two editors that save at the same time, one is asked" with scenarios {
-  on_machine(() => {
-    write_file("reel", "")
-    editors = [open_editor("reel"), open_editor("reel")]
-    for index, editor in editors { editor.type_text("# {index}" + ctrl('s')) }
-    expect becomes_true(
-      1s,
-      () => editors.any(editor => screen(editor).contains("has been changed")),
-    )
-    winner = editors.find_where(editor => screen(editor).contains("Saved reel"))
-    expect winner is some(index) and read_file("reel") == "# {index}"
-  })
-}
-
 test "unsaved changes outlive a signal, each in a file of their own" with scenarios {
   on_machine(() => {
     write_file("dances/reel", "# saved")
@@ -218,88 +148,6 @@ test "unsaved changes outlive a signal, each in a file of their own" with scenar
 
     expect read_file("dances/reel") == "# saved"
     expect read_file("unsaved/reel.1") == "# saved 1" and read_file("unsaved/reel.2") == "# saved 2"
-  })
-}
-
-// Saves a new dance of one call, which something else then removes.
-fn editor_of_removed_dance() -> HostProcess {
-  editor = open_editor("reel.dance")
-  press(editor, "neighbors swing" + ctrl('s'), "Saved reel.dance")
-  remove_file("reel.dance")
-  editor
-}
-
-test "quitting asks if the file has been removed, and Ctrl-S puts it back" with scenarios {
-  on_machine(() => {
-    editor = editor_of_removed_dance()
-    press(editor, ctrl('q'), "Something happened to the file")
-    editor.type_text(ctrl('s'))
-    expect editor.wait_for_exit(1s) == 0
-    expect read_file("reel.dance")?.ends_with("\nneighbors swing") == true
-  })
-}
-
-test "quitting asks if the file has been replaced, though nothing was typed" with scenarios {
-  on_machine(() => {
-    write_file("reel.dance", "neighbors swing")
-    editor = open_editor("reel.dance")
-    write_file("reel.dance", "partners swing")
-    press(editor, ctrl('q'), "Something happened to the file")
-    if each(true, false) {
-      editor.type_text(ctrl('d'))
-      expect editor.wait_for_exit(1s) == 0 and read_file("reel.dance") == "partners swing"
-    } else {
-      press(editor, ctrl('s'), "Overwrite the file?")
-      expect read_file("reel.dance") == "partners swing"
-      editor.type_text(ctrl('o'))
-      expect editor.wait_for_exit(1s) == 0 and read_file("reel.dance") == "neighbors swing"
-    }
-
-    expect read_file("unsaved/reel.dance.1") is none
-  })
-}
-
-test "Ctrl-Q quits at once, and writes nothing, if nothing would be lost" with scenarios {
-  on_machine(() => {
-    marked = "\u{feff}neighbors swing\r\nleft hand star\r\n"
-    write_file("marked", marked)
-    looker = open_editor("marked")
-    looker.type_text(ctrl('q'))
-    expect looker.wait_for_exit(1s) == 0 and read_file("marked") == marked
-
-    writer = open_editor("reel")
-    press(writer, "neighbors swing" + ctrl('s'), "Saved reel")
-    saved = read_file("reel") else panic("it was saved")
-    again = each(saved, "\u{feff}" + saved.replace("\n", "\r\n"))
-    remove_file("reel")
-    write_file("reel", again)
-    writer.type_text(ctrl('q'))
-    expect writer.wait_for_exit(1s) == 0 and read_file("reel") == again
-
-    // This dance is new and untouched, so a file that turns up under its name is none of its own.
-    idler = open_editor("jig")
-    write_file("jig", "partners swing")
-    idler.type_text(ctrl('q'))
-    expect idler.wait_for_exit(1s) == 0 and read_file("jig") == "partners swing"
-    expect ["marked", "reel", "jig"].all(name => read_file("unsaved/{name}.1") is none)
-  })
-}
-
-test "a dance that's pasted with a byte-order mark passes, and counts as saved" with scenarios {
-  on_machine(() => {
-    write_file("reel", "")
-    editor = open_editor("reel")
-    marks = "\u{feff}".repeat(each(1, 2))
-    press(editor, paste("{marks}tune: A 8\rneighbors swing"), "✓ Passes")
-    press(editor, ctrl('p'), "Untitled")
-    expect not screen(editor).contains("DRAFT")
-
-    press(editor, escape, "ctrl+s save")
-    press(editor, ctrl('s'), "Saved reel")
-    expect not screen(editor).contains("(not saved)")
-    editor.type_text(ctrl('q'))
-    expect editor.wait_for_exit(1s) == 0 and run_command("reel --print").exit_code == 0
-    expect rescued_names() == []
   })
 }
 
@@ -479,21 +327,6 @@ test "Ctrl-C in a dialog keeps the unsaved text, and leaves the dance alone" wit
     editor.type_text(ctrl('c'))
     expect editor.wait_for_exit(10s) == 130
     expect read_file("reel") == "# saved" and read_file("unsaved/reel.1") == "# saved more"
-  })
-}
-
-test "Ctrl-Z in a dialog only suspends the editor, and its question still stands" with scenarios {
-  on_machine(() => {
-    editor = open_editor("reel")
-    write_file("reel", "# theirs")
-    press(editor, "# mine" + ctrl('s'), "Overwrite the file?")
-    editor.type_text(ctrl('z'))
-    _ = tasks.sleep(1s)
-    editor.signal(:cont)
-    press(editor, "", "Overwrite the file?")
-    press(editor, escape, "# mine")
-    expect becomes_true(1s, () => not screen(editor).contains("Overwrite the file?"))
-    expect read_file("reel") == "# theirs"
   })
 }
 

@@ -1,4 +1,3 @@
-import file_details
 import io
 import system { FakeDisk }
 import unicode
@@ -124,257 +123,6 @@ test "the sheet scrolls to the caret, down and sideways" {
 
 test "a screen of any size can be drawn" (columns: u8, rows: u8) {
   _ = Desk(baby_rose, (Int(columns), Int(rows)))
-}
-
-test "quitting asks about unsaved changes, and Esc goes back to them" {
-  var desk = Desk("")
-  expect desk.press("x" + ctrl(each('q', 'c'))).contains("Save your changes?")
-  expect desk.press(keys.escape).contains("reel (not saved)") and not desk.session.has_quit()
-  _ = desk.press(ctrl('q') + ctrl('d'))
-  expect desk.session.has_quit() and Fs.files["reel"] == ""
-}
-
-test "the quit box shows its keys, and others neither answer it nor reach the dance" {
-  var desk = Desk("old")
-  box = desk.press("er" + ctrl('q'))
-  expect box.contains("ctrl+s save and quit") and box.contains("ctrl+d quit without saving")
-  expect box.contains("escape go back")
-
-  // Ctrl-C stops the editor, and Ctrl-Z suspends it.
-  answers = [ctrl('s'), ctrl('d'), Text(keys.escape), ctrl('c'), ctrl('z')]
-  for key in every_key().filter(key => not answers.has(key)) {
-    expect desk.press(key) == box and not desk.session.has_quit()
-  }
-
-  expect desk.state.sheet.text() == "older" and Fs.files["reel"] == "old"
-}
-
-test "Ctrl-D does nothing outside the quit box" {
-  var desk = Desk("# old\n" + "left hand star\n".repeat(7))
-  Fs.files["reel"] = copy "theirs".bytes
-  before = desk.press(each(up + up + home, Text("\t"), ctrl('e'), ctrl('p'), ctrl('s')))
-  expect desk.press(ctrl('d')) == before and not desk.session.has_quit()
-  expect Fs.files["reel"] == "theirs"
-}
-
-test "a save that fails says so, and doesn't quit" {
-  var desk = Desk("old")
-  Fs.free_bytes = 0
-  screen = desk.press("er" + ctrl('q') + ctrl('s'))
-  expect screen.contains("Not saved: ") and screen.contains("older")
-  expect not desk.session.has_quit() and Fs.files["reel"] == "old"
-
-  Fs.free_bytes = 1 << 20
-  expect not desk.press(keys.left).contains("Not saved: ")
-  _ = desk.press(ctrl('q') + ctrl('s'))
-  expect desk.session.has_quit() and Fs.files["reel"] == "older"
-}
-
-test "a power cut during a save leaves the old dance or the new one" {
-  var desk = Desk("old")
-  Disk.power_loss_after = each(0..10)
-  is_saved = desk.press("er" + ctrl('s')).contains("Saved reel")
-  Disk.restart(each(0..4))
-  expect Fs.files["reel"] == "older" or (Fs.files["reel"] == "old" and not is_saved)
-}
-
-test "whichever step of a save fails, the editor only quits once the text is on the disk" {
-  var desk = Desk("old")
-  Fs.failing_changes = [Fs.changes_tried + each(0..10)]
-  screen = desk.press("er" + ctrl('q') + ctrl('s'))
-  if desk.session.has_quit() {
-    Disk.restart(each(0..4))
-    expect Fs.files["reel"] == "older"
-  } else {
-    expect screen.contains("Not saved: ") and screen.contains("reel (not saved)")
-    expect Fs.files["reel"] == "old" or Fs.files["reel"] == "older"
-  }
-}
-
-test "a file that has been emptied, or is no longer text, is only overwritten at Ctrl-O" {
-  var desk = Desk("old")
-  elsewhere: List<u8> = if each(true, false) { [] } else { [0xff, 0xd8] }
-  Fs.files["reel"] = elsewhere
-  expect desk.press("er" + ctrl('q') + ctrl('s')).contains("Overwrite the file?")
-  expect desk.press("n\r").contains("Overwrite the file?") and Fs.files["reel"] == elsewhere
-  _ = desk.press(ctrl('o'))
-  expect desk.session.has_quit() and Fs.files["reel"] == "older"
-}
-
-test "typing on after a save doesn't overwrite someone else's changes" {
-  var desk = Desk("old")
-  Fs.files["reel"] = copy "theirs".bytes
-  screen =
-    desk.press("er" + each(ctrl('s') + "\rhalf a hey", ctrl('q') + ctrl('s').repeat(2) + "y"))
-  expect Fs.files["reel"] == "theirs" and screen.contains("Overwrite the file?")
-}
-
-// Every key of one byte, the editing keys, and a paste of each of those bytes.
-fn every_key() -> List<Text> {
-  characters = List.filled_by(128, code => "{Char(u8(code))}")
-  others = [up, keys.down, keys.left, keys.right, home, keys.end, keys.delete]
-  pastes = characters.map(character => paste(character))
-  characters + others.map(key => Text(key)) + pastes
-}
-
-// Whether the key does anything after one of these keys, or while writing if that's "".
-fn has_a_use(key: Str, openings: [Str]) -> Bool {
-  openings.any(opening => {
-    var desk = Desk("tune: A 8\n")
-    before = desk.press(" " + opening)
-    desk.press(key) != before or desk.session.has_quit()
-  })
-}
-
-// Nobody expects that question, so the next keys may well be meant for something else.
-test "no key that has another use can overwrite someone else's changes" {
-  for key in every_key() {
-    var desk = Desk("old")
-    Fs.files["reel"] = copy "theirs".bytes
-    expect desk.press("er" + ctrl('s')).contains("Overwrite the file?")
-    _ = desk.press(key)
-    if Fs.files["reel"] != "theirs" {
-      expect not has_a_use(key, ["", "\t", ctrl('e'), ctrl('p'), ctrl('q')])
-    }
-  }
-}
-
-// A slip of the finger can open any box, so the next keys may well be meant for the dance.
-test "in any box, no key that's used in writing ends the editor or changes the dance's file" {
-  opening = ctrl(each('q', 'c', 's', 'p', 'e'))
-  for key in every_key() {
-    var desk = Desk("# old")
-    if opening == ctrl('s') { Fs.files["reel"] = copy "theirs".bytes }
-    held = copy Fs.files["reel"]
-    expect desk.press("er" + opening).contains("go back")
-    _ = desk.press(key)
-
-    // These two lose nothing. Ctrl-S saves as it does while writing, and main rescues at Ctrl-C.
-    if key == ctrl('s') and held == "# old" and Fs.files["reel"] == "# older" { continue }
-    if key == ctrl('c') and desk.state.mode is not :finished and Fs.files["reel"] == held {
-      continue
-    }
-
-    if desk.session.has_quit() or Fs.files["reel"] != held {
-      expect not has_a_use(key, ["", "\t", ctrl('e'), ctrl('p')])
-    }
-  }
-}
-
-test "a file that has been removed is saved again without a question" {
-  var desk = Desk("old")
-  io.remove("reel")
-  expect desk.press(ctrl('s')).contains("Saved reel") and Fs.files["reel"] == "old"
-}
-
-test "quitting asks if the file can't be read, and a save that then fails doesn't quit" {
-  var desk = Desk("old")
-  obstacle = each("denied", "folder", "pipe")
-  if obstacle == "denied" { Fs.denied = ["reel"] } else { io.remove("reel") }
-  if obstacle == "folder" { io.make_folders("reel") }
-  if obstacle == "pipe" { file_details.make_pipe("reel", 0x180) }
-
-  expect desk.press(ctrl('q')).contains("Something happened to the file")
-  expect desk.press(ctrl('s')).contains("Not saved: ") and not desk.session.has_quit()
-}
-
-type Action =
-  | write
-  | undo
-  | save
-  | quit
-  | yes
-  | no
-  | discard
-  | overwrite
-  | go_back
-  | change_elsewhere
-  | remove_elsewhere
-  | restore_elsewhere
-  | toggle_full_disk
-
-type Actions = List<Action> where it.size <= 16
-type Question = nothing | quitting(is_file_disturbed: Bool) | overwriting(then_quits: Bool)
-
-// What the user expects of saving and quitting.
-type Keeper {
-  saved: Text,
-  on_disk: Text?,
-  question: Question = :nothing,
-  is_disk_full: Bool = false,
-  has_quit: Bool = false,
-}
-
-fn Keeper.save(edit self, text: Str, then_quits: Bool) {
-  is_in_the_way = @on_disk is not none and @on_disk != @saved and @on_disk != text
-  if is_in_the_way and @question is not :overwriting(_) {
-    @question = :overwriting(then_quits)
-    return
-  }
-
-  @question = :nothing
-  if @is_disk_full and @on_disk != text { return }
-  (@saved, @on_disk, @has_quit) = (Text(text), Text(text), then_quits)
-}
-
-fn Keeper.follow(edit self, action: Action, text: Str) {
-  match (@question, action) {
-    (:nothing, :save) => @save(text, false)
-    (:nothing, :quit) => if text == @saved and @on_disk == text {
-      @has_quit = true
-    } else {
-      @question = :quitting(@on_disk != @saved)
-    }
-    (:quitting(_), :save) => @save(text, true)
-    (:quitting(_), :discard) => @has_quit = true
-    (:overwriting(then_quits), :overwrite) => @save(text, then_quits)
-    (_, :go_back) => @question = :nothing
-    else => {}
-  }
-}
-
-test "saving and quitting agree with a plain model, while the file changes and the disk fills" (
-  actions: Actions,
-) {
-  var desk = Desk("old"), keeper = Keeper { saved: "old", on_disk: "old" }
-  for at, action in actions {
-    // In a dialog Ctrl-Z suspends the program, and a Session can't be resumed. main.tests covers
-    // it.
-    if action is :undo and keeper.question is not :nothing { continue }
-    keeper.follow(action, desk.state.sheet.text())
-    var typed = ""
-    match action {
-      :write => typed = "x"
-      :undo => typed = ctrl('z')
-      :save => typed = ctrl('s')
-      :quit => typed = ctrl('q')
-      :yes => typed = "y"
-      :no => typed = "n"
-      :discard => typed = ctrl('d')
-      :overwrite => typed = ctrl('o')
-      :go_back => typed = keys.escape
-      :change_elsewhere | :restore_elsewhere => {
-        written = if action is :restore_elsewhere { keeper.saved } else { "theirs {at}" }
-        keeper.on_disk = written
-        Fs.files["reel"] = copy written.bytes
-      }
-      :remove_elsewhere => {
-        keeper.on_disk = none
-        _ = Fs.files.swap_remove("reel")
-      }
-      :toggle_full_disk => keeper.is_disk_full = not keeper.is_disk_full
-    }
-
-    Fs.free_bytes = if keeper.is_disk_full { 0 } else { 1 << 20 }
-    screen = desk.press(typed)
-    expect Fs.files.get("reel")?.utf8() == keeper.on_disk
-      and desk.session.has_quit() == keeper.has_quit
-    if keeper.has_quit { return }
-    expect screen.contains("Save your changes?") == (keeper.question is :quitting(_))
-    expect screen.contains("Something happened") == (keeper.question is :quitting(true))
-    expect screen.contains("Overwrite the file?") == (keeper.question is :overwriting(_))
-    expect screen.contains("(not saved)") == (desk.state.sheet.text() != keeper.saved)
-  }
 }
 
 test "the margin brackets each phrase, and counts its beats" {
@@ -679,37 +427,6 @@ test "a wide screen has everyone's places beside each call that leaves room" {
   rows = desk.press("").lines().map(row => Text(row))
   expect rows[2].contains("L2 R2 / R1 L1 │")
   expect rows[3].contains("x".repeat(32)) and not rows[3].contains(" / ")
-}
-
-test "a file with other line endings is unchanged when it's opened, and once it's saved" {
-  var desk = Desk(baby_rose.replace("\n", each("\r\n", "\r", "\r\r\n")))
-  expect desk.press("").contains("✓ Passes") and not desk.state.has_unsaved_changes()
-  expect desk.press(" " + ctrl('s')).contains("Saved reel") and not desk.state.has_unsaved_changes()
-}
-
-table Scrap | text: Str {
-  mark      | "\u{feff}"
-  gap       | "\u{200b}"
-  cr        | "\r"
-  lf        | "\n"
-  tune      | "tune: A 8"
-  call      | "neighbors swing"
-}
-
-type Scraps = List<Scrap> where it.size <= 6
-
-test "any text counts as saved once it's opened or saved, and reads the same from its file" (
-  opened: Scraps,
-  pasted: Scraps,
-) {
-  var desk = Desk(opened.map(scrap => scrap.text).join(""))
-  expect not desk.press(page_up + home).contains("(not saved)")
-
-  scraps = pasted.map(scrap => scrap.text).join("")
-  expect not desk.press(paste(scraps) + ctrl('s')).contains("(not saved)")
-  expect dance.read(files.read_plain("reel"), standard()) == desk.state.reading().dance
-  _ = desk.press(ctrl('q'))
-  expect desk.session.has_quit()
 }
 
 const cross_and_swing = "figure: cross and swing; like: larks allemande 1 1/2; like: partners swing"
