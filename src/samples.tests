@@ -138,3 +138,11 @@ pub const every_kind_of_line = """
   beats: 8
   tune: A 8
   """
+
+pub const cross_and_swing =
+  "figure: cross and swing; like: larks allemande 1 1/2; like: partners swing"
+
+// Returns a figure that takes the couples past each other, from anywhere.
+pub fn passing(name: Str, beats: Str) -> Text {
+  "figure: {name}\nbeats: {beats}\nfrom: anywhere\nresult: swap along"
+}
