@@ -1,10 +1,18 @@
-import ./figure_file { standard }
+import io
+import system { FakeDisk }
+import ./desk { Desk }
+import ./figure_file
 import ./floor { Formation }
+import ./keys { ctrl }
 import ./outcomes { card_of }
 import ./samples {
   airpants, baby_rose, broken_sixpence, changed_swing, invisibles, lakeside, lines_of, markings,
   spin_twice,
 }
+
+with Fs, Disk, FileInfo, FileControl = FakeDisk.new()
+
+// The layout
 
 test "a card has the title, the calls by phrase, and the notes" {
   calls = baby_rose.replace("star", "star # look for new neighbors")
@@ -131,6 +139,8 @@ test "the example with a figure of its own passes" {
   expect card_of(example_with_figure).lines()[1].contains("Airpants")
 }
 
+// The dance's own figures
+
 test "a dance's own figures come between the calls and the notes, wherever they're defined" {
   lines = airpants.lines()
   written = each(Text(airpants), (copy lines[6..] + lines[..6]).join("\n"))
@@ -253,4 +263,23 @@ test "a note that fills its row stays inside the border, with an invisible chara
     expect card.lines().all(line => tui.display_width(line) == 50)
     expect letters_of(card).ends_with(marked.replace(" ", ""))
   }
+}
+
+// Ctrl-P
+
+test "the card is shown, and saved only at Enter, as the text stands now" {
+  var desk = Desk(baby_rose)
+  expect desk.press(ctrl('p')).contains("B2   (8) robins chain")
+  _ = desk.press(keys.escape)
+  expect not Fs.files.has("cards/reel.txt")
+
+  expect desk.press(ctrl('k') + ctrl('p') + "\r").contains("ready to print in cards/reel.txt")
+  saved = io.read_text("cards/reel.txt")
+  expect saved.contains("DRAFT") and saved.contains("8 beats short")
+}
+
+test "a card that can't be saved says so" {
+  var desk = Desk(baby_rose)
+  Fs.free_bytes = 0
+  expect desk.press(ctrl('p') + "\r").contains("The card wasn't saved")
 }

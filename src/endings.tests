@@ -1,8 +1,15 @@
+import system { FakeDisk }
+import ./desk { Desk }
 import ./figure_file { standard }
 import ./figures { Figure }
 import ./floor { Formation }
+import ./keys { ctrl, page_up }
 import ./report
-import ./samples { baby_rose }
+import ./samples { baby_rose, lines_of, passing }
+
+with Fs, Disk, FileInfo, FileControl = FakeDisk.new()
+
+// Which endings are found
 
 fn endings_of(text: Str) -> List<Text> {
   book = standard()
@@ -83,4 +90,64 @@ test "the endings after a count are those after the calls written out" {
   (line, count) = each(("balance and spin right", 2), ("left hand star", 5), ("half a hey", 3))
   endings = endings_of("{line} x{count}")
   expect endings.size > 0 and endings == endings_of("{line}\n".repeat(count))
+}
+
+// Ctrl-E
+
+test "a chosen ending is added below the last call, and undone in one step" {
+  begun = baby_rose.lines()[..4].join("\n") + "\n"
+  var desk = Desk(begun)
+  screen = desk.press(page_up + ctrl('e'))
+  expect screen.contains("Endings for the last 16 beats")
+  expect screen.contains("2. robins chain · right hand star")
+  expect desk.press(keys.down).contains("49-56  L2 R2 / R1 L1  robins chain")
+  expect desk.press("").contains("57-64  L2 R2 / R1 L1  right hand star")
+  expect desk.press("\r").contains("✓ Passes")
+  expect desk.state.sheet.text() == "{begun}robins chain\nright hand star\n"
+  _ = desk.press(ctrl('z'))
+  expect desk.state.sheet.text() == begun
+}
+
+test "a long ending is cut short in the box, and added in full" {
+  var desk = Desk("tune: A 48\n")
+  desk.use_figures(
+    "figure: hop\nbeats: 1\nfrom: anywhere\nresult: same places\n{passing("pass", "1")}"
+  )
+  expect desk.press(ctrl('e')).contains("more calls")
+  expect desk.press("\r").contains("✓ Passes")
+}
+
+test "when there are no endings, it says why" {
+  (text, why) = each(
+    (Text(baby_rose), "already finished"),
+    (Text("left hand star\nrobins chain"), "Fix line 2 first"),
+    (Text("tune: A 8\nleft hand star"), "No beats are left"),
+    (Text("tune: A 9\nleft hand star"), "No figures reach the right places in 1 beat."),
+  )
+  var desk = Desk(text)
+  expect desk.press(ctrl('e')).contains(why) and desk.state.mode is :writing
+}
+
+test "an ending can use a figure that has just been defined, and goes below it" {
+  var desk = Desk("tune: A 5")
+  expect desk.press(ctrl('e')).contains("No figures reach")
+
+  figure = lines_of("; figure: cross over; beats: 5; like: pass through along")
+  screen = desk.press(figure.replace("\n", "\r") + ctrl('e'))
+  expect screen.contains("1. cross over") and not screen.contains("2. ")
+  expect desk.press("\r").contains("✓ Passes")
+  expect desk.state.sheet.text() == "tune: A 5{figure}\ncross over"
+}
+
+test "an ending doesn't use a usual figure that the dance has replaced" {
+  var desk = Desk(lines_of("tune: A 2; figure: pass through along; like: balance the ring"))
+  expect desk.press(ctrl('e')).contains("No figures reach")
+}
+
+test "an ending has no count, and leaves the one above it alone" {
+  var desk = Desk("tune: A 6\npass through along x2")
+  screen = desk.press(ctrl('e'))
+  expect screen.contains("1. pass through along ") and not screen.contains("2. ")
+  expect desk.press("\r").contains("✓ Passes")
+  expect desk.state.sheet.text() == "tune: A 6\npass through along x2\npass through along"
 }

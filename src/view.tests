@@ -1,4 +1,3 @@
-import io
 import system { FakeDisk }
 import unicode
 import ./desk { Desk, floor_of, moves_of, sheet_of }
@@ -6,7 +5,7 @@ import ./figure_file { standard }
 import ./floor { Formation }
 import ./keys { ctrl, home, page_up, paste, up }
 import ./samples {
-  baby_rose, cross_and_swing, invisibles, lakeside, lines_of, markings, passing, spin_twice,
+  baby_rose, cross_and_swing, invisibles, lakeside, lines_of, markings, spin_twice,
   without_invisibles,
 }
 
@@ -214,57 +213,6 @@ test "the bar shows how much of the tune is filled, and the caret's call" {
   expect desk.press("").lines()[0].trim() == "A ▄▄▄▄████ B ████····"
 }
 
-test "a chosen ending is added below the last call, and undone in one step" {
-  begun = baby_rose.lines()[..4].join("\n") + "\n"
-  var desk = Desk(begun)
-  screen = desk.press(page_up + ctrl('e'))
-  expect screen.contains("Endings for the last 16 beats")
-  expect screen.contains("2. robins chain · right hand star")
-  expect desk.press(keys.down).contains("49-56  L2 R2 / R1 L1  robins chain")
-  expect desk.press("").contains("57-64  L2 R2 / R1 L1  right hand star")
-  expect desk.press("\r").contains("✓ Passes")
-  expect desk.state.sheet.text() == "{begun}robins chain\nright hand star\n"
-  _ = desk.press(ctrl('z'))
-  expect desk.state.sheet.text() == begun
-}
-
-test "a long ending is cut short in the box, and added in full" {
-  var desk = Desk("tune: A 48\n")
-  desk.use_figures(
-    "figure: hop\nbeats: 1\nfrom: anywhere\nresult: same places\n{passing("pass", "1")}"
-  )
-  expect desk.press(ctrl('e')).contains("more calls")
-  expect desk.press("\r").contains("✓ Passes")
-}
-
-test "when there are no endings, it says why" {
-  (text, why) = each(
-    (Text(baby_rose), "already finished"),
-    (Text("left hand star\nrobins chain"), "Fix line 2 first"),
-    (Text("tune: A 8\nleft hand star"), "No beats are left"),
-    (Text("tune: A 9\nleft hand star"), "No figures reach the right places in 1 beat."),
-  )
-  var desk = Desk(text)
-  expect desk.press(ctrl('e')).contains(why) and desk.state.mode is :writing
-}
-
-test "the card is shown, and saved only at Enter, as the text stands now" {
-  var desk = Desk(baby_rose)
-  expect desk.press(ctrl('p')).contains("B2   (8) robins chain")
-  _ = desk.press(keys.escape)
-  expect not Fs.files.has("cards/reel.txt")
-
-  expect desk.press(ctrl('k') + ctrl('p') + "\r").contains("ready to print in cards/reel.txt")
-  saved = io.read_text("cards/reel.txt")
-  expect saved.contains("DRAFT") and saved.contains("8 beats short")
-}
-
-test "a card that can't be saved says so" {
-  var desk = Desk(baby_rose)
-  Fs.free_bytes = 0
-  expect desk.press(ctrl('p') + "\r").contains("The card wasn't saved")
-}
-
 test "no keys crash the editor, or change the file unless it's saved" (choices: List<u8>) {
   var desk = Desk(baby_rose.lines()[..3].join("\n"))
   others: List<Text> = [
@@ -378,22 +326,6 @@ test "a call of a faulty figure names the line to fix, even if other moves match
   expect screen.contains("Line 3: this figure has a mistake, so fix line 2")
 }
 
-test "an ending can use a figure that has just been defined, and goes below it" {
-  var desk = Desk("tune: A 5")
-  expect desk.press(ctrl('e')).contains("No figures reach")
-
-  figure = lines_of("; figure: cross over; beats: 5; like: pass through along")
-  screen = desk.press(figure.replace("\n", "\r") + ctrl('e'))
-  expect screen.contains("1. cross over") and not screen.contains("2. ")
-  expect desk.press("\r").contains("✓ Passes")
-  expect desk.state.sheet.text() == "tune: A 5{figure}\ncross over"
-}
-
-test "an ending doesn't use a usual figure that the dance has replaced" {
-  var desk = Desk(lines_of("tune: A 2; figure: pass through along; like: balance the ring"))
-  expect desk.press(ctrl('e')).contains("No figures reach")
-}
-
 test "a line with a count is one call, in the margin and on the floor" {
   var desk = Desk(spin_twice)
   screen = desk.press(page_up)
@@ -413,14 +345,6 @@ test "a call that can begin is flagged if it can't be repeated" {
   screen = desk.press("")
   expect screen.contains("times running") and screen.contains("fix line 1 · 32 beats short")
   expect floor_of(screen) == "R1 L1 / L2 R2" and screen.contains("can't start")
-}
-
-test "an ending has no count, and leaves the one above it alone" {
-  var desk = Desk("tune: A 6\npass through along x2")
-  screen = desk.press(ctrl('e'))
-  expect screen.contains("1. pass through along ") and not screen.contains("2. ")
-  expect desk.press("\r").contains("✓ Passes")
-  expect desk.state.sheet.text() == "tune: A 6\npass through along x2\npass through along"
 }
 
 test "Tab and Ctrl-E write the same with an invisible character at any place" {
