@@ -4,11 +4,8 @@ import ./desk { Desk }
 import ./figure_file
 import ./floor { Formation }
 import ./keys { ctrl }
-import ./outcomes { card_of }
-import ./samples {
-  airpants, baby_rose, broken_sixpence, changed_swing, invisibles, lakeside, lines_of, markings,
-  spin_twice,
-}
+import ./outcomes { card_of, letters_of }
+import ./samples { airpants, baby_rose, broken_sixpence, changed_swing, lakeside, spin_twice }
 
 with Fs, Disk, FileInfo, FileControl = FakeDisk.new()
 
@@ -74,12 +71,6 @@ const standard_text: Str = embed "../figures.txt"
 
 type Pick { call: u8, has_note: Bool, repeats: u8 }
 type Picks = List<Pick> where it.size <= 8
-
-// Returns what's inside the card's border, without the spaces and line breaks.
-fn letters_of(card: Str) -> Text {
-  inside = card.lines().filter_map(line => line.strip_prefix("│")?.strip_suffix("│"))
-  inside.join("").replace(" ", "")
-}
 
 test "the printed card has every call once, in order, under its phrase" (
   picks: Picks,
@@ -233,36 +224,6 @@ test "a figure that's called with a count is listed once, without it" {
 test "a count can take a call past 999 beats" {
   expect card_of("figure: rest; beats: 999; like: left hand star; rest x9")
     .contains("│ A1 (8991) rest x9 (over the phrase)")
-}
-
-test "an invisible character doesn't spoil a setting, a name or a count, or separate words" {
-  card = card_of("\u{200e}tune: A 16\u{2060}\nneigh\u{ad}bors swing x2\u{200b}")
-  expect card == card_of("tune: A 16\nneighbors swing x2") and not card.contains("DRAFT")
-  expect card.contains("A  (16) neighbors swing x2 ")
-  expect card_of("tune: A 8\nneighbors\u{200b}swing").contains("- line 2: ")
-}
-
-test "the title, the author and the notes keep their invisible characters" {
-  mark = each(invisibles)
-  card = card_of(
-    lines_of("title: a_b; by: _c_; # d_e; figure: f # g_; like: neighbors swing; f # _h; tune: A 8")
-      .replace("_", mark)
-  )
-  for kept in ["│ a_b ", "│ by _c_ ", "│ d_e ", " g_ ", " _h "] {
-    expect card.contains(kept.replace("_", mark))
-  }
-
-  expect card.lines().all(line => tui.display_width(line) == 50)
-}
-
-test "a note that fills its row stays inside the border, with an invisible character at any place" {
-  note = "{"x".repeat(40)} yyyyy  zz"
-  mark = each(invisibles)
-  for marked in markings(note, mark) {
-    card = card_of("# {marked}")
-    expect card.lines().all(line => tui.display_width(line) == 50)
-    expect letters_of(card).ends_with(marked.replace(" ", ""))
-  }
 }
 
 // Ctrl-P

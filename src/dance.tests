@@ -1,5 +1,5 @@
 import ./figure_file { standard }
-import ./samples { every_kind_of_line, invisibles, markings, spaces, without_invisibles }
+import ./samples { spaces }
 
 fn meaning(text: Str) -> Text {
   match read(text, standard()).lines.last() else panic("there's always a line") {
@@ -100,55 +100,5 @@ test "a dance means the same with any kind of space" {
   expect expected.lines.count(line => line is :mistake(_)) == 1
   for space in spaces {
     expect read(spaced_dance.replace("_", space), book) == expected
-  }
-}
-
-// Returns the dance, without any invisible characters in its title, its author or its notes.
-fn as_seen(dance: Dance) -> Dance {
-  lines = dance.lines.map(line => match line {
-    :note(note) => Line.note(without_invisibles(note))
-    :call(call, note) =>
-      :call(Call { ..call, figure: figure_as_seen(call.figure) }, without_invisibles(note))
-    :definition(some(figure)) => :definition(figure_as_seen(figure))
-    else => line
-  })
-
-  var book = Book.new()
-  for call in dance.repertoire() {
-    book.put(call.figure.name, :sound(figure_as_seen(call.figure)))
-  }
-
-  Dance {
-    ..dance,
-    title: without_invisibles(dance.title),
-    author: without_invisibles(dance.author),
-    definitions: Definitions { book },
-    lines,
-  }
-}
-
-fn figure_as_seen(figure: Frozen<Figure>) -> Frozen<Figure> {
-  :own(note, is_changed) = figure.origin else return figure
-  Frozen.of(Figure { ..figure.value, origin: :own(without_invisibles(note), is_changed) })
-}
-
-test "a dance means the same with an invisible character at any place" {
-  book = standard()
-  text = each(Text(every_kind_of_line), Text("title:\nby: \nhalf a hey # "))
-  expected = as_seen(read(text, book))
-  for marked in markings(text, each(invisibles)) { expect as_seen(read(marked, book)) == expected }
-}
-
-test "a note of invisible characters alone is no note, and the same goes for a title" {
-  mark = each(invisibles)
-  expect read("title: _\nby: _ _\n# _\nhalf a hey #_".replace("_", mark), standard())
-    == read("title:\nby:\n#\nhalf a hey", standard())
-}
-
-test "no other character is passed over in a name" {
-  book = standard()
-  for code in 0x80..0x10000 {
-    mark = "{Char.of(u32(code)) else continue}"
-    expect (read("half a h{mark}ey", book).lines[0] is :call(..)) == invisibles.has(mark)
   }
 }

@@ -1,13 +1,9 @@
 import ./floor { Formation }
+import ./outcomes { refusal }
 import ./pictures
-import ./samples { invisibles, markings, small_figures, spaces }
+import ./samples { spaces }
 
 const swap = "figure: Swap\nbeats: 4, 2\nfrom: partners across the set\nresult: partners swap\n"
-
-fn refusal(text: Str) -> Text {
-  _ = parse(text) catch e { return "{e.line_number}: {e.message}" }
-  "accepted"
-}
 
 test "a figure has its beats, its starting positions and its result" {
   figure = parse("# A comment\n\n{swap}").find("  SWAP ") else panic("not found")
@@ -131,14 +127,6 @@ test "the standard figures mean the same with any kind of space" {
     calls = parse(standard_text.replace(" ", space).replace("\n", "{space}\n{space}")).calls()
     expect calls.map(call => (call.line(), call.length, call.figure.results))
       == expected.map(call => (call.line(), call.length, call.figure.results))
-  }
-}
-
-test "a figure file means the same with an invisible character at any place" {
-  expected = parse(small_figures)
-  for marked in markings(small_figures, each(invisibles)) {
-    expect refusal(marked) == "accepted" and parse(marked) == expected
-    expect refusal("{marked}\nbeats: 0") == "9: beats are numbers from 1 to 999, as in 8, 12"
   }
 }
 

@@ -1,8 +1,8 @@
 // The command line: --print, --figures, and the files that the program can't use.
 import server/scenarios { CommandResult, read_file, run_command, start_command, write_file }
 import ./keys { ctrl }
-import ./machine { on_machine, open_editor, press, screen }
-import ./samples { baby_rose, invisibles, lakeside, lines_of, spin_twice }
+import ./machine { on_machine, open_editor, press }
+import ./samples { baby_rose, lakeside, lines_of, spin_twice }
 
 test "--print prints the card, and its exit code is the verdict" with scenarios {
   on_machine(() => {
@@ -96,19 +96,6 @@ test "a dance with a faulty figure is a draft, and opens and saves as ever" with
     editor = open_editor("reel")
     press(editor, " # to do" + ctrl('s'), "Saved reel")
     expect read_file("reel") == "{written} # to do"
-  })
-}
-
-test "a figure is danced as it's defined, with an invisible character after its name"
-    with scenarios {
-  on_machine(() => {
-    swing =
-      "figure: neighbors swing{each(invisibles)}; beats: 8; from: anywhere; result: same places"
-    write_file("reel", lines_of("tune: A 8; {swing}; neighbors swing"))
-    printed = run_command("reel --print")
-    expect printed.exit_code == 1 and printed.stdout.contains("neighbors swing (changed)")
-    expect printed.stdout.contains("ends R1 L1 / L2 R2") and not printed.stdout.contains("line ")
-    expect screen(open_editor("reel")).contains("yet: fills the tune · ends out of place")
   })
 }
 

@@ -1,5 +1,5 @@
-// What becomes of a dance's text, with the standard figures. In all of these, "; " stands for a
-// line break.
+// What becomes of a dance's text, with the standard figures, or of a figure file's. In a dance, ";
+// " stands for a line break.
 import ./card
 import ./check { Review }
 import ./dance { Dance }
@@ -30,3 +30,15 @@ pub fn flagged_lines(text: Str) -> List<Int> {
 }
 
 pub fn card_of(text: Str) -> Text { card.text(dance_of(text)) }
+
+// Returns what's inside the card's border, without the spaces and line breaks.
+pub fn letters_of(card: Str) -> Text {
+  inside = card.lines().filter_map(line => line.strip_prefix("│")?.strip_suffix("│"))
+  inside.join("").replace(" ", "")
+}
+
+// Returns why a figure file is refused, with the line's number, or else "accepted".
+pub fn refusal(text: Str) -> Text {
+  _ = figure_file.parse(text) catch e { return "{e.line_number}: {e.message}" }
+  "accepted"
+}

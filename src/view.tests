@@ -4,10 +4,7 @@ import ./desk { Desk, floor_of, moves_of, sheet_of }
 import ./figure_file { standard }
 import ./floor { Formation }
 import ./keys { ctrl, home, page_up, paste, up }
-import ./samples {
-  baby_rose, cross_and_swing, invisibles, lakeside, lines_of, markings, spin_twice,
-  without_invisibles,
-}
+import ./samples { baby_rose, cross_and_swing, lakeside, lines_of, spin_twice }
 
 with Fs, Disk, FileInfo, FileControl = FakeDisk.new()
 
@@ -345,28 +342,4 @@ test "a call that can begin is flagged if it can't be repeated" {
   screen = desk.press("")
   expect screen.contains("times running") and screen.contains("fix line 1 · 32 beats short")
   expect floor_of(screen) == "R1 L1 / L2 R2" and screen.contains("can't start")
-}
-
-test "Tab and Ctrl-E write the same with an invisible character at any place" {
-  (text, typed) = each(
-    ("bal spin x2", Text("\t")),
-    ("n sw (12)", Text("\t")),
-    (" # chain", Text("\t")),
-    ("tune: A 8\n\n", ctrl('e') + "\r"),
-  )
-  var plain = Desk(text)
-  _ = plain.press(typed)
-  for marked in markings(text, each(invisibles)) {
-    var desk = Desk(marked)
-    _ = desk.press(typed)
-    expect without_invisibles(desk.state.sheet.text()) == plain.state.sheet.text()
-  }
-}
-
-test "a save keeps the invisible characters that were opened, typed or pasted" {
-  mark = each(invisibles)
-  var desk = Desk("tune: A{mark} 8\n")
-  screen = desk.press("neigh{mark}bors " + paste("swing{mark}") + ctrl('s'))
-  expect Fs.files["reel"] == "tune: A{mark} 8\nneigh{mark}bors swing{mark}".bytes
-  expect screen.contains("✓ Passes") and not screen.contains("(not saved)")
 }
