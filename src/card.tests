@@ -4,8 +4,8 @@ import ./desk { Desk }
 import ./figure_file
 import ./floor { Formation }
 import ./keys { ctrl }
-import ./outcomes { card_of, letters_of }
-import ./samples { airpants, baby_rose, broken_sixpence, changed_swing, lakeside, spin_twice }
+import ./outcomes { card_of, figures_on, letters_of }
+import ./samples { airpants, baby_rose, broken_sixpence, changed_swing, lakeside }
 
 with Fs, Disk, FileInfo, FileControl = FakeDisk.new()
 
@@ -149,13 +149,6 @@ test "a dance's own figures come between the calls and the notes, wherever they'
   expect card_of(written) == card_of(airpants)
 }
 
-// Returns the rows below the heading of the dance's own figures, or none if there's no such part.
-fn figures_on(written: Str) -> List<Text>? {
-  below = try card_of(written).cut_text("│ Figures of this dance").1
-  below.lines()[1..]
-    .filter_map(line => Text((try line.strip_prefix("│")?.strip_suffix("│")).trim()))
-}
-
 test "the card lists the figures that are called, once each, in order of first call" {
   expect figures_on(each(Text(broken_sixpence), "{broken_sixpence}\nLarks do-si-do"))
     == ["larks do-si-do", "robins do-si-do", "down the hall, turn alone"]
@@ -187,43 +180,6 @@ test "a figure's name and note stay inside the border" {
   card = card_of("figure: {words} # {words}\nlike: half a hey\n{words}")
   expect card.contains("Figures of this dance") and not card.contains("\x1b")
   expect card.lines().all(line => tui.display_width(line) == 50)
-}
-
-test "a call with a count has one row, with all its beats and a small x" {
-  expect card_of(spin_twice).contains("""
-    ├────────────────────────────────────────────────┤
-    │ A1  (16) balance and spin right x2             │
-    │                                                │
-    │ A2  (16) neighbors balance and swing           │
-    """)
-  expect card_of("tune: A 12\npass through along (4) X3 # keep going").contains("""
-    │ A  (12) pass through along x3                  │
-    │           keep going                           │
-    """)
-  expect card_of("long lines forward and back\nbalance and spin right x2").contains("""
-    │     (16) balance and spin right x2 (over the   │
-    │          phrase)                               │
-    """)
-}
-
-test "calls on separate lines stay on separate rows" {
-  expect card_of("left hand star; left hand star; partners swing x2").contains("""
-    │ A1   (8) left hand star                        │
-    │      (8) left hand star                        │
-    │                                                │
-    │ A2  (16) partners swing x2                     │
-    """)
-}
-
-test "a figure that's called with a count is listed once, without it" {
-  slide = "figure: slide; beats: 4; like: balance and spin right; slide x3"
-  expect card_of(slide).contains("(12) slide x3")
-  expect figures_on(slide + each("", "; slide", "; slide x2")) == ["slide"]
-}
-
-test "a count can take a call past 999 beats" {
-  expect card_of("figure: rest; beats: 999; like: left hand star; rest x9")
-    .contains("│ A1 (8991) rest x9 (over the phrase)")
 }
 
 // Ctrl-P

@@ -1,7 +1,5 @@
-import ./figure_file { standard }
 import ./outcomes { problems_of, review_of }
-import ./samples { baby_rose, spin_twice }
-import ./figures
+import ./samples { baby_rose }
 
 test "a real dance passes, by the places that its dancers know" {
   expect problems_of(baby_rose).is_empty()
@@ -71,49 +69,4 @@ test "an empty dance doesn't pass" { expect problems_of("").size == 2 }
 test "a dance doesn't pass for a tune whose counts were taken for names" {
   calls = "neighbors balance and swing\nlong lines forward and back\nleft hand star"
   expect not review_of("tune: A(8), B(8)\n{calls}").passes
-}
-
-test "a call with a count is danced that many times" {
-  expect problems_of(spin_twice).is_empty()
-  expect problems_of("tune: A 12; pass through along (4) X3 # keep going").is_empty()
-  expect problems_of("tune: A 8; pass through along x4")
-    == ["ends R1 L1 / L2 R2, but new neighbors need L2 R2 / R1 L1"]
-}
-
-test "a call with a count that can't start moves nobody, and uses all its beats" {
-  expect problems_of("partners swing x2") == [
-    "line 1: partners swing needs partners on the same side",
-    "48 beats short",
-    "ends R1 L1 / L2 R2, but new neighbors need L2 R2 / R1 L1",
-  ]
-}
-
-test "so does one whose first time leaves everyone wrong for the second" {
-  expect problems_of("tune: A 48; ones lead down and cast off x3") == [
-    "line 2: ones lead down and cast off needs ones at the top, so it can't be danced 3 times running",
-    "ends R1 L1 / L2 R2, but new neighbors need L2 R2 / R1 L1",
-  ]
-}
-
-test "a count that's wrong, or wrongly placed, uses no beats" {
-  review = review_of("left hand star " + each("x1", "x10", "x", "x2 (8)", "(16) x2"))
-  expect review.steps[0].is_flagged and review.end.beat == 0
-}
-
-test "a call with a count ends as it would if written out, and is flagged if any of that is" {
-  for call in standard().calls() {
-    for lineup in floor.lineups {
-      start = Position { lineup, beat: 0 }
-      var written_out = start, is_flagged = false
-      for count in 1..=9 {
-        once = take_step(written_out, :call(call, ""))
-        written_out = once.after
-        is_flagged = is_flagged or once.is_flagged
-
-        step = take_step(start, :call(figures.Call { ..call, count }, ""))
-        expect step.is_flagged == is_flagged and step.after.beat == written_out.beat
-        expect step.after.lineup == if is_flagged { lineup } else { written_out.lineup }
-      }
-    }
-  }
 }

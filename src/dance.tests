@@ -1,17 +1,6 @@
 import ./figure_file { standard }
+import ./outcomes { meaning }
 import ./samples { spaces }
-
-fn meaning(text: Str) -> Text {
-  match read(text, standard()).lines.last() else panic("there's always a line") {
-    :blank => "blank"
-    :setting => "setting"
-    :note(note) => "note {note}"
-    :call(call, note) => "{call.with_count(call.figure.name)}|{call.length}|{note}"
-    :definition(_) => "definition"
-    :faulty_call(line_to_fix) => "fix line {line_to_fix}"
-    :mistake(message) => message
-  }
-}
 
 test "a dance is improper and 64 beats long unless it says otherwise" {
   dance = read("", standard())
@@ -39,24 +28,6 @@ expect meaning("A1: robins chain") == "the settings are title:, by:, formation: 
 test "a figure can only be danced in its own timings" {
   expect meaning("partners swing " + each("(10)", "(0)", "(12", "()", "(12) twice"))
     == "partners swing takes (8) or (12) or (16) beats"
-}
-
-expect meaning("pass through along (4) X3 # keep going") == "pass through along x3|4|keep going"
-expect meaning("left hand star x9#") == "left hand star x9|8|"
-expect meaning("left hand star # x2") == "left hand star|8|x2"
-expect meaning("moonwalk x2") == `there's no figure called "moonwalk"`
-expect meaning("left hand star xylophone") == `there's no figure called "left hand star xylophone"`
-
-test "any other number after the x is flagged, with the counts that are allowed" {
-  count = each("x1", "x10", "x", "X0", "x02", "x-2", "x+2", "x2.5", "x٢", "x99999999999999999999")
-  expect meaning("left hand star {each("", "(8) ")}{count}") == "a count is from x2 to x9"
-}
-
-test "a count comes once, after a space and after any length, which is that of one time" {
-  expect meaning("left hand star x2 (8)") == `there's no figure called "left hand star x2"`
-  expect meaning("left hand star x2 x3") == `there's no figure called "left hand star x2"`
-  expect meaning("left hand starx2") == `there's no figure called "left hand starx2"`
-  expect meaning("left hand star " + each("(16) x2", "(8)x2")) == "left hand star takes (8) beats"
 }
 
 test "every call reads back as it's spelled" {

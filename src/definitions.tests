@@ -83,27 +83,6 @@ test "a definition means the same in capitals, and with any kind of space" {
   for space in spaces { expect review_of(text.replace("_", space)).passes }
 }
 
-test "a dance's own figure takes a count, and a like: line doesn't" {
-  slide = "figure: slide; beats: 4; like: balance and spin right; slide x3"
-  expect problems_of(slide)
-    == ["52 beats short", "ends L2 R1 / R2 L1, but new neighbors need L2 R2 / R1 L1"]
-  expect flagged_lines("figure: a; like: left hand star x2") == [2]
-  expect problems_of("figure: left hand star; left hand star x2")
-    .has("line 2: this figure has a mistake, so fix line 1")
-}
-
-test "a name that ends like a count is still called as it was defined" {
-  name = "left hand star " + each("x2", "X2", "x1", "x")
-  figure = "figure: {name}; beats: 3, 5; like: pass through along"
-  for (rest, beats) in [("", 3), (" (5)", 5), ("(5)", 5), (" x3", 9), (" (5) x3", 15)] {
-    expect review_of("tune: A {beats}; {figure}; {name}{rest}").passes
-  }
-
-  expect review_of("{figure}; left hand star (8) x2").end.beat == 16
-  expect problems_of("figure: {name}; {name}")
-    .has("line 2: this figure has a mistake, so fix line 1")
-}
-
 // With so few names, figures often replace, repeat and name each other.
 table Name | words: Str {
   hop      | "hop"

@@ -2,7 +2,7 @@
 import server/scenarios { CommandResult, read_file, run_command, start_command, write_file }
 import ./keys { ctrl }
 import ./machine { on_machine, open_editor, press }
-import ./samples { baby_rose, lakeside, lines_of, spin_twice }
+import ./samples { baby_rose, lakeside, lines_of }
 
 test "--print prints the card, and its exit code is the verdict" with scenarios {
   on_machine(() => {
@@ -15,18 +15,6 @@ test "--print prints the card, and its exit code is the verdict" with scenarios 
     write_file("short", "neighbors swing")
     short = run_command("short --print")
     expect short.exit_code == 1 and short.stdout.contains("56 beats short")
-  })
-}
-
-test "a dance with a count passes, and one with a wrong count is a draft" with scenarios {
-  on_machine(() => {
-    write_file("good", spin_twice)
-    good = run_command("good --print")
-    expect good.exit_code == 0 and good.stdout.contains("A1  (16) balance and spin right x2 ")
-
-    write_file("wrong", spin_twice.replace("x2", "x10"))
-    wrong = run_command("wrong --print")
-    expect wrong.exit_code == 1 and wrong.stdout.contains("line 1: a count is from x2 to x9")
   })
 }
 

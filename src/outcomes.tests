@@ -42,3 +42,23 @@ pub fn refusal(text: Str) -> Text {
   _ = figure_file.parse(text) catch e { return "{e.line_number}: {e.message}" }
   "accepted"
 }
+
+// Sums up what the last line was read as.
+pub fn meaning(text: Str) -> Text {
+  match dance_of(text).lines.last() else panic("there's always a line") {
+    :blank => "blank"
+    :setting => "setting"
+    :note(note) => "note {note}"
+    :call(call, note) => "{call.with_count(call.figure.name)}|{call.length}|{note}"
+    :definition(_) => "definition"
+    :faulty_call(line_to_fix) => "fix line {line_to_fix}"
+    :mistake(message) => message
+  }
+}
+
+// Returns the rows below the heading of the dance's own figures, or none if there's no such part.
+pub fn figures_on(written: Str) -> List<Text>? {
+  below = try card_of(written).cut_text("│ Figures of this dance").1
+  below.lines()[1..]
+    .filter_map(line => Text((try line.strip_prefix("│")?.strip_suffix("│")).trim()))
+}

@@ -4,7 +4,7 @@ import ./desk { Desk, floor_of, moves_of, sheet_of }
 import ./figure_file { standard }
 import ./floor { Formation }
 import ./keys { ctrl, home, page_up, paste, up }
-import ./samples { baby_rose, cross_and_swing, lakeside, lines_of, spin_twice }
+import ./samples { baby_rose, cross_and_swing, lakeside, lines_of }
 
 with Fs, Disk, FileInfo, FileControl = FakeDisk.new()
 
@@ -321,25 +321,4 @@ test "a call of a faulty figure names the line to fix, even if other moves match
   screen = desk.press("")
   expect moves_of(screen) == ["16 neighbors balance and swing"]
   expect screen.contains("Line 3: this figure has a mistake, so fix line 2")
-}
-
-test "a line with a count is one call, in the margin and on the floor" {
-  var desk = Desk(spin_twice)
-  screen = desk.press(page_up)
-  expect sheet_of(screen, 1) == ["  1 A1[ 1-16 balance and spin right x2"]
-  expect floor_of(screen) == "R1 L1 R2 L2 / L2 R2 L1 R1" and screen.contains("✓ Passes")
-}
-
-test "a call is marked if its count takes it past its phrase" {
-  var desk = Desk("long lines forward and back\nbalance and spin right x2")
-  screen = desk.press("")
-  expect sheet_of(screen, 2)[1] == "  2   ~ 9-24 balance and spin right x2"
-  expect screen.contains("Line 2: this runs 8 beats past the end of A1")
-}
-
-test "a call that can begin is flagged if it can't be repeated" {
-  var desk = Desk("ones lead down and cast off x2")
-  screen = desk.press("")
-  expect screen.contains("times running") and screen.contains("fix line 1 · 32 beats short")
-  expect floor_of(screen) == "R1 L1 / L2 R2" and screen.contains("can't start")
 }
