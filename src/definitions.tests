@@ -1,10 +1,19 @@
+import system { FakeDisk }
+import server/scenarios { read_file, run_command, write_file }
 import ./check
 import ./dance
+import ./desk { Desk, floor_of, moves_of }
 import ./figure_file { standard }
 import ./floor { Formation }
+import ./keys { ctrl, up }
+import ./machine { on_machine, open_editor, press }
 import ./outcomes { flagged_lines, problems_of, review_of }
 import ./pictures
-import ./samples { airpants, baby_rose, broken_sixpence, changed_swing, spaces }
+import ./samples {
+  airpants, baby_rose, broken_sixpence, changed_swing, cross_and_swing, lakeside, lines_of, spaces,
+}
+
+// What a definition means
 
 test "real dances pass with figures of their own, defined above or below" {
   expect review_of(each(airpants, broken_sixpence, changed_swing)).passes
@@ -82,6 +91,89 @@ test "a definition means the same in capitals, and with any kind of space" {
   text = "tune: A 3; _FIGURE_:_Go_On_#_; _; _Beats_:_3_; _LIKE_:_Pass_through_along_; go on"
   for space in spaces { expect review_of(text.replace("_", space)).passes }
 }
+
+// In the editor
+
+test "on each line of a sound figure, the floor tries it from where the calls above end"
+    with Fs, Disk, FileInfo, FileControl = FakeDisk.new() {
+  stay = "figure: stay; beats: 4; from: anywhere; result: same places"
+  var desk = Desk(lines_of("{cross_and_swing}; neighbors swing; {stay}"))
+  for _ in 0..4 {
+    expect floor_of(desk.press("")) == "L2 R2 L2 R2 / R1 L1 R1 L1"
+    _ = desk.press(up)
+  }
+
+  for _ in 0..3 {
+    expect floor_of(desk.press(up)) == "R1 L1 L1 R2 / L2 R2 R1 L2"
+  }
+}
+
+test "a figure that can't start where it's defined says so, and isn't flagged"
+    with Fs, Disk, FileInfo, FileControl = FakeDisk.new() {
+  var desk = Desk(lines_of("circle left 3 places; {cross_and_swing}"))
+  screen = desk.press("")
+  expect screen.contains("can't start") and not screen.contains("✗")
+}
+
+test "the floor tries no figure on a faulty or repeated one's lines, or on a note in one"
+    with Fs, Disk, FileInfo, FileControl = FakeDisk.new() {
+  var desk = Desk(
+    lines_of(
+      each(
+        "figure: a; beats: 0; like: half a hey",
+        "figure: a; like: half a hey; figure: a; like: half a hey",
+        "figure: a; # slowly; like: half a hey",
+      )
+    )
+  )
+  screen = desk.press(up)
+  expect floor_of(screen) == "R1 L1 / L2 R2" and not screen.contains("can't start")
+}
+
+test "mending a figure mends its calls at once, and undoing that flags both again"
+    with Fs, Disk, FileInfo, FileControl = FakeDisk.new() {
+  chain = "figure: robins chain; beats: 8; from: robins on the right; result: robins fly"
+  var desk = Desk(lakeside + lines_of(chain))
+  faulty = "fix line 12 and 1 more · 8 beats short"
+  screen = desk.press(up.repeat(4) + "\t")
+  expect screen.contains(faulty) and screen.contains("Line 12: this figure has a mistake")
+  expect screen.contains("No match")
+  expect desk.state.moves(desk.state.reading()).calls.all(call => call.line() != "robins chain")
+
+  _ = desk.press(keys.escape)
+  expect desk.press(keys.page_down + keys.end + keys.backspace.repeat(3) + "swap")
+    .contains("✓ Passes")
+  while not desk.state.sheet.text().ends_with("fly") {
+    expect not desk.press(ctrl('z')).contains("✓ Passes")
+  }
+
+  expect desk.press("").contains(faulty) and not desk.state.has_unsaved_changes()
+}
+
+test "a call of a faulty figure names the line to fix, even if other moves match it"
+    with Fs, Disk, FileInfo, FileControl = FakeDisk.new() {
+  var desk = Desk(lines_of("figure: neighbors swing; beats: lots; neighbors swing"))
+  screen = desk.press("")
+  expect moves_of(screen) == ["16 neighbors balance and swing"]
+  expect screen.contains("Line 3: this figure has a mistake, so fix line 2")
+}
+
+test "a dance with a faulty figure is a draft, and opens and saves as ever" with scenarios {
+  on_machine(() => {
+    chain = "figure: robins chain; beats: 8; from: robins on the right; result: robins fly"
+    written = lakeside + lines_of(chain)
+    write_file("reel", written)
+    printed = run_command("reel --print")
+    expect printed.exit_code == 1 and printed.stdout.contains("8 beats short")
+    expect printed.stdout.contains("line 12: ") and printed.stdout.contains("line 16: ")
+
+    editor = open_editor("reel")
+    press(editor, " # to do" + ctrl('s'), "Saved reel")
+    expect read_file("reel") == "{written} # to do"
+  })
+}
+
+// A plain model
 
 // With so few names, figures often replace, repeat and name each other.
 table Name | words: Str {

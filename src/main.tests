@@ -1,7 +1,6 @@
 // The command line: --print, --figures, and the files that the program can't use.
-import server/scenarios { CommandResult, read_file, run_command, start_command, write_file }
-import ./keys { ctrl }
-import ./machine { on_machine, open_editor, press }
+import server/scenarios { CommandResult, run_command, start_command, write_file }
+import ./machine { on_machine }
 import ./samples { baby_rose, lakeside, lines_of }
 
 test "--print prints the card, and its exit code is the verdict" with scenarios {
@@ -69,21 +68,6 @@ test "a dance's figures can be like those of --figures, and only its own are lis
       exit_code: 2,
       stderr: "barndance: own, line 7: there's no figure called \"robins chain\" above this one\n",
     }
-  })
-}
-
-test "a dance with a faulty figure is a draft, and opens and saves as ever" with scenarios {
-  on_machine(() => {
-    chain = "figure: robins chain; beats: 8; from: robins on the right; result: robins fly"
-    written = lakeside + lines_of(chain)
-    write_file("reel", written)
-    printed = run_command("reel --print")
-    expect printed.exit_code == 1 and printed.stdout.contains("8 beats short")
-    expect printed.stdout.contains("line 12: ") and printed.stdout.contains("line 16: ")
-
-    editor = open_editor("reel")
-    press(editor, " # to do" + ctrl('s'), "Saved reel")
-    expect read_file("reel") == "{written} # to do"
   })
 }
 
