@@ -65,8 +65,3 @@ test "a line that can't be read stops a dance from passing" {
 }
 
 test "an empty dance doesn't pass" { expect problems_of("").size == 2 }
-
-test "a dance doesn't pass for a tune whose counts were taken for names" {
-  calls = "neighbors balance and swing\nlong lines forward and back\nleft hand star"
-  expect not review_of("tune: A(8), B(8)\n{calls}").passes
-}

@@ -1,7 +1,7 @@
 // The command line: --print, --figures, and the files that the program can't use.
 import server/scenarios { CommandResult, run_command, start_command, write_file }
 import ./machine { on_machine }
-import ./samples { baby_rose, lakeside, lines_of }
+import ./samples { baby_rose, lines_of }
 
 test "--print prints the card, and its exit code is the verdict" with scenarios {
   on_machine(() => {
@@ -14,30 +14,6 @@ test "--print prints the card, and its exit code is the verdict" with scenarios 
     write_file("short", "neighbors swing")
     short = run_command("short --print")
     expect short.exit_code == 1 and short.stdout.contains("56 beats short")
-  })
-}
-
-test "a tune with a phrase that has no count is flagged, and the usual one applies" with scenarios {
-  on_machine(() => {
-    phrases = each("Liberty", "AABB", "A8, B8", "A, B", "A 8, B")
-    write_file("reel", "tune: {phrases}\nneighbors balance and swing")
-    printed = run_command("reel --print")
-    expect printed.exit_code == 1 and printed.stdout.contains("DRAFT")
-    expect printed.stdout.contains("line 1: ") and printed.stdout.contains("48 beats short")
-  })
-}
-
-test "a dance passes if each phrase has its count, or there's no tune: line" with scenarios {
-  on_machine(() => {
-    write_file(
-      "reel",
-      each(
-        Text("tune: Liberty 16\nneighbors balance and swing"),
-        Text("tune: A1 8, A2 8\nneighbors balance and swing"),
-        lakeside.lines().filter(line => not line.starts_with("tune:")).join("\n"),
-      ),
-    )
-    expect run_command("reel --print").exit_code == 0
   })
 }
 

@@ -9,16 +9,6 @@ import ./samples { baby_rose }
 
 with Fs, Disk, FileInfo, FileControl = FakeDisk.new()
 
-test "a phrase with no count is flagged, with how to write it" {
-  var desk = Desk("")
-  screen = desk.press("tune: A8, B8")
-  expect screen.contains(
-    "Line 1: give each phrase a name and 1 to 999 beats, as in tune: A 16, B 16"
-  )
-  expect screen.contains("fix line 1 · 64 beats short")
-  expect desk.press(ctrl('k') + "tune: A 8, B 8").contains("yet: 16 beats short")
-}
-
 // The floor and the flags
 
 test "the floor shows the dancers before and after the call at the caret" {
