@@ -1,13 +1,13 @@
 import io
 import system { FakeDisk }
+import server/scenarios { read_file, run_command, write_file }
 import ./desk { Desk }
 import ./figure_file
 import ./floor { Formation }
 import ./keys { ctrl }
+import ./machine { on_machine, open_editor, press }
 import ./outcomes { card_of, figures_on, letters_of }
 import ./samples { airpants, baby_rose, broken_sixpence, changed_swing, lakeside }
-
-with Fs, Disk, FileInfo, FileControl = FakeDisk.new()
 
 // The layout
 
@@ -154,6 +154,21 @@ test "the card lists the figures that are called, once each, in order of first c
     == ["larks do-si-do", "robins do-si-do", "down the hall, turn alone"]
 }
 
+test "of the notes in a definition, the card has the figure's own and any on a line to itself" {
+  cross = "figure: cross # walk; # inside; beats: 8 # slow; like: pass through along # by the right"
+  card = card_of("tune: A 8; {cross}; cross")
+  expect not ["DRAFT", "slow", "by the right"].any(words => card.contains(words))
+  expect card.ends_with("""
+    │ Figures of this dance                          │
+    │   cross                                        │
+    │     walk                                       │
+    ├────────────────────────────────────────────────┤
+    │ inside                                         │
+    └────────────────────────────────────────────────┘
+
+    """)
+}
+
 test "a figure that replaces a usual one is marked as changed" {
   expect figures_on(changed_swing) == ["partners swing (changed)"]
   expect figures_on("figure: Half  a Hey; like: robins chain; half a hey")
@@ -184,7 +199,8 @@ test "a figure's name and note stay inside the border" {
 
 // Ctrl-P
 
-test "the card is shown, and saved only at Enter, as the text stands now" {
+test "the card is shown, and saved only at Enter, as the text stands now"
+    with Fs, Disk, FileInfo, FileControl = FakeDisk.new() {
   var desk = Desk(baby_rose)
   expect desk.press(ctrl('p')).contains("B2   (8) robins chain")
   _ = desk.press(keys.escape)
@@ -195,8 +211,17 @@ test "the card is shown, and saved only at Enter, as the text stands now" {
   expect saved.contains("DRAFT") and saved.contains("8 beats short")
 }
 
-test "a card that can't be saved says so" {
+test "a card that can't be saved says so" with Fs, Disk, FileInfo, FileControl = FakeDisk.new() {
   var desk = Desk(baby_rose)
   Fs.free_bytes = 0
   expect desk.press(ctrl('p') + "\r").contains("The card wasn't saved")
+}
+
+test "the card is saved under the working folder, just as --print prints it" with scenarios {
+  on_machine(() => {
+    write_file("dances/reel.dance", "tune: A 8\nneighbors swing")
+    editor = open_editor("dances/reel.dance")
+    press(editor, ctrl('p') + "\r", "The card is ready to print in cards/reel.dance.txt")
+    expect read_file("cards/reel.dance.txt") == run_command("dances/reel.dance --print").stdout
+  })
 }

@@ -127,6 +127,15 @@ test "among several moves, the floor tries each before Enter takes one" {
   expect desk.state.sheet.text() == "circle right 3 places (6)"
 }
 
+test "each Tab chooses the next move, and goes round to the first" {
+  (tabs, chosen) = each((1, "left hand star"), (2, "right hand star"), (3, "left hand star"))
+  var desk = Desk("")
+  _ = desk.press("hand star" + "\t".repeat(tabs))
+  expect desk.state.sheet.text() == "hand star"
+  _ = desk.press("\r")
+  expect desk.state.sheet.text() == chosen
+}
+
 test "typing while choosing narrows the list" {
   var desk = Desk("")
   _ = desk.press("circle\t once\t")

@@ -1,6 +1,8 @@
+import server/scenarios { run_command, write_file }
 import ./figure_file { standard }
-import ./outcomes { meaning }
-import ./samples { spaces }
+import ./machine { on_machine }
+import ./outcomes { meaning, problems_of }
+import ./samples { lines_of, spaces }
 
 test "a dance is improper and 64 beats long unless it says otherwise" {
   dance = read("", standard())
@@ -13,6 +15,19 @@ test "settings are read" {
   expect dance.title == "Reel #2: Again" and dance.author == "Jo"
   expect dance.formation == :proper and dance.tune.beats() == 24
   expect dance.lines.all(line => line is :setting)
+}
+
+test "a setting that's flagged has no effect, and still rules out a second one" with scenarios {
+  on_machine(() => {
+    text = "formation: square; formation: proper; tune: A 8; neighbors swing"
+    expect problems_of(text)
+      == ["line 1: a formation is improper or proper", "line 2: there's already a formation: line"]
+
+    write_file("reel", lines_of(text))
+    printed = run_command("reel --print")
+    expect printed.exit_code == 1 and printed.stdout.contains("Longways, improper, 8 beats")
+    expect printed.stdout.count("│ - ") == 2
+  })
 }
 
 expect meaning("  Partners   SWING ") == "partners swing|8|"

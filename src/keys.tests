@@ -4,6 +4,7 @@ pub const up = "\x1b[A"
 pub const down = "\x1b[B"
 pub const right = "\x1b[C"
 pub const left = "\x1b[D"
+pub const ctrl_left = "\x1b[1;5D"
 pub const home = "\x1b[H"
 pub const end = "\x1b[F"
 pub const page_up = "\x1b[5~"

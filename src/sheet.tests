@@ -1,6 +1,10 @@
+import system { FakeDisk }
+import ./desk { Desk }
 import ./keys {
-  backspace, ctrl, delete, down, end, home, left, page_down, page_up, paste, right, up,
+  backspace, ctrl, ctrl_left, delete, down, end, home, left, page_down, page_up, paste, right, up,
 }
+
+with Fs, Disk, FileInfo, FileControl = FakeDisk.new()
 
 fn Sheet.type_keys(edit self, typed: Str) {
   var parser = tui.InputParser.new(1000)
@@ -34,6 +38,19 @@ test "Up and Down keep their column across a short line, and stop at the ends" {
   expect after("ab\ncd", page_up + up) == "ab|\ncd"
   expect after("ab\ncd", up + page_down + down) == "ab\ncd|"
   expect after("踊りx\nabc", up) == "踊|りx\nabc"
+}
+
+test "Page Up and Page Down move by ten lines, and stop at the first" {
+  var desk = Desk(List.filled(25, "# a note").join("\n"))
+  for (key, line) in [(page_up, 15), (page_up, 5), (page_up, 1), (page_down, 11)] {
+    expect desk.press(key).contains(" Line {line} ")
+  }
+}
+
+test "Ctrl-Left goes back a word" {
+  var desk = Desk("neighbors swing")
+  _ = desk.press(ctrl_left + "balance and ")
+  expect desk.state.sheet.text() == "neighbors balance and swing"
 }
 
 type Typed = letter | wide | enter | erase | erase_line | go_up | go_down | go_left | go_home

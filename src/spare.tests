@@ -172,6 +172,25 @@ test "two editors that are stopped at the same time both keep their text" with s
 
 // The spare copy, while the editor runs
 
+test "the spare takes the first free number, for just as long as there are changes" with scenarios {
+  on_machine(() => {
+    others = [("reel", "neighbors swing"), ("unsaved/reel.1", "# 1"), ("unsaved/reel.3", "# 3")]
+    for (path, text) in others { write_file(path, text) }
+    editor = open_editor("reel")
+    expect rescued_names().size == 2
+
+    for (key, has_spare) in [(Text("\r"), true), (ctrl('z'), false), (ctrl('y'), true)] {
+      editor.type_text(key)
+      expect becomes_true(1s, () => (read_file("unsaved/reel.2") is not none) == has_spare)
+    }
+
+    Stop.terminate.end(editor)
+    expect screen(editor).contains("barndance: your unsaved changes are in unsaved/reel.2")
+    expect read_file("unsaved/reel.2") == "neighbors swing\n" and rescued_names().size == 3
+    for (path, text) in others { expect read_file(path) == text }
+  })
+}
+
 test "an editor leaves a file in unsaved/ alone once it holds someone else's text" with scenarios {
   on_machine(() => {
     write_file("reel", "")

@@ -2,6 +2,7 @@
 import system { FakeDisk }
 import ./desk { Desk, sheet_of }
 import ./keys { up }
+import ./outcomes { card_of }
 import ./samples { baby_rose }
 
 with Fs, Disk, FileInfo, FileControl = FakeDisk.new()
@@ -9,6 +10,12 @@ with Fs, Disk, FileInfo, FileControl = FakeDisk.new()
 test "the bar shows how much of the tune is filled, and the caret's call" {
   var desk = Desk("tune: A 8, B 8\nbalance the ring\nleft hand star")
   expect desk.press("").lines()[0].trim() == "A ▄▄▄▄████ B ████····"
+}
+
+test "a tune that's too long for the bar has several beats to a cell" {
+  var desk = Desk("tune: A 64, B 64\nneighbors balance and swing\nleft hand star")
+  expect desk.press("").lines()[0].trim()
+    == "A {"▄".repeat(8)}{"█".repeat(4)}{"·".repeat(20)} B {"·".repeat(32)}"
 }
 
 test "the margin brackets each phrase, and counts its beats" {
@@ -37,4 +44,12 @@ test "a call that runs over its phrase is marked, and the dance can still pass" 
   ]
   expect screen.contains("Line 3: this runs 8 beats past the end of A")
     and screen.contains("Passes")
+}
+
+test "a phrase's long name is cut short in the margin, but not in the bar or on the card" {
+  text = "tune: Introduction 8, B 8\nneighbors swing\nleft hand star"
+  var desk = Desk(text)
+  screen = desk.press("")
+  expect sheet_of(screen, 2)[1] == "  2 Intro…[ 1-8  neighbors swing"
+  expect screen.lines()[0].contains("Introduction") and card_of(text).contains("Introduction")
 }
