@@ -5,11 +5,11 @@ import ./check { Review }
 import ./completion
 import ./dance { Dance }
 import ./endings { Ending }
-import ./figure_file
 import ./figures { Book, Call, Count, parse_count }
 import ./files { ChangedElsewhere, DanceFile }
 import ./floor { Lineup }
 import ./sheet { Sheet }
+import ./syntax
 
 const new_dance = "title: A new dance\nformation: improper\ntune: A1 16, A2 16, B1 16, B2 16\n\n"
 
@@ -184,8 +184,8 @@ pub data TypedCall { move: Text = "", count: Count = 1, size: Size = 0 }
 // Returns the caret's line without its note, or none if the line isn't one for a call.
 pub fn App.typed_call(self, reading: Reading) -> TypedCall? {
   line = @sheet.caret_line()
-  words = figure_file.words_of(line)
-  if dance.is_setting(line) or (words.is_blank() and line.has('#')) { return none }
+  words = syntax.words_of(line)
+  if syntax.is_entry(line) or (words.is_blank() and line.has('#')) { return none }
   size = line.cut('#').0.trim_end().size
   parts = reading.dance.definitions.book.parts_of(words)
   if parts.number is some(digits) and parse_count(digits) is some(count) {

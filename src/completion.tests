@@ -6,6 +6,7 @@ import ./desk { Desk, floor_of, moves_of }
 import ./figure_file { standard }
 import ./floor { Formation }
 import ./keys { ctrl, home, up }
+import ./syntax
 import ./samples { cross_and_swing, lines_of, passing, spaces }
 
 with Fs, Disk, FileInfo, FileControl = FakeDisk.new()
@@ -293,7 +294,7 @@ fn check_reads_back(name: Str) {
 }
 
 test "a move or an ending that's written reads back, whatever its figure is called" (name: Text) {
-  Desk("").use_figures(passing(name, "2, 3")) catch figure_file.Mistake(_) { return }
+  Desk("").use_figures(passing(name, "2, 3")) catch syntax.Mistake(_) { return }
   check_reads_back(name)
 }
 

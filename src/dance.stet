@@ -2,10 +2,10 @@
 // sense becomes a mistake.
 import unicode
 import ./definitions { Definition, Definitions }
-import ./figure_file { note_of, words_of }
 import ./figures { Book, Call, CallParts, Count, Figure, name_key, parse_beats, parse_count }
 import ./floor { Formation }
 import ./invisible
+import ./syntax { Entry, is_entry }
 import ./tune { Tune }
 
 pub type Line =
@@ -38,8 +38,8 @@ type Setting = title | by | formation | tune
 spec fn is_read_as(line: Str, meaning: Line) -> Bool {
   match meaning {
     :blank | :note(_) => has_no_words(line)
-    :setting | :definition(_) => is_setting(line)
-    :call(call, _) => not is_setting(line) and call.figure.timings.has(call.length)
+    :setting | :definition(_) => is_entry(line)
+    :call(call, _) => not is_entry(line) and call.figure.timings.has(call.length)
     :faulty_call(_) | :mistake(_) => true
   }
 }
@@ -108,17 +108,17 @@ pub fn read(text: Str, usual: Book) -> Dance {
     }
 
     invariant every at in 0..row {
-      if is_setting(lines[at]) and dance.definitions.by_row.get(at) is some(:sound(figure)) {
+      if is_entry(lines[at]) and dance.definitions.by_row.get(at) is some(:sound(figure)) {
         dance.lines[at] is :definition(some(shown)) and identical(shown, figure)
       }
     }
 
-    meaning = if not is_setting(line) {
+    meaning = if not is_entry(line) {
       read_call(line, dance.definitions.book)
     } else if dance.definitions.by_row.get(row) is some(definition) {
       line_of(definition, row)
     } else {
-      dance.read_setting(line, edit seen)
+      dance.read_setting(row, line, edit seen)
     }
 
     dance.lines.push(meaning)
@@ -135,34 +135,29 @@ fn line_of(definition: Definition, row: Size) -> Line {
   }
 }
 
-// A colon in a note doesn't make a setting, and a # in a title doesn't begin a note.
-pub fn is_setting(line: Str) -> Bool { words_of(line).has(':') }
-
-fn Dance.read_setting(edit self, line: Str, edit seen: List<Setting>) -> Line {
+fn Dance.read_setting(edit self, row: Size, line: Str, edit seen: List<Setting>) -> Line {
   claim result is :setting | :mistake(_)
   claim identical(@lines, old @lines) and identical(@definitions, old @definitions)
 
-  (key, some(value)) = line.cut(':') else panic("a setting has a colon")
-  name = name_key(words_of(key))
-  if definitions.is_body_key(name) {
-    return :mistake("a {name}: line belongs to a figure, below its figure: line")
+  entry = Entry.parse(row, line) else panic("a setting is an entry")
+  if entry.body_key() is not none {
+    return :mistake("a {entry.key}: line belongs to a figure, below its figure: line")
   }
 
-  setting = Setting.from_name(name)
+  setting = Setting.from_name(entry.key)
     else return :mistake("the settings are title:, by:, formation: and tune:")
   if seen.has(setting) { return :mistake("there's already a {setting.name}: line") }
   seen.push(setting)
 
-  words = words_of(value)
   match setting {
-    :title => @title = invisible.trimmed(value)
-    :by => @author = invisible.trimmed(value)
+    :title => @title = syntax.free_text_of(line)
+    :by => @author = syntax.free_text_of(line)
     :formation => {
-      @formation = Formation.from_name(name_key(words))
+      @formation = Formation.from_name(name_key(entry.value))
         else return :mistake("a formation is improper or proper")
     }
     :tune => {
-      @tune = tune.parse(words)
+      @tune = tune.parse(entry.value)
         else return :mistake("give each phrase a name and 1 to 999 beats, as in tune: A 16, B 16")
     }
   }
@@ -171,7 +166,7 @@ fn Dance.read_setting(edit self, line: Str, edit seen: List<Setting>) -> Line {
 }
 
 fn read_call(line: Str, book: Book) -> Line {
-  claim if not is_setting(line) { is_read_as(line, result) }
+  claim if not is_entry(line) { is_read_as(line, result) }
   claim if result is :call(call, _) {
     book.find(called_name(line, book)) is some(figure) and identical(call.figure, figure)
   }
@@ -181,8 +176,8 @@ fn read_call(line: Str, book: Book) -> Line {
     called_name(line, book) == whole_name(line)
   }
 
-  words = words_of(line)
-  note = note_of(line)
+  words = syntax.words_of(line)
+  note = syntax.note_of(line)
   if words.is_blank() {
     return if note.is_empty() { :blank } else { :note(note) }
   }

@@ -1,7 +1,8 @@
 // Finds the figures that a dance defines for itself. They're read before its calls, which may stand
 // above them.
-import ./figure_file { Entry, Mistake }
+import ./figure_file
 import ./figures { Book, Figure, Listing, Origin, name_key }
+import ./syntax { Entry, Mistake }
 
 pub type Definition = sound(Frozen<Figure>) | faulty(Frozen<Mistake>)
 
@@ -68,7 +69,7 @@ pub fn read(lines: [Str], usual: Book) -> Definitions {
     name = heading.value.cut('(').0
     first_line = first_lines.get_or_insert(name_key(name), heading.line_number)
     definition: Definition = if first_line == heading.line_number {
-      note = figure_file.note_of(line)
+      note = syntax.note_of(line)
       define(edit found.book, name, heading, body, :own(note, usual.find(name) is not none))
     } else {
       :faulty(Frozen.of(heading.mistake("that name is already taken, on line {first_line}")))
@@ -89,17 +90,14 @@ fn cover(edit by_row: Map<Size, Definition>, first: Size, end: Int, definition: 
   for row in first..end { by_row[row] = definition }
 }
 
-// Whether this is one of the lines that follow a figure: line.
-pub fn is_body_key(key: Str) -> Bool { key is "beats" | "from" | "result" | "like" }
-
 fn body_below(heading_row: Size, lines: [Str]) -> List<Entry> {
   claim every entry in result { entry.line_number > heading_row }
 
   var body = List<Entry>()
   for row in heading_row + 1..lines.size {
-    if figure_file.has_no_words(lines[row]) { continue }
+    if syntax.has_no_words(lines[row]) { continue }
     entry = Entry.parse(row, lines[row]) else break
-    if not is_body_key(entry.key) { break }
+    if entry.body_key() is none { break }
     body.push(entry)
   }
 

@@ -2,34 +2,10 @@
 import unicode
 import ./figures { Beats, Book, Figure, Timings, name_key, parse_beats }
 import ./floor { Lineup, lineups }
-import ./invisible
 import ./notation { Change, Condition }
+import ./syntax { Entry, Mistake }
 
 const standard_text: Str = embed "../figures.txt"
-
-pub data Mistake { line_number: Int, message: Text }
-
-// A line such as "beats: 8". Its key is in lower case.
-pub data Entry { line_number: Int, key: Text, value: Text }
-
-// Returns the part of a line that has a meaning, in a dance or a figure file.
-pub fn words_of(line: Str) -> Text { invisible.removed_from(line.cut('#').0) }
-
-// Returns "" if the line has no note.
-pub fn note_of(line: Str) -> Text { invisible.trimmed(line.cut('#').1 else "") }
-
-// Returns none unless the line has a colon before any note. Rows are counted from 0.
-pub fn Entry.parse(row: Size, line: Str) -> Entry? {
-  words = words_of(line)
-  (key, some(value)) = words.cut(':') else return none
-  Entry { line_number: row + 1, key: name_key(key), value: unicode.trim(value) }
-}
-
-pub fn has_no_words(line: Str) -> Bool { words_of(line).is_blank() }
-
-pub fn Entry.mistake(self, message: Str) -> Mistake {
-  Mistake { line_number: @line_number, message }
-}
 
 pub fn standard() -> Book {
   parse(standard_text) catch e { panic("figures.txt, line {e.line_number}: {e.message}") }
@@ -57,7 +33,7 @@ pub fn parse(text: Str) -> Book {
 fn read_entries(text: Str) -> List<Entry> {
   var entries = List<Entry>()
   for index, line in text.lines() {
-    if has_no_words(line) { continue }
+    if syntax.has_no_words(line) { continue }
     entry = Entry.parse(index, line)
       else fail Mistake { line_number: index + 1, message: "expected a line such as beats: 8" }
 
@@ -99,21 +75,23 @@ pub fn read_figure(heading: Entry, body: [Entry], known: Book) -> Figure {
       likeness.results.get(start) == danced_in_turn(start, body[..done], known)
     }
 
-    match entry.key {
-      "beats" if timings is none => timings = read_timings(entry)
-      "beats" => fail entry.mistake("this figure already has its beats")
-      "from" => {
+    key = entry.body_key()
+      else fail entry.mistake("expected figure:, beats:, from:, result: or like:")
+
+    match key {
+      :beats if timings is none => timings = read_timings(entry)
+      :beats => fail entry.mistake("this figure already has its beats")
+      :from => {
         starts.append(read_starts(entry))
         needs.push(entry.value)
       }
-      "result" => {
+      :result => {
         if starts.is_empty() { fail entry.mistake("a result needs a from: line above it") }
         add_results(edit results, starts, read_changes(entry), entry)
         starts.clear()
       }
-      "like" if is_spelled_out => fail entry.mistake("like: can't be mixed with from: or result:")
-      "like" => likeness.add(entry, known)
-      else => fail entry.mistake("expected figure:, beats:, from:, result: or like:")
+      :like if is_spelled_out => fail entry.mistake("like: can't be mixed with from: or result:")
+      :like => likeness.add(entry, known)
     }
   }
 
