@@ -5,11 +5,11 @@ import ./check { Review }
 import ./completion
 import ./dance { Dance }
 import ./endings { Ending }
-import ./figures { Book, Call, Count, parse_count }
+import ./figures { Book, Call, Count }
 import ./files { ChangedElsewhere, DanceFile }
 import ./floor { Lineup }
 import ./sheet { Sheet }
-import ./syntax
+import ./syntax { CallParts }
 
 const new_dance = "title: A new dance\nformation: improper\ntune: A1 16, A2 16, B1 16, B2 16\n\n"
 
@@ -184,13 +184,12 @@ pub data TypedCall { move: Text = "", count: Count = 1, size: Size = 0 }
 // Returns the caret's line without its note, or none if the line isn't one for a call.
 pub fn App.typed_call(self, reading: Reading) -> TypedCall? {
   line = @sheet.caret_line()
+  if syntax.is_entry(line) or syntax.is_note(line) { return none }
   words = syntax.words_of(line)
-  if syntax.is_entry(line) or (words.is_blank() and line.has('#')) { return none }
-  size = line.cut('#').0.trim_end().size
-  parts = reading.dance.definitions.book.parts_of(words)
-  if parts.number is some(digits) and parse_count(digits) is some(count) {
-    move = parts.name + if parts.bracketed is some(length) { "({length}" } else { "" }
-    return TypedCall { move, count, size }
+  size = syntax.words_end(line)
+  parts = CallParts.of(words, reading.dance.definitions.book)
+  if parts.number is some(digits) and syntax.parse_count(digits) is some(count) {
+    return TypedCall { move: parts.move, count, size }
   }
 
   // An x with no proper count after it may be the start of a word in a figure's name.

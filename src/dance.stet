@@ -2,10 +2,10 @@
 // sense becomes a mistake.
 import unicode
 import ./definitions { Definition, Definitions }
-import ./figures { Book, Call, CallParts, Count, Figure, name_key, parse_beats, parse_count }
+import ./figures { Book, Call, Count, Figure, name_key }
 import ./floor { Formation }
 import ./invisible
-import ./syntax { Entry, is_entry }
+import ./syntax { CallParts, Entry, is_entry }
 import ./tune { Tune }
 
 pub type Line =
@@ -50,12 +50,12 @@ spec fn has_no_words(line: Str) -> Bool { visible_words(line).is_blank() }
 
 spec fn whole_name(line: Str) -> Str { visible_words(line).cut('(').0 }
 
-spec fn called_name(line: Str, book: Book) -> Str { book.parts_of(visible_words(line)).name }
+spec fn called_name(line: Str, book: Book) -> Str { CallParts.of(visible_words(line), book).name }
 
 // Whether the call has the count that's written on its line, or is danced once if there's none.
 spec fn has_written_count(call: Call, line: Str, book: Book) -> Bool {
-  number = book.parts_of(visible_words(line)).number else return call.count == 1
-  call.count > 1 and figures.spells_count(number, call.count)
+  number = CallParts.of(visible_words(line), book).number else return call.count == 1
+  call.count > 1 and syntax.spells_count(number, call.count)
 }
 
 pub fn read(text: Str, usual: Book) -> Dance {
@@ -182,25 +182,24 @@ fn read_call(line: Str, book: Book) -> Line {
     return if note.is_empty() { :blank } else { :note(note) }
   }
 
-  CallParts { name, bracketed, number } = book.parts_of(words)
+  parts = CallParts.of(words, book)
   var count: Count = 1
-  if number is some(digits) {
-    count = parse_count(digits) else return :mistake("a count is from x2 to x9")
+  if parts.number is some(digits) {
+    count = syntax.parse_count(digits) else return :mistake("a count is from x2 to x9")
   }
 
-  figure = match book.look_up(name) {
+  figure = match book.look_up(parts.name) {
     some(:sound(found)) => found
     some(:faulty(line_to_fix)) => return :faulty_call(line_to_fix)
-    none => return :mistake("there's no figure called \"{unicode.trim(name)}\"")
+    none => return :mistake("there's no figure called \"{unicode.trim(parts.name)}\"")
   }
 
-  written = bracketed else return :call(Call { figure, length: figure.timings[0], count }, note)
-  if unicode.trim(written).strip_suffix(")") is some(digits)
-      and parse_beats(digits) is some(length)
-      and figure.timings.has(length) {
-    return :call(Call { figure, length, count }, note)
+  match parts.length {
+    :usual => :call(Call { figure, length: figure.timings[0], count }, note)
+    :beats(length) if figure.timings.has(length) => :call(Call { figure, length, count }, note)
+    :beats(_) | :unreadable => {
+      choices = figure.timings.map(beats => "({beats})").join(" or ")
+      :mistake("{figure.name} takes {choices} beats")
+    }
   }
-
-  choices = figure.timings.map(beats => "({beats})").join(" or ")
-  :mistake("{figure.name} takes {choices} beats")
 }

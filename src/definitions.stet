@@ -64,9 +64,9 @@ pub fn read(lines: [Str], usual: Book) -> Definitions {
     if heading.key != "figure" { continue }
     body = body_below(row, lines)
 
-    // A call's name ends at a parenthesis. If one is written here, calls of what's before it must
-    // not reach a usual figure.
-    name = heading.value.cut('(').0
+    // A parenthesis makes the figure faulty, and calls of what's before it must still not reach a
+    // usual figure.
+    name = syntax.name_in(heading.value)
     first_line = first_lines.get_or_insert(name_key(name), heading.line_number)
     definition: Definition = if first_line == heading.line_number {
       note = syntax.note_of(line)

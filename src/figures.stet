@@ -26,18 +26,6 @@ pub data Figure {
 // How many times running a figure is danced.
 pub type Count = Int where 1 <= it <= 9
 
-pub spec fn spells_count(number: Str, count: Int) -> Bool {
-  number.size == 1 and number[0] == '0' + count
-}
-
-// Reads what follows the x of a count. A call that's danced once is written with no count.
-pub fn parse_count(number: Str) -> Count? {
-  claim if result is some(count) { count > 1 and spells_count(number, count) }
-
-  [digit] = number.bytes else return none
-  if digit is '2'..='9' { Int(digit - '0') } else { none }
-}
-
 // A figure, danced `count` times running in one of its lengths.
 pub data Call { figure: Frozen<Figure>, length: Beats, count: Count = 1 }
 
@@ -104,30 +92,6 @@ pub spec fn Book.listing(self, key: Str) -> Listing? { @by_name.get(key) }
 // Returns none for a faulty figure, too.
 pub fn Book.find(self, name: Str) -> Frozen<Figure>? {
   if @look_up(name) is some(:sound(figure)) { figure } else { none }
-}
-
-// The words of a call: its name, what follows any opening parenthesis, and what follows the x of
-// any count. That may be a count that isn't allowed, as in "x10" or "x".
-pub data CallParts { name: Str, bracketed: Str? = none, number: Str? = none }
-
-pub fn Book.parts_of(self, words: Str) -> CallParts {
-  // A figure's name is taken whole, even if it ends like a count.
-  claim if @look_up(words.cut('(').0) is not none { result.name == words.cut('(').0 }
-
-  (name, bracketed) = words.cut('(')
-  (before, number) = cut_count(bracketed else name)
-  if bracketed is not none { return CallParts { name, bracketed: before, number } }
-  if number is none or @look_up(name) is not none { return CallParts { name } }
-  CallParts { name: before, number }
-}
-
-// A count is a last word, after a space, that has an x and then no letter.
-fn cut_count(words: Str) -> (Str, Str?) {
-  trimmed = unicode.split_suffix_where(words, char => char.is_space()).0
-  (before, last) = unicode.split_suffix_where(trimmed, char => not char.is_space())
-  number = last.strip_prefix("x") else last.strip_prefix("X") else return (words, none)
-  is_count = not before.is_empty() and not number.chars.any(char => unicode.is_letter(char))
-  if is_count { (before, number) } else { (words, none) }
 }
 
 // Returns the call's line, with its length if the name and count would spell another figure's name.
