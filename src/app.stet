@@ -211,7 +211,7 @@ pub fn App.complete(edit self, reading: Reading, moves: Moves) {
 
 pub fn App.use_move(edit self, reading: Reading, call: Call) {
   typed = @typed_call(reading) else panic("moves are only chosen on a line for a call")
-  @sheet.replace_line_start(typed.size, reading.dance.definitions.book.spelling(call))
+  @sheet.replace_line_start(typed.size, syntax.spell(call, reading.dance.definitions.book))
   @mode = :writing
 }
 
@@ -245,8 +245,8 @@ pub fn App.suggest_endings(edit self, reading: Reading) {
   @mode = :choosing_ending(found, 0)
 }
 
-pub fn App.use_ending(edit self, ending: Ending) {
-  @sheet.append(ending.calls.map(call => call.line()))
+pub fn App.use_ending(edit self, reading: Reading, ending: Ending) {
+  @sheet.append(ending.lines(reading.dance))
   @mode = :writing
 }
 

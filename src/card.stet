@@ -5,6 +5,7 @@ import ./dance { Dance, Line }
 import ./figures { Call }
 import ./invisible
 import ./report
+import ./syntax
 
 // With its border, a card is five inches wide at ten characters to the inch.
 const text_columns = 46
@@ -103,7 +104,7 @@ fn call_rows(dance: Dance, review: Review) -> List<Row> {
     last_phrase = phrase
     margin = padded(label, label_columns) + " ({call.beats()}) ".pad_start(7)
     over = if dance.tune.runs_over(start, call.beats()) { " (over the phrase)" } else { "" }
-    found.push(:call(margin, call.with_count(call.figure.name) + over))
+    found.push(:call(margin, call.figure.name + syntax.spell_count(call) + over))
     if not note.is_empty() {
       found.push(:text(padded("", tui.display_width(margin) + 2), note))
     }

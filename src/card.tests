@@ -102,7 +102,7 @@ test "the printed card has every call once, in order, under its phrase" (
     }
 
     count = if times > 1 { " x{times}" } else { Text("") }
-    written.add("{call.line()}{count} # {note}\n")
+    written.add("{syntax.spell_move(call)}{count} # {note}\n")
 
     if beat == 0 { body.add(label) }
     if beat >= boundary and not is_in_b { body.add("B") }

@@ -1,6 +1,7 @@
 // Finds the moves that can begin from where the dancers stand.
 import ./check { Position }
 import ./figures { Call, name_key }
+import ./syntax
 import ./tune { Tune }
 
 // Returns the calls that can be danced at `from`, with all their times, and match what's typed,
@@ -14,7 +15,9 @@ pub fn complete(calls: [Call], tune: Tune, from: Position, typed: Str) -> List<C
 
   calls
     .filter(call => call.after(from.lineup) is not none and matches(call, typed))
-    .sorted_by(call => (name_key(call.move()) != name_key(typed), not fits(call, tune, from)))
+    .sorted_by(
+      call => (name_key(syntax.spell_move(call)) != name_key(typed), not fits(call, tune, from))
+    )
 }
 
 // Whether the call would end within the phrase that it begins in.

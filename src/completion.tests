@@ -6,7 +6,6 @@ import ./desk { Desk, floor_of, moves_of }
 import ./figure_file { standard }
 import ./floor { Formation }
 import ./keys { ctrl, home, up }
-import ./syntax
 import ./samples { cross_and_swing, lines_of, passing, spaces }
 
 with Fs, Disk, FileInfo, FileControl = FakeDisk.new()
@@ -15,7 +14,7 @@ with Fs, Disk, FileInfo, FileControl = FakeDisk.new()
 
 fn offered(typed: Str, beat: Int = 0) -> List<Text> {
   from = Position { lineup: Formation.improper.start(), beat }
-  complete(standard().calls(), tune.usual(), from, typed).map(call => call.line())
+  complete(standard().calls(), tune.usual(), from, typed).map(call => syntax.spell_move(call))
 }
 
 expect offered("N SW 12") == ["neighbors swing (12)"]
@@ -263,16 +262,17 @@ test "with any count, the moves are those that aren't flagged when typed, and so
   count: figures.Count,
   choice: u8,
 ) {
-  calls = standard().calls()
-  above = opening.map(pick => calls[pick % calls.size].line() + "\n").join("")
+  book = standard()
+  calls = book.calls()
+  above = opening.map(pick => syntax.spell_move(calls[pick % calls.size]) + "\n").join("")
   suffix = if count > 1 { " x{count}" } else { Text("") }
-  danceable = calls.map(call => call.line() + suffix).filter(line => {
-    steps = check.review(dance.read(above + line, standard())).steps
+  danceable = calls.map(call => syntax.spell_move(call) + suffix).filter(line => {
+    steps = check.review(dance.read(above + line, book)).steps
     not steps[opening.size].is_flagged
   })
 
   var desk = Desk("{above}moonwalk{suffix}")
-  listed = desk.state.moves(desk.state.reading()).calls.map(call => call.line())
+  listed = desk.state.moves(desk.state.reading()).calls.map(call => syntax.spell(call, book))
   expect listed.sorted() == danceable.sorted()
 
   _ = desk.press("\t" + keys.down.repeat(choice % listed.size) + "\r")

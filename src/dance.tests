@@ -50,7 +50,7 @@ test "every call reads back as it's spelled" {
   for once in book.calls() {
     for count in 1..=9 {
       call = Call { ..once, count }
-      expect read(call.line(), book).lines == [:call(call, "")]
+      expect read(syntax.spell(call, book), book).lines == [:call(call, "")]
     }
   }
 }

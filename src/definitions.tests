@@ -138,7 +138,8 @@ test "mending a figure mends its calls at once, and undoing that flags both agai
   screen = desk.press(up.repeat(4) + "\t")
   expect screen.contains(faulty) and screen.contains("Line 12: this figure has a mistake")
   expect screen.contains("No match")
-  expect desk.state.moves(desk.state.reading()).calls.all(call => call.line() != "robins chain")
+  expect desk.state.moves(desk.state.reading()).calls
+    .all(call => syntax.spell_move(call) != "robins chain")
 
   _ = desk.press(keys.escape)
   expect desk.press(keys.page_down + keys.end + keys.backspace.repeat(3) + "swap")

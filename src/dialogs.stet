@@ -63,12 +63,15 @@ pub fn choose_ending(edit state: App, reading: Reading, endings: [Ending], selec
   title = "Endings for the last {reading.beats_left().with_noun("beat", "beats")}"
   ui.dialog("endings", title, width: :fixed(72), height: :percent(85), gap: 1, () => {
     chosen = ui.list("endings", endings.size, selected, height: :fixed(endings.size), index => {
-      ui.label("{index + 1}. {endings[index].calls.map(call => call.line()).join(" · ")}")
+      ui.label("{index + 1}. {endings[index].lines(reading.dance).join(" · ")}")
     })
 
     ui.canvas((edit frame) => draw_ending(edit frame, endings[chosen], reading.review.end))
     state.mode = :choosing_ending(copy endings, chosen)
-    if ui.is_pressed(:enter, help: "add it to the dance") { state.use_ending(endings[chosen]) }
+    if ui.is_pressed(:enter, help: "add it to the dance") {
+      state.use_ending(reading, endings[chosen])
+    }
+
     footer(edit state)
   })
 }

@@ -4,6 +4,7 @@ import ./check
 import ./dance { Dance, Line }
 import ./figures { Call }
 import ./floor { Lineup }
+import ./syntax
 import ./tune { Tune }
 
 const max_suggestions = 8
@@ -16,6 +17,11 @@ const repeated_word_cost = 8
 const overrun_cost = 1000
 
 pub data Ending { calls: List<Call>, cost: Int }
+
+// Returns the ending as it would be written in this dance.
+pub fn Ending.lines(self, dance: Dance) -> List<Text> {
+  @calls.map(call => syntax.spell(call, dance.definitions.book))
+}
 
 // Where the calls leave the dancers, or none if one of them can't start.
 spec fn danced(start: Lineup, calls: [Call]) -> Lineup? {
@@ -65,7 +71,7 @@ pub fn suggest(dance: Dance, calls: [Call]) -> List<Ending> {
     }
   }
 
-  best_of(endings)
+  best_of(endings, dance)
 }
 
 // Whether `lines` are those of `begun`, followed by a line for each of the calls.
@@ -127,7 +133,7 @@ fn Repeats.cost_of(self, call: Call) -> Int {
 }
 
 // Leaves out an ending that only reorders a better one.
-fn best_of(endings: [Ending]) -> List<Ending> {
+fn best_of(endings: [Ending], dance: Dance) -> List<Ending> {
   claim every ending in result {
     any given in endings { identical(given, ending) }
   }
@@ -138,7 +144,7 @@ fn best_of(endings: [Ending]) -> List<Ending> {
   for tried, ending in endings.sorted_by(ending => ending.cost) {
     invariant best.is_empty() == (tried == 0) and seen.is_empty() == (tried == 0)
 
-    lines = ending.calls.map(call => call.line()).sorted()
+    lines = ending.lines(dance).sorted()
     if best.size < max_suggestions and not seen.has(lines) {
       seen.add(lines)
       best.push(ending)

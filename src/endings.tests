@@ -13,8 +13,8 @@ with Fs, Disk, FileInfo, FileControl = FakeDisk.new()
 
 fn endings_of(text: Str) -> List<Text> {
   book = standard()
-  endings = suggest(dance.read(text, book), book.calls())
-  endings.map(ending => ending.calls.map(call => call.line()).join("\n"))
+  begun = dance.read(text, book)
+  suggest(begun, book.calls()).map(ending => ending.lines(begun).join("\n"))
 }
 
 test "every ending, written out, makes the dance pass without running over a phrase" {

@@ -125,8 +125,8 @@ test "the standard figures mean the same with any kind of space" {
   expected = standard().calls()
   for space in spaces {
     calls = parse(standard_text.replace(" ", space).replace("\n", "{space}\n{space}")).calls()
-    expect calls.map(call => (call.line(), call.length, call.figure.results))
-      == expected.map(call => (call.line(), call.length, call.figure.results))
+    expect calls.map(call => (syntax.spell_move(call), call.length, call.figure.results))
+      == expected.map(call => (syntax.spell_move(call), call.length, call.figure.results))
   }
 }
 

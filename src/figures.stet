@@ -58,21 +58,6 @@ pub inline fn Call.after(self, before: Lineup) -> Lineup? {
 
 pub fn Call.is_usual(self) -> Bool { @length == @figure.timings[0] }
 
-// Returns the call as a dance spells it.
-pub fn Call.line(self) -> Text { @with_count(@move()) }
-
-// The same, without its count.
-pub fn Call.move(self) -> Text {
-  if @is_usual() { @figure.name } else { @move_with_length() }
-}
-
-fn Call.move_with_length(self) -> Text { "{@figure.name} ({@length})" }
-
-// Returns these words, and then the call's count if it has one.
-pub fn Call.with_count(self, words: Str) -> Text {
-  if @count == 1 { words } else { "{words} x{@count}" }
-}
-
 // Two names mean the same figure if they differ only in capitals and spacing.
 pub fn name_key(name: Str) -> Text { unicode.words(unicode.nfc(unicode.lower(name))).join(" ") }
 
@@ -92,12 +77,6 @@ pub spec fn Book.listing(self, key: Str) -> Listing? { @by_name.get(key) }
 // Returns none for a faulty figure, too.
 pub fn Book.find(self, name: Str) -> Frozen<Figure>? {
   if @look_up(name) is some(:sound(figure)) { figure } else { none }
-}
-
-// Returns the call's line, with its length if the name and count would spell another figure's name.
-pub fn Book.spelling(self, call: Call) -> Text {
-  is_ambiguous = call.count > 1 and @look_up(call.line()) is not none
-  if is_ambiguous { call.with_count(call.move_with_length()) } else { call.line() }
 }
 
 // Takes the place of whatever had that name.

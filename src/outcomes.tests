@@ -6,6 +6,7 @@ import ./dance { Dance }
 import ./figure_file { standard }
 import ./report
 import ./samples { lines_of }
+import ./syntax
 
 fn dance_of(text: Str) -> Dance { dance.read(lines_of(text), standard()) }
 
@@ -49,7 +50,7 @@ pub fn meaning(text: Str) -> Text {
     :blank => "blank"
     :setting => "setting"
     :note(note) => "note {note}"
-    :call(call, note) => "{call.with_count(call.figure.name)}|{call.length}|{note}"
+    :call(call, note) => "{call.figure.name}{syntax.spell_count(call)}|{call.length}|{note}"
     :definition(_) => "definition"
     :faulty_call(line_to_fix) => "fix line {line_to_fix}"
     :mistake(message) => message

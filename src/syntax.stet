@@ -1,7 +1,7 @@
-// Takes apart a line of a dance or a figure file. A line has words, and then a note after any #.
-// Its words are an entry if they have a colon, and otherwise a call.
+// Takes apart a line of a dance or a figure file, and spells a call. A line has words, and then a
+// note after any #. Its words are an entry if they have a colon, and otherwise a call.
 import unicode
-import ./figures { Beats, Book, Count, name_key, parse_beats }
+import ./figures { Beats, Book, Call, Count, name_key, parse_beats }
 import ./invisible
 
 // Returns the part of a line that has a meaning.
@@ -101,4 +101,23 @@ pub fn parse_count(number: Str) -> Count? {
 
   [digit] = number.bytes else return none
   if digit is '2'..='9' { Int(digit - '0') } else { none }
+}
+
+// Returns the line that reads back as this call. It has even the usual length if the name and the
+// count would otherwise spell another figure's name.
+pub fn spell(call: Call, book: Book) -> Text {
+  line = spell_move(call) + spell_count(call)
+  is_ambiguous = call.count > 1 and book.look_up(line) is not none
+  if is_ambiguous { spell_move(call, needs_length: true) + spell_count(call) } else { line }
+}
+
+// Returns the figure's name, and the call's length if that isn't the usual one.
+pub fn spell_move(call: Call, needs_length: Bool = false) -> Text {
+  name = call.figure.name
+  if needs_length or not call.is_usual() { "{name} ({call.length})" } else { name }
+}
+
+// Returns what goes after the move, which is "" for a call that's danced once.
+pub fn spell_count(call: Call) -> Text {
+  if call.count == 1 { "" } else { " x{call.count}" }
 }

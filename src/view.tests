@@ -5,6 +5,7 @@ import ./desk { Desk, floor_of, moves_of, sheet_of }
 import ./figure_file { standard }
 import ./floor { Formation }
 import ./keys { ctrl, home, page_up, paste, up }
+import ./syntax
 import ./samples { baby_rose }
 
 with Fs, Disk, FileInfo, FileControl = FakeDisk.new()
@@ -42,7 +43,7 @@ test "at every line, the floor, the flags and the moves agree with a plain walk"
   counts = picks.map(pick => if pick.repeats % 2 == 0 { 1 } else { 2 + Int(pick.repeats) / 2 % 8 })
   lines = List.filled_by(picks.size, row => {
     call = calls.get(choices[row]) else return Text(others[choices[row] - calls.size])
-    call.line() + if counts[row] > 1 { " x{counts[row]}" } else { "" }
+    syntax.spell_move(call) + if counts[row] > 1 { " x{counts[row]}" } else { "" }
   })
 
   var desk = Desk(([Text("formation: {formation.name}")] + lines).join("\n"), (80, 60))
