@@ -1,6 +1,7 @@
 // The state of the editor, and what the user can do to it.
 import io
 import ./card
+import ./card_file
 import ./check { Review }
 import ./completion
 import ./dance { Dance }
@@ -9,6 +10,7 @@ import ./figures { Book, Call, Count }
 import ./files { ChangedElsewhere, DanceFile }
 import ./floor { Lineup }
 import ./sheet { Sheet }
+import ./spare { Spare }
 import ./syntax { CallParts }
 
 const new_dance = "title: A new dance\nformation: improper\ntune: A1 16, A2 16, B1 16, B2 16\n\n"
@@ -30,6 +32,7 @@ pub data Notice { text: Text, is_error: Bool = false }
 
 pub data App {
   file: DanceFile,
+  spare: Spare,
   // The usual figures. The dance may add to them, or replace them.
   book: Frozen<Book>,
   sheet: Sheet,
@@ -41,7 +44,8 @@ pub data App {
 
 pub fn App.new(take file: DanceFile, take book: Book) -> App {
   sheet = Sheet.new(file.text() else new_dance)
-  App { file, book: Frozen.of(book), sheet }
+  spare = Spare.new(file.name)
+  App { file, spare, book: Frozen.of(book), sheet }
 }
 
 fn App.tell(edit self, take text: Text) { @notice = Notice { text } }
@@ -70,15 +74,17 @@ pub fn App.risk(self) -> Risk? {
 // Keeps a spare copy for just as long as the dance is at risk. If that fails, it's tried again next
 // time, and a rescue reports it.
 pub fn App.update_spare(edit self) {
-  claim last App.risk returned none or DanceFile.keep_spare called
-  claim before DanceFile.keep_spare(_, text) { text == (old @sheet).text() }
-  claim before DanceFile.remove_spare(_) { last App.risk returned none }
+  claim last App.risk returned none or Spare.keep called
+  claim before Spare.keep(_, text) { text == (old @sheet).text() }
+  claim before Spare.remove(_) { last App.risk returned none }
 
   {
+    // `risk` covers unsaved changes, but reads the dance's file first. Asking here saves that read
+    // at each key.
     if @has_unsaved_changes() or @risk() is not none {
-      _ = @file.keep_spare(@sheet.text())
+      _ = @spare.keep(@sheet.text())
     } else {
-      @file.remove_spare()
+      @spare.remove()
     }
   } catch _ {}
 }
@@ -108,12 +114,12 @@ pub fn App.save(edit self, then_quits: Bool = false, overwrites: Bool = false) {
 
 pub fn App.save_card(edit self, reading: Reading) {
   @mode = :writing
-  @file.save_card(card.text(reading.dance)) catch e {
+  card_file.save(@file.name, card.text(reading.dance)) catch e {
     @notice = Notice { text: "The card wasn't saved: {e}", is_error: true }
     return
   }
 
-  @tell("The card is ready to print in {@file.card_name()}")
+  @tell("The card is ready to print in {card_file.path(@file.name)}")
 }
 
 pub fn App.ask_to_quit(edit self) {

@@ -3,6 +3,7 @@ import extra/term_ui as ui
 import extra/tui { Frame, Style }
 import ./app { App, Reading, Risk }
 import ./card
+import ./card_file
 import ./check { Position }
 import ./endings { Ending }
 import ./files { DanceFile }
@@ -98,7 +99,7 @@ pub fn show_card(edit state: App, reading: Reading) {
   lines = text.lines()
   ui.dialog("card", "Caller's card", width: :fixed(56), height: :percent(100), () => {
     ui.scroll_list("card", lines.size, index => ui.label(lines[index]))
-    ui.text("Saving replaces any earlier {state.file.card_name()}")
+    ui.text("Saving replaces any earlier {card_file.path(state.file.name)}")
     if ui.is_pressed(:enter, help: "save it to print") { state.save_card(reading) }
     footer(edit state)
   })

@@ -9,21 +9,23 @@ import terminal
 import extra/term_ui as ui
 import ./app { App }
 import ./card
+import ./card_file
 import ./check
 import ./dance
 import ./figure_file
 import ./figures { Book }
 import ./files { DanceFile }
+import ./spare { Spare }
 import ./view
 
 // These are the only ways in which a file is changed.
 claim never uses files except [
   files.read,
   DanceFile.save,
-  DanceFile.save_card,
-  DanceFile.keep_spare,
-  DanceFile.remove_spare,
-  DanceFile.rescue,
+  card_file.save,
+  Spare.keep,
+  Spare.remove,
+  Spare.rescue,
 ]
 
 // Edits the barn dance in the file DANCE, and checks it against the music.
@@ -74,9 +76,9 @@ fn print_card(file: cli.File, book: Book) -> u8 {
 
 fn run_editor(named: cli.File, take book: Book) -> u8 {
   // However the screen ends, unless it's by quitting, any unsaved text is rescued.
-  claim after run_on_screen(_) failed _ { rescue called }
+  claim after run_on_screen(_) failed _ { rescue_or_remove_spare called }
   claim if succeeds and result != 0 {
-    after run_on_screen(_) returned _ { rescue called }
+    after run_on_screen(_) returned _ { rescue_or_remove_spare called }
   }
 
   file = DanceFile.open(named.path(), named.text()) catch e {
@@ -85,7 +87,7 @@ fn run_editor(named: cli.File, take book: Book) -> u8 {
 
   var state = App.new(file, book)
   run_on_screen(edit state) catch e {
-    rescue(edit state)
+    rescue_or_remove_spare(edit state)
     fail Failure { message: "can't use the terminal: {e}" }
   }
 
@@ -94,7 +96,7 @@ fn run_editor(named: cli.File, take book: Book) -> u8 {
     return 0
   }
 
-  rescue(edit state)
+  rescue_or_remove_spare(edit state)
   130  // as a shell reports Ctrl-C
 }
 
@@ -113,25 +115,26 @@ fn run_on_screen(edit state: App) {
   if received is some(signal) { Signals.exit_with_signal(signal) }
 }
 
-// The editor has ended without asking, as when its window is closed. The dance's own file is left
-// alone, since the user may not have wanted these changes.
-fn rescue(edit state: App) {
+// The editor has ended without asking, as when its window is closed. If the dance is at risk, this
+// rescues it, and otherwise it removes any spare copy. The dance's own file is left alone, since
+// the user may not have wanted these changes.
+fn rescue_or_remove_spare(edit state: App) {
   claim (not state.has_unsaved_changes() and last App.risk returned none)
-    or any DanceFile.rescue(_, text) returned _ { text == state.sheet.text() }
+    or any Spare.rescue(_, text) returned _ { text == state.sheet.text() }
     or any Console.print(text) returned _ { text == state.sheet.text() }
   claim identical(state.sheet, old state.sheet)
 
   if state.risk() is none { return remove_spare(edit state) }
-  name = state.file.rescue(state.sheet.text()) catch e {
+  path = state.spare.rescue(state.sheet.text()) catch e {
     Log.line("barndance: can't keep your unsaved changes, so here they are: {e}")
     return Console.print(state.sheet.text())
   }
 
-  Log.line("barndance: your unsaved changes are in {name}")
+  Log.line("barndance: your unsaved changes are in {path.display()}")
 }
 
 fn remove_spare(edit state: App) {
-  state.file.remove_spare() catch e { Log.line("barndance: a spare copy is left behind: {e}") }
+  state.spare.remove() catch e { Log.line("barndance: a spare copy is left behind: {e}") }
 }
 
 fn run(options: Options) -> u8 {

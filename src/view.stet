@@ -3,6 +3,7 @@ import extra/term_ui as ui
 import extra/tui { Style }
 import ./app { App, Moves, Reading }
 import ./card
+import ./card_file
 import ./dialogs
 import ./figures { Figure }
 import ./files { DanceFile }
@@ -22,7 +23,7 @@ pub fn show(edit state: App) {
   }
 
   // The card that's saved is that of the text as it stands.
-  claim before DanceFile.save_card(_, saved) {
+  claim before card_file.save(_, saved) {
     last App.reading returned reading and saved == card.text(reading.dance)
   }
 
