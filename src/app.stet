@@ -2,16 +2,15 @@
 import io
 import ./card
 import ./card_file
-import ./check { Review }
-import ./completion
-import ./dance { Dance }
+import ./completion { Moves }
+import ./dance
 import ./endings { Ending }
-import ./figures { Book, Call, Count }
+import ./figures { Book, Call }
 import ./files { ChangedElsewhere, DanceFile }
-import ./floor { Lineup }
+import ./reading { Reading }
 import ./sheet { Sheet }
 import ./spare { Spare }
-import ./syntax { CallParts }
+import ./syntax
 
 const new_dance = "title: A new dance\nformation: improper\ntune: A1 16, A2 16, B1 16, B2 16\n\n"
 
@@ -126,97 +125,24 @@ pub fn App.ask_to_quit(edit self) {
   @mode = if @risk() is some(risk) { :confirming_quit(risk) } else { :finished }
 }
 
-// What the text means, as of now. It's worked out for each frame, so that it's never stale.
-pub type Reading {
-  pub readonly dance: Dance,
-  pub readonly review: Review,
-  pub readonly caret_row: Size,
-}
-  claim identical(@review, check.review(@dance))
-
-// Where the lines above the caret leave the dancers.
-pub spec fn Reading.lineup_at_caret(self) -> Lineup {
-  check.standing_after(@dance.formation.start(), @dance.lines[..min(@caret_row, @dance.lines.size)])
-}
-
 pub fn App.reading(self) -> Reading {
   claim identical(result.dance, dance.read(@sheet.text(), @book.value))
-  claim result.caret_row == @sheet.caret_row()
+  claim result.caret_row == @sheet.caret_row() and result.caret_text == @sheet.caret_line()
 
-  written = dance.read(@sheet.text(), @book.value)
-  Reading { dance: written, review: check.review(written), caret_row: @sheet.caret_row() }
+  Reading.new(@sheet, @book.value)
 }
 
-pub fn Reading.caret_line(self) -> read dance.Line { @dance.lines[@caret_row] }
-
-pub fn Reading.beats_left(self) -> Int { @dance.tune.beats() - @review.end.beat }
-
-pub fn Reading.caret_step(self) -> check.Step {
-  claim result.before.lineup == @lineup_at_caret()
-
-  @review.steps[@caret_row]
-}
-
-// The moves that can be danced at the caret's line, each with the count that's typed there. If none
-// match what's typed, it has them all.
-pub data Moves { calls: List<Call>, are_matches: Bool }
-
-pub fn App.moves(self, reading: Reading) -> Moves {
-  spec lineup = reading.lineup_at_caret()
-  claim every call in result.calls { call.outcome(lineup) is not none }
-
-  // A move that can be danced there is only left out in favor of some that match what's typed.
-  spec words = if result.are_matches { @typed_call(reading)?.move else "" } else { "" }
-  spec times = @typed_call(reading)?.count else 1
-  claim if result.are_matches { result.calls.size > 0 }
-  claim every call in result.calls { call.count == times }
-  claim every call in reading.dance.repertoire() {
-    if call.figure.repeated(lineup, times) is not none and completion.matches(call, words) {
-      result.calls.has(Call { ..call, count: times })
-    }
-  }
-
-  typed = @typed_call(reading) else TypedCall {}
-  calls = reading.dance.repertoire().map(call => Call { ..call, count: typed.count })
-  from = reading.caret_step().before
-  matches = completion.complete(calls, reading.dance.tune, from, typed.move)
-  if not matches.is_empty() { return Moves { calls: matches, are_matches: true } }
-  Moves { calls: completion.complete(calls, reading.dance.tune, from, ""), are_matches: false }
-}
-
-// The part of a line that a completion replaces, which is its first `size` bytes.
-pub data TypedCall { move: Text = "", count: Count = 1, size: Size = 0 }
-
-// Returns the caret's line without its note, or none if the line isn't one for a call.
-pub fn App.typed_call(self, reading: Reading) -> TypedCall? {
-  line = @sheet.caret_line()
-  if syntax.is_entry(line) or syntax.is_note(line) { return none }
-  words = syntax.words_of(line)
-  size = syntax.words_end(line)
-  parts = CallParts.of(words, reading.dance.definitions.book)
-  if parts.number is some(digits) and syntax.parse_count(digits) is some(count) {
-    return TypedCall { move: parts.move, count, size }
-  }
-
-  // An x with no proper count after it may be the start of a word in a figure's name.
-  TypedCall { move: words, size }
-}
-
-// Uses the only move that matches, or else starts choosing among them.
 pub fn App.complete(edit self, reading: Reading, moves: Moves) {
-  if @typed_call(reading) is none {
-    @tell("A move goes on a line of its own.")
-  } else if reading.dance.definitions.by_row.has(reading.caret_row) {
-    @tell("A move here would cut the figure's definition in two.")
-  } else if moves.are_matches and moves.calls[..] is [only] {
-    @use_move(reading, only)
-  } else if not moves.calls.is_empty() {
-    @mode = :choosing_move(0)
+  match completion.tab_action(reading, moves) {
+    :refuse(why) => @tell(why)
+    :write(call) => @use_move(reading, call)
+    :choose => @mode = :choosing_move(0)
+    :do_nothing => {}
   }
 }
 
 pub fn App.use_move(edit self, reading: Reading, call: Call) {
-  typed = @typed_call(reading) else panic("moves are only chosen on a line for a call")
+  typed = completion.typed_call(reading) else panic("moves are only chosen on a line for a call")
   @sheet.replace_line_start(typed.size, syntax.spell(call, reading.dance.definitions.book))
   @mode = :writing
 }

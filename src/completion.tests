@@ -272,7 +272,7 @@ test "with any count, the moves are those that aren't flagged when typed, and so
   })
 
   var desk = Desk("{above}moonwalk{suffix}")
-  listed = desk.state.moves(desk.state.reading()).calls.map(call => syntax.spell(call, book))
+  listed = moves_at_caret(desk.state.reading()).calls.map(call => syntax.spell(call, book))
   expect listed.sorted() == danceable.sorted()
 
   _ = desk.press("\t" + keys.down.repeat(choice % listed.size) + "\r")

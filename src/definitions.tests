@@ -1,6 +1,7 @@
 import system { FakeDisk }
 import server/scenarios { read_file, run_command, write_file }
 import ./check
+import ./completion
 import ./dance
 import ./desk { Desk, floor_of, moves_of }
 import ./figure_file { standard }
@@ -138,7 +139,7 @@ test "mending a figure mends its calls at once, and undoing that flags both agai
   screen = desk.press(up.repeat(4) + "\t")
   expect screen.contains(faulty) and screen.contains("Line 12: this figure has a mistake")
   expect screen.contains("No match")
-  expect desk.state.moves(desk.state.reading()).calls
+  expect completion.moves_at_caret(desk.state.reading()).calls
     .all(call => syntax.spell_move(call) != "robins chain")
 
   _ = desk.press(keys.escape)

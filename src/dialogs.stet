@@ -1,12 +1,13 @@
 // The boxes that open over the editor. Esc closes each of them.
 import extra/term_ui as ui
 import extra/tui { Frame, Style }
-import ./app { App, Reading, Risk }
+import ./app { App, Risk }
 import ./card
 import ./card_file
 import ./check { Position }
 import ./endings { Ending }
 import ./files { DanceFile }
+import ./reading { Reading }
 
 fn footer(edit state: App) {
   if ui.is_pressed(:escape, help: "go back") { state.mode = :writing }

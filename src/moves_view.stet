@@ -1,15 +1,16 @@
 // Lists the moves that can begin at the caret's line, and lets the user choose one.
 import extra/term_ui as ui
 import extra/tui { Style }
-import ./app { App, Moves, Reading }
-import ./completion
+import ./app { App }
+import ./completion { Moves }
 import ./figures { Call }
+import ./reading { Reading }
 
 pub fn show(edit state: App, reading: Reading, moves: Moves) {
   title = if moves.are_matches { "Can start here" } else { "No match. These can start" }
   ui.panel(title, height: :fill, () => {
     if moves.calls.is_empty() {
-      count = state.typed_call(reading)?.count else 1
+      count = completion.typed_call(reading)?.count else 1
       times = if count > 1 { " and can be danced {count} times" } else { "" }
       return ui.text("No figure starts from these places{times}.")
     }

@@ -1,8 +1,9 @@
 // Draws the dance's text, with a margin that says how each line fares.
 import extra/term_ui as ui
 import extra/tui { Frame, Run, Style }
-import ./app { App, Reading }
+import ./app { App }
 import ./dance { Line }
+import ./reading { Reading }
 import ./sheet
 import ./tune_view
 

@@ -1,8 +1,8 @@
 // Shows the music: a bar of the whole tune, and the phrase marks beside each line.
 import extra/term_ui as ui
 import extra/tui { Run, Style }
-import ./app { Reading }
 import ./check { Step }
+import ./reading { Reading }
 import ./tune { Span, Tune }
 
 const max_label_columns = 6

@@ -1,15 +1,17 @@
 // What the screen shows, and what each key does.
 import extra/term_ui as ui
 import extra/tui { Style }
-import ./app { App, Moves, Reading }
+import ./app { App }
 import ./card
 import ./card_file
+import ./completion { Moves }
 import ./dialogs
 import ./figures { Figure }
 import ./files { DanceFile }
 import ./floor { Lineup }
 import ./floor_view { Scene }
 import ./moves_view
+import ./reading { Reading }
 import ./report
 import ./sheet_view
 import ./tune_view
@@ -48,7 +50,7 @@ pub fn show(edit state: App) {
   })
 
   reading = state.reading()
-  moves = state.moves(reading)
+  moves = completion.moves_at_caret(reading)
   title = state.file.name + if state.has_unsaved_changes() { " (not saved)" } else { "" }
   tune_view.bar(reading)
   ui.row(height: :fill, () => {
@@ -142,7 +144,7 @@ fn message_line(state: App, reading: Reading, moves: Moves) {
   heading = "Line {reading.caret_row + 1}:"
   if reading.caret_line() is :mistake(_)
       and moves.are_matches
-      and state.typed_call(reading) is not none {
+      and completion.typed_call(reading) is not none {
     ui.text("{heading} this isn't a whole call yet, and Tab completes it")
   } else if report.flag(reading.caret_line(), step) is some(why) {
     ui.text("{heading} {why}", style: Style { color: :red })
