@@ -1,18 +1,16 @@
-// The state of the editor, and what the user can do to it.
-import io
-import ./card
-import ./card_file
+// The state of the editor, and the commands that write moves and endings into its text.
 import ./completion { Moves }
 import ./dance
 import ./endings { Ending }
 import ./figures { Book, Call }
-import ./files { ChangedElsewhere, DanceFile }
+import ./files { DanceFile }
 import ./reading { Reading }
 import ./sheet { Sheet }
 import ./spare { Spare }
 import ./syntax
 
-const new_dance = "title: A new dance\nformation: improper\ntune: A1 16, A2 16, B1 16, B2 16\n\n"
+pub const new_dance =
+  "title: A new dance\nformation: improper\ntune: A1 16, A2 16, B1 16, B2 16\n\n"
 
 // Why the dance on the screen could be lost if the editor ended.
 pub type Risk = unsaved_changes | file_disturbed
@@ -47,82 +45,10 @@ pub fn App.new(take file: DanceFile, take book: Book) -> App {
   App { file, spare, book: Frozen.of(book), sheet }
 }
 
-fn App.tell(edit self, take text: Text) { @notice = Notice { text } }
+pub fn App.tell(edit self, take text: Text) { @notice = Notice { text } }
 
 pub fn App.has_unsaved_changes(self) -> Bool {
   files.plain_text(@sheet.text()) != (@file.text() else new_dance)
-}
-
-// This reads the file.
-pub fn App.risk(self) -> Risk? {
-  // There's only no risk if the dance was just found in its file, or is new and untouched.
-  spec text = files.plain_text(@sheet.text())
-  claim if result is none {
-    not @has_unsaved_changes()
-      and if @file.text() is none {
-        text == new_dance
-      } else {
-        last files.read_plain returned held and held == text
-      }
-  }
-
-  if not @file.is_intact() { return :file_disturbed }
-  if @has_unsaved_changes() { :unsaved_changes } else { none }
-}
-
-// Keeps a spare copy for just as long as the dance is at risk. If that fails, it's tried again next
-// time, and a rescue reports it.
-pub fn App.update_spare(edit self) {
-  claim last App.risk returned none or Spare.keep called
-  claim before Spare.keep(_, text) { text == (old @sheet).text() }
-  claim before Spare.remove(_) { last App.risk returned none }
-
-  {
-    // `risk` covers unsaved changes, but reads the dance's file first. Asking here saves that read
-    // at each key.
-    if @has_unsaved_changes() or @risk() is not none {
-      _ = @spare.keep(@sheet.text())
-    } else {
-      @spare.remove()
-    }
-  } catch _ {}
-}
-
-pub fn App.save(edit self, then_quits: Bool = false, overwrites: Bool = false) {
-  claim before DanceFile.save(_, text, is_forced) {
-    text == (old @sheet).text() and is_forced == overwrites
-  }
-
-  claim (@mode is :finished) == (then_quits and DanceFile.save returned _)
-  claim identical(@sheet, old @sheet)
-  claim if DanceFile.save returned _ { not @has_unsaved_changes() }
-
-  @mode = :writing
-  @file.save(@sheet.text(), overwrites) catch e {
-    match e {
-      ChangedElsewhere(_) => @mode = :confirming_overwrite(then_quits)
-      io.Error(reason) => @notice = Notice { text: "Not saved: {reason}", is_error: true }
-    }
-
-    return
-  }
-
-  @tell("Saved {@file.name}")
-  if then_quits { @mode = :finished }
-}
-
-pub fn App.save_card(edit self, reading: Reading) {
-  @mode = :writing
-  card_file.save(@file.name, card.text(reading.dance)) catch e {
-    @notice = Notice { text: "The card wasn't saved: {e}", is_error: true }
-    return
-  }
-
-  @tell("The card is ready to print in {card_file.path(@file.name)}")
-}
-
-pub fn App.ask_to_quit(edit self) {
-  @mode = if @risk() is some(risk) { :confirming_quit(risk) } else { :finished }
 }
 
 pub fn App.reading(self) -> Reading {

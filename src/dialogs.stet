@@ -8,6 +8,7 @@ import ./check { Position }
 import ./endings { Ending }
 import ./files { DanceFile }
 import ./reading { Reading }
+import ./saving
 
 fn footer(edit state: App) {
   if ui.is_pressed(:escape, help: "go back") { state.mode = :writing }
@@ -33,7 +34,7 @@ pub fn confirm_quit(edit state: App, risk: Risk) {
 
     // A slip can open this box while the user is typing, so no plain key answers it.
     if ui.is_pressed(:char('s'), mods: :ctrl, help: "save and quit") {
-      state.save(then_quits: true)
+      saving.save(edit state, then_quits: true)
     }
 
     if ui.is_pressed(:char('d'), mods: :ctrl, help: "quit without saving") {
@@ -52,7 +53,7 @@ pub fn confirm_overwrite(edit state: App, then_quits: Bool) {
 
     // This box opens unasked, maybe while the user is typing on, so its key has no other use.
     if ui.is_pressed(:char('o'), mods: :ctrl, help: "overwrite") {
-      state.save(then_quits, overwrites: true)
+      saving.save(edit state, then_quits, overwrites: true)
     }
 
     footer(edit state)
@@ -101,7 +102,7 @@ pub fn show_card(edit state: App, reading: Reading) {
   ui.dialog("card", "Caller's card", width: :fixed(56), height: :percent(100), () => {
     ui.scroll_list("card", lines.size, index => ui.label(lines[index]))
     ui.text("Saving replaces any earlier {card_file.path(state.file.name)}")
-    if ui.is_pressed(:enter, help: "save it to print") { state.save_card(reading) }
+    if ui.is_pressed(:enter, help: "save it to print") { saving.save_card(edit state, reading) }
     footer(edit state)
   })
 }

@@ -15,6 +15,7 @@ import ./dance
 import ./figure_file
 import ./figures { Book }
 import ./files { DanceFile }
+import ./saving
 import ./spare { Spare }
 import ./view
 
@@ -106,7 +107,7 @@ fn run_on_screen(edit state: App) {
     ui.run(edit state, options, (edit draft, edit provider) => with ui.View = edit provider {
       // The program is killed if it's still computing or drawing once `time_to_stop` is over. So
       // the text is kept before it does either.
-      draft.update_spare()
+      saving.update_spare(edit draft)
       view.show(edit draft)
     })
   })
@@ -119,12 +120,12 @@ fn run_on_screen(edit state: App) {
 // rescues it, and otherwise it removes any spare copy. The dance's own file is left alone, since
 // the user may not have wanted these changes.
 fn rescue_or_remove_spare(edit state: App) {
-  claim (not state.has_unsaved_changes() and last App.risk returned none)
+  claim (not state.has_unsaved_changes() and last saving.risk returned none)
     or any Spare.rescue(_, text) returned _ { text == state.sheet.text() }
     or any Console.print(text) returned _ { text == state.sheet.text() }
   claim identical(state.sheet, old state.sheet)
 
-  if state.risk() is none { return remove_spare(edit state) }
+  if saving.risk(state) is none { return remove_spare(edit state) }
   path = state.spare.rescue(state.sheet.text()) catch e {
     Log.line("barndance: can't keep your unsaved changes, so here they are: {e}")
     return Console.print(state.sheet.text())

@@ -13,6 +13,7 @@ import ./floor_view { Scene }
 import ./moves_view
 import ./reading { Reading }
 import ./report
+import ./saving
 import ./sheet_view
 import ./tune_view
 
@@ -39,7 +40,7 @@ pub fn show(edit state: App) {
   // The editor only ends if the text is safe, it's been saved, or the user says to discard it.
   claim before ui.quit() {
     old state.mode is :finished
-      or last App.risk returned none
+      or last saving.risk returned none
       or DanceFile.save returned _
       or (old state.mode is :confirming_quit(_) and dialogs.is_answer('d'))
   }
@@ -174,10 +175,10 @@ table Shortcut | letter: Char | help: Str {
 // These also work while a move is being chosen, and close that list.
 fn editing_keys(edit state: App, reading: Reading) {
   proved require state.mode is not :finished
-  claim if state.mode is :finished { last App.risk returned none }
+  claim if state.mode is :finished { last saving.risk returned none }
 
   for shortcut in Shortcut.all {
-    invariant if state.mode is :finished { last App.risk returned none }
+    invariant if state.mode is :finished { last saving.risk returned none }
 
     help = if state.mode is :writing { shortcut.help } else { "" }
     if not ui.is_pressed(:char(shortcut.letter), mods: :ctrl, help: help) { continue }
@@ -185,10 +186,10 @@ fn editing_keys(edit state: App, reading: Reading) {
     match shortcut {
       :endings => state.suggest_endings(reading)
       :card => state.mode = :showing_card
-      :save => state.save()
+      :save => saving.save(edit state)
       :undo => state.sheet.undo()
       :redo => state.sheet.redo()
-      :quit | :interrupt => state.ask_to_quit()
+      :quit | :interrupt => saving.ask_to_quit(edit state)
     }
   }
 
