@@ -84,9 +84,7 @@ pub fn App.suggest_endings(edit self, reading: Reading) {
   if reading.review.passes { return @tell("The dance is already finished.") }
 
   // An ending can't make up for a flagged line, and the places below one are only a guess.
-  if reading.review.steps.find_where(step => step.is_flagged) is some(row) {
-    return @tell("Fix line {row + 1} first.")
-  }
+  if reading.review.first_flagged_row() is some(row) { return @tell("Fix line {row + 1} first.") }
 
   left = reading.beats_left()
   if left <= 0 {

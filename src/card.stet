@@ -93,8 +93,8 @@ fn call_rows(dance: Dance, review: Review) -> List<Row> {
     invariant lists_calls(found, dance.lines[..index])
 
     :call(call, note) = line else continue
-    start = review.steps[index].before.beat
-    phrase = dance.tune.span_at(start)?.index
+    step = review.steps[index]
+    phrase = dance.tune.span_at(step.before.beat)?.index
     var label = ""
     if phrase != last_phrase {
       if not found.is_empty() { found.push(:gap) }
@@ -103,7 +103,7 @@ fn call_rows(dance: Dance, review: Review) -> List<Row> {
 
     last_phrase = phrase
     margin = padded(label, label_columns) + " ({call.beats()}) ".pad_start(7)
-    over = if dance.tune.runs_over(start, call.beats()) { " (over the phrase)" } else { "" }
+    over = if step.runs_over_phrase(dance.tune) { " (over the phrase)" } else { "" }
     found.push(:call(margin, call.figure.name + syntax.spell_count(call) + over))
     if not note.is_empty() {
       found.push(:text(padded("", tui.display_width(margin) + 2), note))

@@ -2,6 +2,7 @@
 import ./dance { Dance, Line }
 import ./figures { Call }
 import ./floor { Lineup }
+import ./tune { Tune }
 
 // Where everyone stands, and how many beats have gone by.
 pub data Position { lineup: Lineup, beat: Int }
@@ -11,7 +12,19 @@ pub data Step { before: Position, after: Position, is_flagged: Bool }
 
 pub fn Step.is_call(self) -> Bool { @after.beat > @before.beat }
 
+pub fn Step.runs_over_phrase(self, tune: Tune) -> Bool {
+  tune.runs_over(@before.beat, @after.beat - @before.beat)
+}
+
+// Whether the tune has ended before this step does.
+pub fn Step.outlasts(self, tune: Tune) -> Bool { @after.beat > tune.beats() }
+
 pub data Review { steps: List<Step>, end: Position, passes: Bool }
+
+// This is negative if the calls take more beats than the tune has.
+pub fn Review.beats_left(self, tune: Tune) -> Int { tune.beats() - @end.beat }
+
+pub fn Review.first_flagged_row(self) -> Size? { @steps.find_where(step => step.is_flagged) }
 
 pub spec fn total_beats(lines: [Line]) -> Int {
   lines.sum(line => if line is :call(call, _) { call.beats() } else { 0 })

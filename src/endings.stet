@@ -55,8 +55,9 @@ pub fn suggest(dance: Dance, calls: [Call]) -> List<Ending> {
   claim (result.size > 0)
     == (beats_left > 0 and can_reach(calls, end.lineup, beats_left, dance.formation.goal()))
 
-  from = check.review(dance).end
-  left = dance.tune.beats() - from.beat
+  review = check.review(dance)
+  from = review.end
+  left = review.beats_left(dance.tune)
   if left <= 0 { return [] }
 
   chart = Chart.new(calls, dance.tune, left, dance.formation.goal())
@@ -156,7 +157,8 @@ fn best_of(endings: [Ending], dance: Dance) -> List<Ending> {
 
 // What's known about a moment, some number of beats before the tune ends.
 type Stage {
-  // The beats until the phrase ends.
+  // The beats until the phrase ends. It stands in for `Tune.runs_over`, which is too slow to ask
+  // for every call at every beat.
   room: Int,
   // Each lineup that can still finish, and the least that it costs to.
   costs: Map<Lineup, Int>,

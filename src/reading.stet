@@ -27,7 +27,7 @@ pub spec fn Reading.lineup_at_caret(self) -> Lineup {
 
 pub fn Reading.caret_line(self) -> read dance.Line { @dance.lines[@caret_row] }
 
-pub fn Reading.beats_left(self) -> Int { @dance.tune.beats() - @review.end.beat }
+pub fn Reading.beats_left(self) -> Int { @review.beats_left(@dance.tune) }
 
 pub fn Reading.caret_step(self) -> check.Step {
   claim result.before.lineup == @lineup_at_caret()

@@ -25,15 +25,15 @@ fn wrong_start(call: Call, from: Lineup) -> Text {
 // Says so if a call goes on past the end of its phrase, or of the tune.
 pub fn overrun(tune: Tune, step: Step) -> Text? {
   if not step.is_call() { return none }
-  if step.after.beat > tune.beats() { return "the tune ends before this call does" }
+  if step.outlasts(tune) { return "the tune ends before this call does" }
+  if not step.runs_over_phrase(tune) { return none }
   span = try tune.span_at(step.before.beat)
-  if step.after.beat <= span.end { return none }
   over = (step.after.beat - span.end).with_noun("beat", "beats")
   "this runs {over} past the end of {tune.phrases[span.index].name}"
 }
 
 fn beats_problem(dance: Dance, review: Review) -> Text? {
-  left = dance.tune.beats() - review.end.beat
+  left = review.beats_left(dance.tune)
   if left == 0 { return none }
   "{left.abs().with_noun("beat", "beats")} {if left > 0 { "short" } else { "over" }}"
 }
@@ -70,7 +70,7 @@ pub fn verdict(dance: Dance, review: Review) -> Text {
   }
 
   var parts = List<Text>()
-  if review.steps.find_where(step => step.is_flagged) is some(first) {
+  if review.first_flagged_row() is some(first) {
     more = review.steps.count(step => step.is_flagged) - 1
     parts.push(
       if more == 0 { "fix line {first + 1}" } else { "fix line {first + 1} and {more} more" }

@@ -49,7 +49,7 @@ pub fn marks(reading: Reading, row: Size) -> List<Run> {
   var beats = " ".repeat(2 * digits + 1), style = Style { dim: true }
   if step.is_call() {
     beats = "{step.before.beat + 1}".pad_start(digits) + "-" + "{step.after.beat}".pad_end(digits)
-    if step.after.beat > music.beats() { style = Style { color: :red } }
+    if step.outlasts(music) { style = Style { color: :red } }
   }
 
   [phrase_mark(music, step, opens_phrase(reading, row)), Run { text: beats + " ", style }]
@@ -67,24 +67,21 @@ fn phrase_mark(music: Tune, step: Step, is_named: Bool) -> Run {
   columns = min(music.label_columns(), max_label_columns)
   span = music.span_at(step.before.beat) else return Run { text: " ".repeat(columns + 1) }
   name = if is_named { tui.truncate(music.phrases[span.index].name, columns) } else { "" }
-  text = name + " ".repeat(columns - tui.display_width(name)) + bracket(span, step)
-  Run {
-    text,
-    style: if step.after.beat > span.end {
-      Style { color: :yellow }
-    } else {
-      phrase_style(span.index)
-    },
+  label = name + " ".repeat(columns - tui.display_width(name))
+  if step.runs_over_phrase(music) {
+    return Run { text: label + "~", style: Style { color: :yellow } }
   }
+
+  Run { text: label + bracket(span, step), style: phrase_style(span.index) }
 }
 
+// Returns the part of the bracket for a line that keeps within its phrase.
 fn bracket(span: Span, step: Step) -> Str {
   begins = step.before.beat == span.start
   if not step.is_call() {
     return if begins { " " } else { "│" }
   }
 
-  if step.after.beat > span.end { return "~" }
   if step.after.beat == span.end {
     return if begins { "[" } else { "└" }
   }

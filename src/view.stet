@@ -127,7 +127,7 @@ fn floor_panel(state: App, reading: Reading, moves: Moves) {
   }
 
   // Below a flagged line, the dancers' places are only a guess.
-  is_sure = not reading.review.steps[..reading.caret_row].any(above => above.is_flagged)
+  is_sure = not (reading.review.first_flagged_row() is some(row) and row < reading.caret_row)
   title = "Line {reading.caret_row + 1}{if is_sure { "" } else { ", skipping ✗ lines" }}"
   floor_view.show(title, scene, reading.dance.formation.goal())
 }
