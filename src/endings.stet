@@ -157,8 +157,8 @@ fn best_of(endings: [Ending], dance: Dance) -> List<Ending> {
 
 // What's known about a moment, some number of beats before the tune ends.
 type Stage {
-  // The beats until the phrase ends. It stands in for `Tune.runs_over`, which is too slow to ask
-  // for every call at every beat.
+  // The beats until the phrase ends. They're kept here, since `Tune.runs_over` would search the
+  // phrases again for every call.
   room: Int,
   // Each lineup that can still finish, and the least that it costs to.
   costs: Map<Lineup, Int>,
