@@ -16,37 +16,42 @@
 13. A dance gets the same verdict in the editor and from `--print`, with or without the invisible characters that README.md lists.
 
 ## Other rules
-- The required place is one progression in a longways set that starts improper or proper: the couples have changed ends, and everyone is on the side where they began. Becket dances and double progressions can't be written.
-- Facing and hands aren't followed.
-- A call that runs over the end of a phrase is marked, and the dance can still pass.
-- A flagged line moves nobody, so that the lines below it can still be checked. A call that starts from the wrong places still uses its beats.
-- A call with a count is flagged if any of its times starts from the wrong places. It then moves nobody, and uses the beats of all its times.
+
+**Reading a dance**
+- A flagged line moves nobody, so that the lines below it can still be checked. A call is flagged if any of its times starts from the wrong places, and still uses the beats of all its times.
 - A count is one digit, so `x02` is flagged. A last word of an x and no other letter is taken for a count, and its flag comes before any other on that line.
 - A figure named `spin x2` is that figure, danced once. `spin (4) x2` is `spin` twice, and Tab writes it so.
 - Capitals and spacing in a figure's name don't matter, and any of Unicode's spaces counts as a space.
 - The names of figures and phrases are shown without their invisible characters, and Tab replaces any in what it completes. A title, an author or a note that has nothing else counts as empty.
-- A figure or a phrase has 1 to 999 beats, though a call with a count may take more. A phrase's name is one word, and can't begin with a digit.
+- A figure or a phrase has 1 to 999 beats, though a call with a count may take more. A figure whose `like:` lines add up to more needs a `beats:` line, and is flagged at `figure:` without one.
+- A phrase's name is one word, and can't begin with a digit.
 - In `title:` and `by:`, a # is part of the text, and doesn't begin a note.
 - A setting applies to the whole dance wherever it stands, and a second one of the same kind is flagged and has no effect.
-- `--figures` takes the place of all the standard figures. A figure file with any mistake is refused, with the line's number.
+
+**Figures**
+- A figure file with any mistake is refused, with the line's number.
 - A faulty figure gets one flag, at its first mistake. If `like:` is mixed with `from:` or `result:`, the mistake is the first `like:` line.
-- If a figure's `like:` lines add up to more than 999 beats, it needs a `beats:` line, and is flagged at `figure:` without one.
 - The first figure of a name in a dance is the one that counts, even if it's faulty.
 - A name ends at a parenthesis, as it does in a call. So `figure: partners swing (12)` is a faulty `partners swing`, and calls of that are flagged.
-- A note on a line of its own goes at the foot of the card, even from inside a definition. One on a `beats:`, `from:`, `result:` or `like:` line isn't on the card.
-- A call in a length that its figure doesn't have isn't among the card's calls, and doesn't put the figure in "Figures of this dance". One that starts from the wrong places does.
+
+**Tab and endings**
 - Tab writes no move on a blank line in the middle of a definition, since that would cut the figure in two.
-- Completions that would run past the phrase are dimmed, and listed last unless typed in full. If none match what's typed, every move that can be danced there is listed.
+- Completions that would run past the phrase are dimmed, and listed last unless typed in full.
 - With a count typed, a move is dimmed, and tried on the floor, with the count. Tab writes the x small, and leaves the caret after the count. One that isn't allowed, such as `x10`, is matched like any other word.
-- An ending goes below the last line, wherever the caret is. None is offered while a line is flagged. At most eight are shown, and those that keep to the phrases and repeat little come first. A call with a count weighs as that many repeats.
-- A dance that doesn't pass still gets a card, headed DRAFT, with its problems.
-- A card is saved as cards/NAME.txt under the working folder, in place of any earlier one. So dances with the same file name in different folders share a card's name. The box names the card that it replaces, and Enter is enough to replace it.
-- Line endings, and byte-order marks at the start, make no difference to whether a dance counts as saved, or when quitting looks at the file again. Opening a dance drops those marks. A new dance that was neither changed nor saved quits at once, whatever has turned up under its name.
+- An ending goes below the last line, wherever the caret is. At most eight are shown, and those that keep to the phrases and repeat little come first. A call with a count weighs as that many repeats.
+
+**The card**
+- A note on a line of its own goes at the foot of the card even from inside a definition. One on a `beats:`, `from:`, `result:` or `like:` line isn't on the card.
+- A call in a length that its figure doesn't have isn't among the card's calls, and doesn't put the figure in "Figures of this dance". One that starts from the wrong places does.
+- A saved card takes the place of any earlier one, so dances with the same file name in different folders share a card. The box names the card that it replaces, and Enter is enough to replace it.
+
+**Saving and quitting**
+- A dance is saved as UTF-8 with LF line endings, and opening one drops any byte-order marks at its start. Neither those marks nor line endings make a difference to whether it counts as saved.
+- A new dance that was neither changed nor saved quits at once, whatever has turned up under its name.
 - A save puts back a missing file, and asks before it replaces one that something else has changed. That goes for a save from the quit box too. Ctrl-D leaves the file as it is, and rescues nothing.
-- A dance that's safe in its file has no spare copy.
 - The spare copy is unsaved/NAME.N, with the first number that's free. If something else removes or changes it, the editor leaves that alone and starts another. The folder stays, even if it's empty.
+
+**Keys**
 - Ctrl-D and Ctrl-O do nothing outside their boxes. Letters, Enter, Tab, pasted text and Ctrl-Q answer neither question, and don't reach the dance.
-- Ctrl-C in any dialog stops the editor without a question. A rescue then leaves the dance's own file alone.
+- In any dialog, Ctrl-C stops the editor without a question, and a rescue then leaves the dance's own file alone. Ctrl-Z there suspends the program, as it does in a shell, and undoes nothing.
 - In the dance's text, Ctrl-H is Backspace and Ctrl-J is Enter, as some terminals send them.
-- In a dialog, Ctrl-Z suspends the program, as it does in a shell, and undoes nothing.
-- A dance is saved as UTF-8 with LF line endings.
