@@ -45,8 +45,8 @@ pub fn moves_at_caret(reading: Reading) -> Moves {
   typed = typed_call(reading) else TypedCall {}
   calls = reading.dance.repertoire().map(call => Call { ..call, count: typed.count })
   from = reading.caret_step().before
-  matches = complete(calls, reading.dance.tune, from, typed.move)
-  if not matches.is_empty() { return Moves { calls: matches, are_matches: true } }
+  found = complete(calls, reading.dance.tune, from, typed.move)
+  if not found.is_empty() { return Moves { calls: found, are_matches: true } }
   Moves { calls: complete(calls, reading.dance.tune, from, ""), are_matches: false }
 }
 

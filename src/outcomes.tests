@@ -1,5 +1,5 @@
-// What becomes of a dance's text, with the standard figures, or of a figure file's. In a dance, ";
-// " stands for a line break.
+// What becomes of a dance's text, with the standard figures, or of a figure file's text.
+// In a dance, "; " stands for a line break.
 import ./card
 import ./check { Review }
 import ./dance { Dance }
